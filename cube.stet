@@ -1,0 +1,1 @@
+// Reads and writes statistical tables as text, and slices and pivots them.
