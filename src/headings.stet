@@ -1,0 +1,11 @@
+// What a table is about: its title, and the dimensions that label its cells.
+
+// Whether a dimension's categories run down the rows or across the columns.
+pub type Side = row | column
+
+// One way in which the cells are classified, such as by region, with its labels in order.
+pub data Dimension { name: Text, side: Side, categories: List<Text> }
+
+// A table's title and its dimensions, with those of the rows first. In the run of values, the last
+// dimension changes fastest.
+pub data Headings { title: Text, dimensions: List<Dimension> }
