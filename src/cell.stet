@@ -14,6 +14,8 @@ pub type Cell { pub readonly text: Str }
     every byte in @text.bytes { byte is 'a'..='z' }
   }
 
+pub fn Cell.missing() -> Cell { Cell { text: ".." } }
+
 // Reads a word such as `12.50`, `0`, `7p`, `..` (missing), or `1234c` or `c` (confidential).
 pub fn Cell.parse(word: Str) -> Cell? {
   // A cell is confidential exactly if it was marked so, and any other is kept byte for byte.

@@ -8,6 +8,11 @@ pub type Fault =
   | repeated_category(Text)
   | row_after_column
   | too_many_cells
+  | bad_cell
+  | bad_position
+  | too_few_values
+  | too_many_values
+  | cut_short
 
 // A table that can't be read. Lines are counted from 1.
 pub data BadTable { line: Int, fault: Fault }
@@ -20,6 +25,11 @@ pub Fault is Shown {
       :repeated_category(label) => "the category \"{label}\" is listed twice"
       :row_after_column => "the rows have to come before the columns"
       :too_many_cells => "the table has more than 2^63 - 1 cells"
+      :bad_cell => "a value isn't a number, `..` or `c`, or has an unknown status mark"
+      :bad_position => "a position is outside the table, or isn't after the one before it"
+      :too_few_values => "there are fewer values than the dimensions call for"
+      :too_many_values => "there are more values than the dimensions call for"
+      :cut_short => "the text stops before `end`"
     }
   }
 }

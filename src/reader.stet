@@ -1,10 +1,28 @@
 // Reads a table from its text, and checks it. README.md defines the format.
 
-import ./faults { BadTable }
+import ./cell { Cell }
 import ./headings { Dimension, Headings, Side }
 import ./scanner { Scanner }
+import ./tables { Table }
+import ./values { Entry, Values }
 
-pub fn read_headings(edit input: Scanner) -> Headings {
+pub fn read_table(text: Str) -> Table {
+  var input = Scanner.new(text)
+  (headings, cell_count) = read_headings(edit input)
+  values = if input.accept("dense") {
+    read_dense(edit input, cell_count)
+  } else if input.accept("sparse") {
+    read_sparse(edit input, cell_count)
+  } else {
+    fail input.error(:expected("`dense` or `sparse`"))
+  }
+
+  if input.word() is not none { fail input.error(:expected("nothing after `end`")) }
+  Table { headings, values }
+}
+
+// Returns the headings, and the number of cells that they call for.
+fn read_headings(edit input: Scanner) -> (Headings, Int) {
   if not input.accept("table") { fail input.error(:expected("`table` and a title")) }
   title = input.label()
   input.end_line()
@@ -21,7 +39,7 @@ pub fn read_headings(edit input: Scanner) -> Headings {
     input.end_line()
   }
 
-  Headings { title, dimensions }
+  (Headings { title, dimensions }, cell_count)
 }
 
 fn accept_side(edit input: Scanner) -> Side? {
@@ -36,4 +54,40 @@ fn read_categories(edit input: Scanner) -> List<Text> {
     if not labels.add(label) { fail input.error(:repeated_category(label)) }
     if input.is_at_line_end() { return labels.keys() }
   }
+}
+
+fn read_dense(edit input: Scanner, count: Int) -> Values {
+  var entries = List<Entry>()
+  while value_word(edit input) is some(word) {
+    cell = Cell.parse(word) else fail input.error(:bad_cell)
+    if entries.size == count { fail input.error(:too_many_values) }
+    entries.push(Entry { position: entries.size, cell })
+  }
+
+  if entries.size < count { fail input.error(:too_few_values) }
+  Values { count, fill: Cell.missing(), entries }
+}
+
+fn read_sparse(edit input: Scanner, count: Int) -> Values {
+  fill_word = value_word(edit input) else fail input.error(:expected("a cell after `sparse`"))
+  fill = Cell.parse(fill_word) else fail input.error(:bad_cell)
+
+  var entries = List<Entry>(), previous = -1
+  while value_word(edit input) is some(word) {
+    (digits, some(cell_word)) = word.cut('=') else fail input.error(:expected("position=cell"))
+    position = digits.to_int() else fail input.error(:bad_position)
+    if not previous < position < count { fail input.error(:bad_position) }
+    cell = Cell.parse(cell_word) else fail input.error(:bad_cell)
+    entries.push(Entry { position, cell })
+    previous = position
+  }
+
+  Values { count, fill, entries }
+}
+
+// Takes the next word of the values, or returns none at `end`. Without that word, a file that was
+// cut off between `1234` and its `c` would be read, and the secret published.
+fn value_word(edit input: Scanner) -> Str? {
+  word = input.word() else fail input.error(:cut_short)
+  if word == "end" { none } else { word }
 }

@@ -2,7 +2,7 @@ import ./faults { BadTable }
 
 fn headings_of(text: Str) -> Headings {
   var input = Scanner.new(text)
-  read_headings(edit input)
+  read_headings(edit input).0
 }
 
 // Returns the message with which these lines are refused, when they follow a title.
@@ -58,4 +58,61 @@ fn binary_dimensions(count: Size) -> Text {
 test "the cells have to be few enough to number" {
   expect refusal(binary_dimensions(62)) == "accepted"
   expect refusal(binary_dimensions(63)) == "line 64: the table has more than 2^63 - 1 cells"
+}
+
+const three_cells = "table \"T\"\nrow \"R\": \"a\" \"b\" \"c\"\n"
+
+// Returns the three cells that these lines give, or the message with which they are refused.
+fn cells_of(lines: Str) -> Text {
+  text = three_cells + lines
+  values = (read_table(text) catch e { return "{e}" }).values
+  var cells = List.filled(3, values.fill.text)
+  for entry in values.entries { cells[entry.position] = entry.cell.text }
+  cells.join(" ")
+}
+
+test cells_of {
+  "dense\n0 .. 12.50c\nend\n"  => "0 .. c"
+  "dense 1\r\n\n\t2.0p  3 end" => "1 2.0p 3"
+  "sparse 0\n0=..\n2=9c\nend"  => ".. 0 c"
+  "sparse 55c\n1=0\nend"       => "c 0 c"
+  "sparse ..\nend"             => ".. .. .."
+  "1 2 3\nend"                 => "line 3: expected `dense` or `sparse`"
+  "dense\n1 2\nend"            => "line 5: there are fewer values than the dimensions call for"
+  "dense\n1 2 3 c\nend"        => "line 4: there are more values than the dimensions call for"
+  "dense\n1 2 3\nend\n4"       => "line 6: expected nothing after `end`"
+  "sparse\nend"                => "line 4: expected a cell after `sparse`"
+  "sparse 0\n1=5 c\nend"       => "line 4: expected position=cell"
+}
+
+test "a bad cell is refused wherever it is" {
+  lines = each("dense\n1 2x 3\nend", "sparse\n2x\nend", "sparse 0\n1=2x\nend", "sparse 0\n1=\nend")
+  expect read_table(three_cells + lines) fails BadTable { line: 4, fault: :bad_cell }
+}
+
+test "sparse positions have to rise and be inside the table" {
+  entries = each("3=1", "-1=1", "1=5c 1=5", "2=1 0=1", "=1", "99999999999999999999=1")
+  expect read_table("{three_cells}sparse 0\n{entries}\nend") fails BadTable {
+    line: 4,
+    fault: :bad_position,
+  }
+}
+
+test "a table that is cut off anywhere is refused" {
+  text = three_cells + each("dense\n1 2 345c\nend", "sparse 0\n2=345c\nend")
+  for size in 0..text.size { expect read_table(text[..size]) fails BadTable { .. } }
+}
+
+test "no refusal quotes a value" {
+  lines = each(
+    "777c 1 2\nend",
+    "dense\n1 2 777C\nend",
+    "dense\n1 2 3 777c\nend",
+    "dense\n1 2 3\nend 777c",
+    "sparse 0\n777c\nend",
+    "sparse 0\n777=c\nend",
+  )
+
+  message = cells_of(lines)
+  expect message.starts_with("line ") and not message.contains("777")
 }

@@ -34,6 +34,18 @@ pub fn Scanner.accept(edit self, keyword: Str) -> Bool {
   true
 }
 
+// Takes the next word, from a later line if this one is used up. Returns none at the text's end.
+pub fn Scanner.word(edit self) -> Str? {
+  from self
+
+  @skip_blank_lines()
+  if @line.is_empty() { return none }
+  line = @line
+  size = line.find_in(spaces) else line.size
+  @move_to(line[size..])
+  line[..size]
+}
+
 // Takes a sign such as `:`, which needs no spaces around it.
 pub fn Scanner.sign(edit self, sign: Str) {
   @move_to(@line.strip_prefix(sign) else fail @error(:expected("`{sign}`")))

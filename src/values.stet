@@ -1,0 +1,12 @@
+// A table's cells. A cell's position is its index in the long run of values.
+
+import ./cell { Cell }
+
+pub data Entry { position: Int, cell: Cell }
+
+// Each position that has no entry holds `fill`, so a sparse table takes memory for what its text
+// lists and not for its size.
+pub data Values { count: Int, fill: Cell, entries: List<Entry> }
+  where count >= 1,
+    every entry in entries { 0 <= entry.position < count },
+    every i in 1..entries.size { entries[i - 1].position < entries[i].position }
