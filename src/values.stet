@@ -10,3 +10,15 @@ pub data Values { count: Int, fill: Cell, entries: List<Entry> }
   where count >= 1,
     every entry in entries { 0 <= entry.position < count },
     every i in 1..entries.size { entries[i - 1].position < entries[i].position }
+
+// Calls `visit` with the cell at every position, in order.
+pub fn Values.visit_all(self, visit: fn(Entry)) {
+  var next = 0
+  for entry in @entries {
+    for position in next..entry.position { visit(Entry { position, cell: @fill }) }
+    visit(entry)
+    next = entry.position + 1
+  }
+
+  for position in next..@count { visit(Entry { position, cell: @fill }) }
+}
