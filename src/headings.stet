@@ -9,3 +9,17 @@ pub data Dimension { name: Text, side: Side, categories: List<Text> }
 // A table's title and its dimensions, with those of the rows first. In the run of values, the last
 // dimension changes fastest.
 pub data Headings { title: Text, dimensions: List<Dimension> }
+
+// Maps each dimension's name to its index.
+pub fn Headings.dimension_indexes(self) -> Map<Text, Size> {
+  var indexes = Map<Text, Size>()
+  for index, dimension in @dimensions { indexes[dimension.name] = index }
+  indexes
+}
+
+// Maps each category's label to its index.
+pub fn Dimension.category_indexes(self) -> Map<Text, Size> {
+  var indexes = Map<Text, Size>()
+  for index, label in @categories { indexes[label] = index }
+  indexes
+}
