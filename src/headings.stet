@@ -10,6 +10,11 @@ pub data Dimension { name: Text, side: Side, categories: List<Text> }
 // dimension changes fastest.
 pub data Headings { title: Text, dimensions: List<Dimension> }
 
+// Returns each dimension's number of categories.
+pub fn Headings.sizes(self) -> List<Size> {
+  @dimensions.map(dimension => Size(dimension.categories.size))
+}
+
 // Maps each dimension's name to its index.
 pub fn Headings.dimension_indexes(self) -> Map<Text, Size> {
   var indexes = Map<Text, Size>()

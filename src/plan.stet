@@ -3,22 +3,34 @@
 import ./headings { Dimension, Headings, Side }
 import ./request { BadRequest, Choice, Layout, Request }
 
-// One dimension of the new table. `source` is its index in the old table, and `kept` has the old
-// index of each of its categories.
-pub data Axis { source: Size, side: Side, kept: List<Size> }
+// One dimension of the new table. `source` is its index in the old table, `kept` has the old index
+// of each of its categories, and `new_index` leads back from each old category that is kept.
+pub data Axis { source: Size, side: Side, kept: List<Size>, new_index: List<Size?> }
 
 // Returns the new table's dimensions in order.
 pub fn make_plan(headings: Headings, request: Request) -> List<Axis> {
   kept = kept_categories(headings, request.selection)
-  layout = request.layout else return List.filled_by(kept.size, source => {
-    Axis { source, side: headings.dimensions[source].side, kept: kept[source] }
+  sizes = headings.sizes()
+  arrange(headings, request.layout).map(((source, side)) => {
+    Axis { source, side, kept: kept[source], new_index: invert(kept[source], sizes[source]) }
   })
+}
 
+// Returns each new dimension's index in the old table, and its side.
+fn arrange(headings: Headings, requested: Layout?) -> List<(Size, Side)> {
+  dimensions = headings.dimensions
+  layout =
+    requested else return List.filled_by(dimensions.size, at => (Size(at), dimensions[at].side))
   sources = find_dimensions(headings, layout.rows + layout.columns)
   List.filled_by(sources.size, at => {
-    side = if at < layout.rows.size { Side.row } else { Side.column }
-    Axis { source: sources[at], side, kept: kept[sources[at]] }
+    (sources[at], if at < layout.rows.size { Side.row } else { Side.column })
   })
+}
+
+fn invert(kept: [Size], old_size: Size) -> List<Size?> {
+  var new_index = List<Size?>.filled(old_size, none)
+  for at, category in kept { new_index[category] = at }
+  new_index
 }
 
 // Returns the categories to keep for each of the old table's dimensions.

@@ -23,8 +23,8 @@ fn refusal(request: Request) -> Text {
 
 test "an empty request keeps the table as it is" {
   expect make_plan(population(), Request {}) == [
-    Axis { source: 0, side: :row, kept: [0, 1, 2] },
-    Axis { source: 1, side: :column, kept: [0, 1] },
+    Axis { source: 0, side: :row, kept: [0, 1, 2], new_index: [0, 1, 2] },
+    Axis { source: 1, side: :column, kept: [0, 1], new_index: [0, 1] },
   ]
 }
 
@@ -35,8 +35,8 @@ test "dimensions and categories come in the order that was asked for" {
   }
 
   expect make_plan(population(), request) == [
-    Axis { source: 1, side: :row, kept: [0, 1] },
-    Axis { source: 0, side: :column, kept: [2, 0] },
+    Axis { source: 1, side: :row, kept: [0, 1], new_index: [0, 1] },
+    Axis { source: 0, side: :column, kept: [2, 0], new_index: [1, none, 0] },
   ]
 }
 

@@ -1,0 +1,65 @@
+import ./src/request { Choice, Layout }
+
+const population = """
+  table "Population"
+  row "Region": "North" "South"
+  row "Age": "0-64" "65+"
+  column "Year": "2020" "2021" "2022"
+  dense
+  101.0 102.50 103p
+  0 .. 4711c
+  201 202 203p
+  211 212 ..b
+  end
+  """
+
+fn choice(dimension: Str, categories: [Text]) -> Choice { Choice { dimension, categories } }
+
+test "describe gives the headings of a table that is sound" {
+  expect describe(population).dimensions.map(each_one => each_one.name) == ["Region", "Age", "Year"]
+  expect describe(population.replace("211", "")) fails BadTable { fault: :too_few_values, .. }
+}
+
+test "a pivot moves each cell with its labels" {
+  layout = Layout { rows: ["Year"], columns: ["Age", "Region"] }
+  expect extract(population, Request { layout }) == """
+    table "Population"
+    row "Year": "2020" "2021" "2022"
+    column "Age": "0-64" "65+"
+    column "Region": "North" "South"
+    dense
+    101.0 201 0 211
+    102.50 202 .. 212
+    103p 203p c ..b
+    end
+
+    """
+}
+
+test "a slice has the chosen categories in the chosen order" {
+  selection: List<Choice> = [choice("Year", ["2022", "2020"]), choice("Region", ["North"])]
+  expect extract(population, Request { selection }) == """
+    table "Population"
+    row "Region": "North"
+    row "Age": "0-64" "65+"
+    column "Year": "2022" "2020"
+    dense
+    103p 101.0
+    c 0
+    end
+
+    """
+}
+
+test "a request that doesn't fit the table is refused" {
+  request = Request { selection: [choice("Year", ["1999"])] }
+  expect extract(population, request) fails BadRequest.unknown_category("Year", "1999")
+}
+
+test "a sparse table with 2^62 cells is pivoted without visiting them" {
+  names = List.filled_by(62, i => "{i}")
+  headings = "table \"T\"\n" + names.map(name => "row \"{name}\": \"a\" \"b\"\n").join("")
+  layout = Layout { rows: [], columns: names.reversed() }
+  written = extract(headings + "sparse 0 1=5.0 end", Request { layout })
+  expect written.ends_with("sparse 0\n{1 << 61}=5.0\nend\n")
+}
