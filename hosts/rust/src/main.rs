@@ -1,0 +1,46 @@
+//! Stands in for the download service: prints the requested part of a stored table.
+use std::{env, error::Error, fs, io::Write, process::ExitCode};
+use stet_cube::{extract, Choice, Layout, Request};
+
+const USAGE: &str =
+    "usage: download FILE [--keep DIMENSION CATEGORY]... [--row DIMENSION]... [--column DIMENSION]...";
+
+fn parse_request(mut args: impl Iterator<Item = String>) -> Option<Request> {
+    let mut selection: Vec<Choice> = Vec::new();
+    let (mut rows, mut columns) = (Vec::new(), Vec::new());
+    while let Some(flag) = args.next() {
+        let dimension = args.next()?;
+        match flag.as_str() {
+            "--row" => rows.push(dimension),
+            "--column" => columns.push(dimension),
+            "--keep" => {
+                let category = args.next()?;
+                match selection.iter_mut().find(|choice| choice.dimension == dimension) {
+                    Some(choice) => choice.categories.push(category),
+                    None => selection.push(Choice { dimension, categories: vec![category] }),
+                }
+            }
+            _ => return None,
+        }
+    }
+    let has_layout = !rows.is_empty() || !columns.is_empty();
+    Some(Request { selection, layout: has_layout.then_some(Layout { rows, columns }) })
+}
+
+fn run() -> Result<(), Box<dyn Error>> {
+    let mut args = env::args().skip(1);
+    let path = args.next().ok_or(USAGE)?;
+    let request = parse_request(args).ok_or(USAGE)?;
+    let text = fs::read_to_string(&path).map_err(|error| format!("{path}: {error}"))?;
+    Ok(std::io::stdout().write_all(extract(&text, &request)?.as_bytes())?)
+}
+
+fn main() -> ExitCode {
+    match run() {
+        Ok(()) => ExitCode::SUCCESS,
+        Err(error) => {
+            eprintln!("{error}");
+            ExitCode::FAILURE
+        }
+    }
+}

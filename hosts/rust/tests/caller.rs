@@ -1,0 +1,79 @@
+use std::process::{Command, Output};
+use stet_cube::{
+    describe, extract, stet, BadRequest, Choice, ExtractFailure, Fault, Request, Side,
+};
+
+const POPULATION: &str = include_str!("../../../examples/population.txt");
+
+fn keeping(dimension: &str, category: &str) -> Request {
+    let choice = Choice { dimension: dimension.into(), categories: vec![category.into()] };
+    Request { selection: vec![choice], layout: None }
+}
+
+fn download(args: &str) -> Output {
+    let file = concat!(env!("CARGO_MANIFEST_DIR"), "/../../examples/population.txt");
+    Command::new(env!("CARGO_BIN_EXE_download")).arg(file).args(args.split(' ')).output().unwrap()
+}
+
+#[test]
+fn the_headings_arrive_as_rust_values() {
+    let year = &describe(POPULATION).unwrap().dimensions[2];
+    assert_eq!((year.name.as_str(), year.side), ("Year", Side::Column));
+    assert_eq!(year.categories, ["2020", "2021", "2022"]);
+}
+
+#[test]
+fn a_bad_request_and_a_bad_table_are_told_apart() {
+    assert!(matches!(
+        extract(POPULATION, &keeping("Sex", "F")),
+        Err(stet::Error::Failed(ExtractFailure::BadRequest(BadRequest::UnknownDimension(_))))
+    ));
+
+    let misspelled = POPULATION.replace("47.11c", "47.11C");
+    let error = extract(&misspelled, &keeping("Year", "2020")).unwrap_err();
+    assert!(!format!("{error} {error:?}").contains("47"));
+    assert!(matches!(
+        error,
+        stet::Error::Failed(ExtractFailure::BadTable(bad)) if bad.fault == Fault::BadCell
+    ));
+}
+
+#[test]
+fn downloads_on_several_threads_get_their_own_answers() {
+    std::thread::scope(|scope| {
+        for (year, cells) in
+            [("2020", "101.0\n0\n"), ("2021", "102.50\n..\n"), ("2022", "103p\nc\n")]
+        {
+            scope.spawn(move || {
+                for _ in 0..200 {
+                    assert!(extract(POPULATION, &keeping("Year", year)).unwrap().contains(cells));
+                }
+            });
+        }
+    });
+}
+
+#[test]
+fn the_command_prints_a_pivoted_slice() {
+    let output = download("--keep Region North --keep Year 2022 --keep Year 2021 --row Year --column Region --column Age");
+    assert!(output.status.success());
+    assert_eq!(
+        String::from_utf8(output.stdout).unwrap(),
+        r#"table "Population by region, age and year, in thousands"
+row "Year": "2022" "2021"
+column "Region": "North"
+column "Age": "0-64" "65+"
+dense
+103p c
+102.50 ..
+end
+"#
+    );
+}
+
+#[test]
+fn the_command_says_why_it_refuses() {
+    let output = download("--row Year");
+    assert_eq!((output.status.code(), output.stdout.len()), (Some(1), 0));
+    assert_eq!(String::from_utf8(output.stderr).unwrap(), "the layout leaves out \"Region\"\n");
+}
