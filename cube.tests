@@ -63,3 +63,31 @@ test "a sparse table with 2^62 cells is pivoted without visiting them" {
   written = extract(headings + "sparse 0 1=5.0 end", Request { layout })
   expect written.ends_with("sparse 0\n{1 << 61}=5.0\nend\n")
 }
+
+// Returns the footnotes that are written for `request` when the table has those in `notes`.
+fn notes_after(notes: Str, request: Request) -> Text {
+  written = extract(population.replace("dense", "{notes}\ndense"), request)
+  written.lines().filter(line => line.starts_with("note") or line.starts_with("  on")).join("\n")
+}
+
+test "a footnote follows its cells, and goes when they do" {
+  notes = """
+    note "Moved"
+      on "Region"="South" "Year"="2022"
+      on "Year"="2021"
+    note "Late"
+      on "Year"="2021" "Age"="65+"
+    note "Census"
+    """
+
+  request = Request {
+    selection: [choice("Year", ["2022", "2020"])],
+    layout: Layout { rows: ["Year"], columns: ["Age", "Region"] },
+  }
+
+  expect notes_after(notes, request) == """
+    note "Moved"
+      on "Year"="2022" "Region"="South"
+    note "Census"
+    """
+}

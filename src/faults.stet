@@ -8,6 +8,8 @@ pub type Fault =
   | repeated_category(Text)
   | row_after_column
   | too_many_cells
+  | unknown_dimension(Text)
+  | unknown_category(Text)
   | bad_cell
   | bad_position
   | too_few_values
@@ -21,10 +23,12 @@ pub Fault is Shown {
   fn text(self) -> Text {
     match self {
       :expected(what) => "expected {what}"
-      :repeated_dimension(name) => "there are two dimensions named \"{name}\""
+      :repeated_dimension(name) => "the dimension \"{name}\" is named twice"
       :repeated_category(label) => "the category \"{label}\" is listed twice"
       :row_after_column => "the rows have to come before the columns"
       :too_many_cells => "the table has more than 2^63 - 1 cells"
+      :unknown_dimension(name) => "a footnote is on \"{name}\", which isn't a dimension"
+      :unknown_category(label) => "a footnote is on \"{label}\", which isn't in that dimension"
       :bad_cell => "a value isn't a number, `..` or `c`, or has an unknown status mark"
       :bad_position => "a position is outside the table, or isn't after the one before it"
       :too_few_values => "there are fewer values than the dimensions call for"

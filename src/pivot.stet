@@ -2,6 +2,7 @@
 
 import ./grid
 import ./headings { Dimension, Headings }
+import ./notes { Note, Place }
 import ./plan { Axis }
 import ./tables { Table }
 import ./values { Entry, Values }
@@ -9,6 +10,7 @@ import ./values { Entry, Values }
 pub fn rearrange(source: Table, axes: [Axis]) -> Table {
   Table {
     headings: move_headings(source.headings, axes),
+    notes: source.notes.filter_map(note => move_note(note, axes)),
     values: move_values(source.values, source.headings.sizes(), axes),
   }
 }
@@ -50,4 +52,23 @@ fn move_coordinates(old_coordinates: [Size], axes: [Axis], edit new_coordinates:
   }
 
   true
+}
+
+// Returns none if the footnote covers no selected cell.
+fn move_note(note: Note, axes: [Axis]) -> Note? {
+  places = note.places.filter_map(place => move_place(place, axes))
+  if places.is_empty() { none } else { Note { text: note.text, places } }
+}
+
+// Returns none if the place has no selected cell.
+fn move_place(place: Place, axes: [Axis]) -> Place? {
+  var moved = Place()
+  for axis in axes {
+    match place[axis.source] {
+      some(category) => moved.push(try axis.new_index[category])
+      none => moved.push(none)
+    }
+  }
+
+  moved
 }

@@ -2,6 +2,7 @@
 
 import ./cell { Cell }
 import ./headings { Dimension, Headings, Side }
+import ./notes { Note, Place, whole_table }
 import ./scanner { Scanner }
 import ./tables { Table }
 import ./values { Entry, Values }
@@ -9,6 +10,7 @@ import ./values { Entry, Values }
 pub fn read_table(text: Str) -> Table {
   var input = Scanner.new(text)
   (headings, cell_count) = read_headings(edit input)
+  notes = read_notes(edit input, headings)
   values = if input.accept("dense") {
     read_dense(edit input, cell_count)
   } else if input.accept("sparse") {
@@ -18,7 +20,7 @@ pub fn read_table(text: Str) -> Table {
   }
 
   if input.word() is not none { fail input.error(:expected("nothing after `end`")) }
-  Table { headings, values }
+  Table { headings, notes, values }
 }
 
 // Returns the headings, and the number of cells that they call for.
@@ -53,6 +55,45 @@ fn read_categories(edit input: Scanner) -> List<Text> {
     label = input.label()
     if not labels.add(label) { fail input.error(:repeated_category(label)) }
     if input.is_at_line_end() { return labels.keys() }
+  }
+}
+
+// Footnotes that have the same text are one footnote, since nobody could tell them apart.
+fn read_notes(edit input: Scanner, headings: Headings) -> List<Note> {
+  dimensions = headings.dimension_indexes()
+  categories = headings.dimensions.map(dimension => dimension.category_indexes())
+  var places_by_text = Map<Text, List<Place>>()
+  while input.accept("note") {
+    text = input.label()
+    input.end_line()
+    var places = List<Place>()
+    while input.accept("on") {
+      places.push(read_place(edit input, dimensions, categories))
+      input.end_line()
+    }
+
+    if places.is_empty() { places.push(whole_table(categories.size)) }
+    places_by_text.get_or_insert(text, []).append(places)
+  }
+
+  places_by_text.map((text, places) => Note { text, places })
+}
+
+// Reads one or more of `"dimension"="category"`, up to the end of the line.
+fn read_place(
+  edit input: Scanner,
+  dimensions: Map<Text, Size>,
+  categories: [Map<Text, Size>],
+) -> Place {
+  var place = whole_table(categories.size)
+  loop {
+    name = input.label()
+    at = dimensions.get(name) else fail input.error(:unknown_dimension(name))
+    if place[at] is not none { fail input.error(:repeated_dimension(name)) }
+    input.sign("=")
+    label = input.label()
+    place[at] = categories[at].get(label) else fail input.error(:unknown_category(label))
+    if input.is_at_line_end() { return place }
   }
 }
 

@@ -46,7 +46,7 @@ test refusal {
   `row "R" "a"`                           => "line 2: expected `:`"
   "row \"R\": \"a\n\""                    => "line 2: expected a closing quote"
   `row "R": "a" "b" "a"`                  => `line 2: the category "a" is listed twice`
-  "row \"R\": \"a\"\n\nrow \"R\": \"b\""  => `line 4: there are two dimensions named "R"`
+  "row \"R\": \"a\"\n\nrow \"R\": \"b\""  => `line 4: the dimension "R" is named twice`
   "column \"C\": \"a\"\nrow \"R\": \"b\"" => "line 3: the rows have to come before the columns"
 }
 
@@ -115,4 +115,28 @@ test "no refusal quotes a value" {
 
   message = cells_of(lines)
   expect message.starts_with("line ") and not message.contains("777")
+}
+
+test "footnotes with the same text are one, and one without a place is on the whole table" {
+  text = three_cells + """
+    note "Moved"
+      on "R"="c"
+    note "Census"
+    note "Moved"
+      on "R" = "a"
+    sparse 0 end
+    """
+
+  expect read_table(text).notes
+    == [Note { text: "Moved", places: [[2], [0]] }, Note { text: "Census", places: [[none]] }]
+}
+
+fn place_refusal(place: Str) -> Text { cells_of("note \"N\"\non {place}\nsparse 0 end") }
+
+test place_refusal {
+  ""                => "line 4: expected a label in quotes"
+  `"R" "a"`         => "line 4: expected `=`"
+  `"Q"="a"`         => `line 4: a footnote is on "Q", which isn't a dimension`
+  `"R"="z"`         => `line 4: a footnote is on "z", which isn't in that dimension`
+  `"R"="a" "R"="b"` => `line 4: the dimension "R" is named twice`
 }

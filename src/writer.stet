@@ -1,18 +1,18 @@
 // Writes a table as text, in the form that takes the fewest bytes.
 
 import ./headings { Headings }
+import ./notes { Note }
 import ./tables { Table }
 import ./values { Entry, Values }
 
 // The sparse form names one cell, its fill, and lists only those that differ from it.
 type Form = dense | sparse(Str)
 
-pub fn write_table(source: Table) -> Text { write_in_form(source, shortest_form(source.values)) }
-
-fn write_in_form(source: Table, form: Form) -> Text {
+pub fn write_table(source: Table) -> Text {
   var out = ""
   write_headings(edit out, source.headings)
-  match form {
+  for note in source.notes { write_note(edit out, note, source.headings) }
+  match shortest_form(source.values) {
     :dense => write_dense(edit out, source.values, row_length(source.headings))
     :sparse(fill) => write_sparse(edit out, source.values, fill)
   }
@@ -26,6 +26,22 @@ fn write_headings(edit out: Text, headings: Headings) {
   for dimension in headings.dimensions {
     out.add("{dimension.side.name} {quoted(dimension.name)}:")
     for label in dimension.categories { out.add(" {quoted(label)}") }
+    out.push('\n')
+  }
+}
+
+fn write_note(edit out: Text, note: Note, headings: Headings) {
+  require not note.places.is_empty()  // With no `on` line, it would be read as on the whole table.
+
+  out.add("note {quoted(note.text)}\n")
+  if note.places.any(place => place.all(category => category is none)) { return }
+  for place in note.places {
+    out.add("  on")
+    for at, dimension in headings.dimensions {
+      category = place[at] else continue
+      out.add(" {quoted(dimension.name)}={quoted(dimension.categories[category])}")
+    }
+
     out.push('\n')
   }
 }

@@ -7,12 +7,16 @@ fn one_row(count: Size) -> Text {
   "table \"T\"\ncolumn \"C\":" + List.filled_by(count, i => " \"{i}\"").join("") + "\n"
 }
 
-test "a dense table has a line for each row" {
+test "a table is written as it was read, with a line for each row" {
   text = """
     table "The ""real"" wage"
     row "Region": "North" "South"
     column "Sex": "F" "M"
     column "Year": "2020" "2021"
+    note "Source: the ""census"" of 2021"
+    note "Revised"
+      on "Year"="2021"
+      on "Region"="South" "Sex"="F"
     dense
     1.50 0 .. c
     -2p 007 ..b pc
