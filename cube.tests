@@ -91,3 +91,16 @@ test "a footnote follows its cells, and goes when they do" {
     note "Census"
     """
 }
+
+test "a slice lifts a footnote from cells to a category, and then to the table" {
+  notes = """
+    note "Moved"
+      on "Region"="South" "Age"="65+" "Year"="2021"
+      on "Region"="South" "Age"="65+" "Year"="2022"
+    """
+
+  var selection: List<Choice> = [choice("Year", ["2021", "2022"]), choice("Age", ["65+"])]
+  expect notes_after(notes, Request { selection }) == "note \"Moved\"\n  on \"Region\"=\"South\""
+  selection.push(choice("Region", ["South"]))
+  expect notes_after(notes, Request { selection }) == `note "Moved"`
+}

@@ -1,5 +1,6 @@
 // Slices and pivots a table by a plan.
 
+import ./broaden { broaden }
 import ./grid
 import ./headings { Dimension, Headings }
 import ./notes { Note, Place }
@@ -15,6 +16,8 @@ pub fn rearrange(source: Table, axes: [Axis]) -> Table {
   }
 }
 
+fn new_sizes(axes: [Axis]) -> List<Size> { axes.map(axis => Size(axis.kept.size)) }
+
 fn move_headings(headings: Headings, axes: [Axis]) -> Headings {
   dimensions = axes.map(axis => {
     from_dimension = headings.dimensions[axis.source]
@@ -27,22 +30,19 @@ fn move_headings(headings: Headings, axes: [Axis]) -> Headings {
 
 // Only the entries are moved, so the time doesn't depend on how many cells hold the fill.
 fn move_values(values: Values, old_sizes: [Size], axes: [Axis]) -> Values {
-  new_sizes = axes.map(axis => Size(axis.kept.size))
+  sizes = new_sizes(axes)
   var old_coordinates = List.filled(old_sizes.size, Size(0))
   var new_coordinates = List.filled(axes.size, Size(0))
   var entries = List<Entry>()
   for entry in values.entries {
     grid.locate(entry.position, old_sizes, edit old_coordinates)
     if move_coordinates(old_coordinates, axes, edit new_coordinates) {
-      entries.push(Entry {
-        position: grid.position_of(new_coordinates, new_sizes),
-        cell: entry.cell,
-      })
+      entries.push(Entry { position: grid.position_of(new_coordinates, sizes), cell: entry.cell })
     }
   }
 
   entries.sort_by_int(entry => entry.position)
-  Values { count: grid.cell_count(new_sizes), fill: values.fill, entries }
+  Values { count: grid.cell_count(sizes), fill: values.fill, entries }
 }
 
 // Returns false if the cell isn't selected.
@@ -57,7 +57,11 @@ fn move_coordinates(old_coordinates: [Size], axes: [Axis], edit new_coordinates:
 // Returns none if the footnote covers no selected cell.
 fn move_note(note: Note, axes: [Axis]) -> Note? {
   places = note.places.filter_map(place => move_place(place, axes))
-  if places.is_empty() { none } else { Note { text: note.text, places } }
+  if places.is_empty() {
+    none
+  } else {
+    Note { text: note.text, places: broaden(places, new_sizes(axes)) }
+  }
 }
 
 // Returns none if the place has no selected cell.
