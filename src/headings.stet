@@ -17,6 +17,8 @@ pub fn Headings.sizes(self) -> List<Size> {
 
 // Maps each dimension's name to its index.
 pub fn Headings.dimension_indexes(self) -> Map<Text, Size> {
+  claim every name, index in result { index < @dimensions.size and @dimensions[index].name == name }
+
   var indexes = Map<Text, Size>()
   for index, dimension in @dimensions { indexes[dimension.name] = index }
   indexes
@@ -24,7 +26,15 @@ pub fn Headings.dimension_indexes(self) -> Map<Text, Size> {
 
 // Maps each category's label to its index.
 pub fn Dimension.category_indexes(self) -> Map<Text, Size> {
+  claim every label, index in result { index < @categories.size and @categories[index] == label }
+
   var indexes = Map<Text, Size>()
   for index, label in @categories { indexes[label] = index }
   indexes
+}
+
+// The name of the dimension `at`, and the label in it of the cell at `coordinates`.
+pub spec fn Headings.label(self, coordinates: [Size], at: Int) -> (Text, Text)? {
+  dimension = try @dimensions.get(at)
+  (dimension.name, try dimension.categories.get(try coordinates.get(at)))
 }

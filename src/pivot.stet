@@ -1,14 +1,42 @@
 // Slices and pivots a table by a plan.
 
 import ./broaden { broaden }
-import ./grid
+import ./cell { Cell }
+import ./grid { is_cell, product, run_index }
 import ./headings { Dimension, Headings }
 import ./notes { Note, Place }
-import ./plan { Axis }
+import ./plan { Axis, is_plan }
 import ./tables { Table }
-import ./values { Entry, Values }
+import ./values { Entry, Values, entries_are_cells }
+
+// Whether the plan takes the cell at `before` in the old table to `after` in the new one.
+pub spec fn moves_to(before: [Size], after: [Size], old_sizes: [Size], axes: [Axis]) -> Bool {
+  is_cell(before, old_sizes) and after.size == axes.size and every at, axis in axes {
+    axis.source < before.size
+      and after[at] < axis.kept.size
+      and axis.kept[after[at]] == before[axis.source]
+  }
+}
 
 pub fn rearrange(source: Table, axes: [Axis]) -> Table {
+  spec old_sizes = source.headings.sizes()
+  proved require is_plan(axes, old_sizes)
+
+  // A cell has the same label in each dimension as it had before, and the same text.
+  claim result.headings.dimensions.size == axes.size
+  claim every before: [Size], after: [Size] {
+    if moves_to(before, after, old_sizes, axes) {
+      every at, axis in axes {
+        source.headings.label(before, axis.source) is some(label)
+          and result.headings.label(after, at) == label
+      }
+    }
+  }
+
+  claim every before: [Size], after: [Size] {
+    if moves_to(before, after, old_sizes, axes) { result.cell(after) == source.cell(before) }
+  }
+
   Table {
     headings: move_headings(source.headings, axes),
     notes: source.notes.filter_map(note => move_note(note, axes)),
@@ -30,25 +58,76 @@ fn move_headings(headings: Headings, axes: [Axis]) -> Headings {
 
 // Only the entries are moved, so the time doesn't depend on how many cells hold the fill.
 fn move_values(values: Values, old_sizes: [Size], axes: [Axis]) -> Values {
+  proved require is_plan(axes, old_sizes), values.count == product(old_sizes)
+  claim every before: [Size], after: [Size] {
+    if moves_to(before, after, old_sizes, axes) {
+      result.at(run_index(after, new_sizes(axes))) == values.at(run_index(before, old_sizes))
+    }
+  }
+
   sizes = new_sizes(axes)
-  var old_coordinates = List.filled(old_sizes.size, Size(0))
-  var new_coordinates = List.filled(axes.size, Size(0))
+  var from_cell = List.filled(old_sizes.size, Size(0)), to_cell = List.filled(axes.size, Size(0))
   var entries = List<Entry>()
-  for entry in values.entries {
-    grid.locate(entry.position, old_sizes, edit old_coordinates)
-    if move_coordinates(old_coordinates, axes, edit new_coordinates) {
-      entries.push(Entry { position: grid.position_of(new_coordinates, sizes), cell: entry.cell })
+  for done, entry in values.entries {
+    invariant are_moved(values.entries[..done], entries, old_sizes, axes)
+
+    grid.locate(entry.position, old_sizes, edit from_cell)
+    is_selected = move_cell(from_cell, axes, edit to_cell)
+    prove every before: [Size], after: [Size] {
+      if moves_to(before, after, old_sizes, axes) {
+        (entry.position == run_index(before, old_sizes))
+          == (is_selected and run_index(to_cell, sizes) == run_index(after, sizes))
+      }
+    } by {
+      grid.positions_differ(before, from_cell, old_sizes)
+      if is_selected { grid.positions_differ(after, to_cell, sizes) }
+    }
+
+    if is_selected {
+      entries.push(Entry { position: grid.position_of(to_cell, sizes), cell: entry.cell })
     }
   }
 
   entries.sort_by_int(entry => entry.position)
-  Values { count: grid.cell_count(sizes), fill: values.fill, entries }
+  prove are_moved(values.entries, entries, old_sizes, axes)
+  moved = Values { count: grid.cell_count(sizes), fill: values.fill, entries }
+  proof entries_are_cells(values)
+  proof entries_are_cells(moved)
+  moved
 }
 
-// Returns false if the cell isn't selected.
-fn move_coordinates(old_coordinates: [Size], axes: [Axis], edit new_coordinates: [Size]) -> Bool {
+spec fn are_moved(
+  old_entries: [Entry],
+  new_entries: [Entry],
+  old_sizes: [Size],
+  axes: [Axis],
+) -> Bool {
+  every before: [Size], after: [Size], cell: Cell {
+    if moves_to(before, after, old_sizes, axes) {
+      lists(old_entries, run_index(before, old_sizes), cell)
+        == lists(new_entries, run_index(after, new_sizes(axes)), cell)
+    }
+  }
+}
+
+spec fn lists(entries: [Entry], position: Int, cell: Cell) -> Bool {
+  any entry in entries { entry.position == position and entry.cell == cell }
+}
+
+// Works out a cell's new coordinates, or returns false if it isn't selected.
+fn move_cell(before: [Size], axes: [Axis], edit after: [Size]) -> Bool {
+  require after.size == axes.size
+  proved require every axis in axes {
+    axis.source < before.size and before[axis.source] < axis.new_index.size
+  }
+
+  claim result == every axis in axes { axis.new_index[before[axis.source]] is not none }
+  claim if result {
+    every at, axis in axes { axis.new_index[before[axis.source]] == after[at] }
+  }
+
   for at, axis in axes {
-    new_coordinates[at] = axis.new_index[old_coordinates[axis.source]] else return false
+    after[at] = axis.new_index[before[axis.source]] else return false
   }
 
   true

@@ -7,8 +7,73 @@ import ./request { BadRequest, Choice, Layout, Request }
 // of each of its categories, and `new_index` leads back from each old category that is kept.
 pub data Axis { source: Size, side: Side, kept: List<Size>, new_index: List<Size?> }
 
+// Whether `axes` has each of the old table's dimensions, and leads both ways between its old and
+// new categories.
+pub spec fn is_plan(axes: [Axis], old_sizes: [Size]) -> Bool {
+  (every axis in axes {
+    axis.source < old_sizes.size
+      and axis.new_index.size == old_sizes[axis.source]
+      and is_inverse(axis.kept, axis.new_index)
+  })
+    and every source in 0..old_sizes.size {
+      any axis in axes { axis.source == source }
+    }
+}
+
+pub spec fn is_inverse(kept: [Size], new_index: [Size?]) -> Bool {
+  (every at, category in kept { category < new_index.size and new_index[category] == at })
+    and every category, index in new_index {
+      if index is some(at) { at < kept.size and kept[at] == category }
+    }
+}
+
+pub spec fn is_as_chosen(dimension: Dimension, kept: [Size], choice: Choice) -> Bool {
+  dimension.name == choice.dimension
+    and kept.size == choice.categories.size
+    and every at, index in kept { dimension.categories.get(index) == choice.categories[at] }
+}
+
+pub spec fn is_whole_unless_chosen(
+  dimension: Dimension,
+  kept: [Size],
+  selection: [Choice],
+) -> Bool {
+  (any choice in selection { choice.dimension == dimension.name })
+    or (kept.size == dimension.categories.size and every at, index in kept { index == at })
+}
+
+// Whether `indexes` are all different, and below `limit`.
+spec fn are_distinct(indexes: [Size], limit: Int) -> Bool {
+  every at, index in indexes {
+    index < limit and every before in 0..at { indexes[before] != index }
+  }
+}
+
 // Returns the new table's dimensions in order.
 pub fn make_plan(headings: Headings, request: Request) -> List<Axis> {
+  claim if succeeds { is_plan(result, headings.sizes()) }
+
+  // The dimensions are those of the layout, in its order.
+  claim if succeeds and request.layout is some(layout) {
+    result.map(axis => headings.dimensions[axis.source].name) == layout.rows + layout.columns
+      and every at, axis in result { (axis.side is :row) == (at < layout.rows.size) }
+  }
+
+  // The categories are those that were chosen, in that order, or else all of them.
+  claim if succeeds {
+    every choice in request.selection {
+      any axis in result {
+        is_as_chosen(headings.dimensions[axis.source], axis.kept, choice)
+      }
+    }
+  }
+
+  claim if succeeds {
+    every axis in result {
+      is_whole_unless_chosen(headings.dimensions[axis.source], axis.kept, request.selection)
+    }
+  }
+
   kept = kept_categories(headings, request.selection)
   sizes = headings.sizes()
   arrange(headings, request.layout).map(((source, side)) => {
@@ -18,6 +83,16 @@ pub fn make_plan(headings: Headings, request: Request) -> List<Axis> {
 
 // Returns each new dimension's index in the old table, and its side.
 fn arrange(headings: Headings, requested: Layout?) -> List<(Size, Side)> {
+  claim if succeeds {
+    every (source, _) in result { source < headings.dimensions.size }
+  }
+
+  claim if succeeds {
+    every source in 0..headings.dimensions.size {
+      any placed in result { placed.0 == source }
+    }
+  }
+
   dimensions = headings.dimensions
   layout =
     requested else return List.filled_by(dimensions.size, at => (Size(at), dimensions[at].side))
@@ -28,6 +103,9 @@ fn arrange(headings: Headings, requested: Layout?) -> List<(Size, Side)> {
 }
 
 fn invert(kept: [Size], old_size: Size) -> List<Size?> {
+  claim result.size == old_size
+  claim if are_distinct(kept, old_size) { is_inverse(kept, result) }
+
   var new_index = List<Size?>.filled(old_size, none)
   for at, category in kept { new_index[category] = at }
   new_index
@@ -35,6 +113,23 @@ fn invert(kept: [Size], old_size: Size) -> List<Size?> {
 
 // Returns the categories to keep for each of the old table's dimensions.
 fn kept_categories(headings: Headings, selection: [Choice]) -> List<List<Size>> {
+  claim if succeeds {
+    result.size == headings.dimensions.size
+      and every at, kept in result { are_distinct(kept, headings.dimensions[at].categories.size) }
+  }
+
+  claim if succeeds {
+    every choice in selection {
+      any at, kept in result { is_as_chosen(headings.dimensions[at], kept, choice) }
+    }
+  }
+
+  claim if succeeds {
+    every at, kept in result {
+      is_whole_unless_chosen(headings.dimensions[at], kept, selection)
+    }
+  }
+
   var kept = headings.dimensions.map(dimension => all_categories(dimension))
   indexes = headings.dimension_indexes()
   var is_chosen = List.filled(kept.size, false)
@@ -53,6 +148,9 @@ fn all_categories(dimension: Dimension) -> List<Size> {
 }
 
 fn find_categories(dimension: Dimension, labels: [Text]) -> List<Size> {
+  claim if succeeds { are_distinct(result, dimension.categories.size) }
+  claim if succeeds { result.map(index => dimension.categories[index]) == labels }
+
   if labels.is_empty() { fail BadRequest.nothing_chosen(dimension.name) }
   indexes = dimension.category_indexes()
   var found = List<Size>(), is_found = List.filled(dimension.categories.size, false)
@@ -69,6 +167,18 @@ fn find_categories(dimension: Dimension, labels: [Text]) -> List<Size> {
 // Returns the index of each of `names`, which have to name every dimension once. Leaving one out
 // would lose a label, or put several values in one cell.
 fn find_dimensions(headings: Headings, names: [Text]) -> List<Size> {
+  claim if succeeds {
+    every index in result { index < headings.dimensions.size }
+  }
+
+  claim if succeeds {
+    result.map(index => headings.dimensions[index].name) == names
+  }
+
+  claim if succeeds {
+    every index in 0..headings.dimensions.size { result.has(index) }
+  }
+
   indexes = headings.dimension_indexes()
   var found = List<Size>(), is_found = List.filled(headings.dimensions.size, false)
   for name in names {

@@ -11,6 +11,22 @@ pub data Values { count: Int, fill: Cell, entries: List<Entry> }
     every entry in entries { 0 <= entry.position < count },
     every i in 1..entries.size { entries[i - 1].position < entries[i].position }
 
+pub spec fn Values.at(self, position: Int) -> Cell {
+  match @entries.first_where(entry => entry.position == position) {
+    some(entry) => entry.cell
+    none => @fill
+  }
+}
+
+// A position has at most one entry.
+pub proof fn entries_are_cells(values: Values) {
+  claim every entry in values.entries { values.at(entry.position) == entry.cell }
+
+  prove every j in 0..values.entries.size {
+    every i in 0..j { values.entries[i].position < values.entries[j].position }
+  }
+}
+
 // Calls `visit` with the cell at every position, in order.
 pub fn Values.visit_all(self, visit: fn(Entry)) {
   var next = 0
