@@ -4,7 +4,7 @@ import ./broaden { broaden }
 import ./cell { Cell }
 import ./grid { is_cell, product, run_index }
 import ./headings { Dimension, Headings }
-import ./notes { Note, Place }
+import ./notes { Note, Place, fits, has_note, is_in, is_in_any, notes_fit }
 import ./plan { Axis, is_plan }
 import ./tables { Table }
 import ./values { Entry, Values, entries_are_cells }
@@ -19,13 +19,13 @@ pub spec fn moves_to(before: [Size], after: [Size], old_sizes: [Size], axes: [Ax
 }
 
 pub fn rearrange(source: Table, axes: [Axis]) -> Table {
-  spec old_sizes = source.headings.sizes()
-  proved require is_plan(axes, old_sizes)
+  proved require is_plan(axes, source.headings.sizes())
+  proved require notes_fit(source.notes, source.headings.sizes())
 
   // A cell has the same label in each dimension as it had before, and the same text.
   claim result.headings.dimensions.size == axes.size
   claim every before: [Size], after: [Size] {
-    if moves_to(before, after, old_sizes, axes) {
+    if moves_to(before, after, source.headings.sizes(), axes) {
       every at, axis in axes {
         source.headings.label(before, axis.source) is some(label)
           and result.headings.label(after, at) == label
@@ -34,13 +34,23 @@ pub fn rearrange(source: Table, axes: [Axis]) -> Table {
   }
 
   claim every before: [Size], after: [Size] {
-    if moves_to(before, after, old_sizes, axes) { result.cell(after) == source.cell(before) }
+    if moves_to(before, after, source.headings.sizes(), axes) {
+      result.cell(after) == source.cell(before)
+    }
   }
 
+  // A cell has each footnote that it had before, and no other.
+  claim every before: [Size], after: [Size], text: Text {
+    if moves_to(before, after, source.headings.sizes(), axes) {
+      has_note(after, text, result.notes) == has_note(before, text, source.notes)
+    }
+  }
+
+  old_sizes = source.headings.sizes()
   Table {
     headings: move_headings(source.headings, axes),
-    notes: source.notes.filter_map(note => move_note(note, axes)),
-    values: move_values(source.values, source.headings.sizes(), axes),
+    notes: move_notes(source.notes, old_sizes, axes),
+    values: move_values(source.values, old_sizes, axes),
   }
 }
 
@@ -133,20 +143,64 @@ fn move_cell(before: [Size], axes: [Axis], edit after: [Size]) -> Bool {
   true
 }
 
-// Returns none if the footnote covers no selected cell.
-fn move_note(note: Note, axes: [Axis]) -> Note? {
-  places = note.places.filter_map(place => move_place(place, axes))
-  if places.is_empty() {
-    none
-  } else {
-    Note { text: note.text, places: broaden(places, new_sizes(axes)) }
+fn move_notes(notes: [Note], old_sizes: [Size], axes: [Axis]) -> List<Note> {
+  proved require is_plan(axes, old_sizes), notes_fit(notes, old_sizes)
+  claim cover_alike(notes, result, old_sizes, axes)
+
+  var moved = List<Note>()
+  for done, note in notes {
+    invariant cover_alike(notes[..done], moved, old_sizes, axes)
+
+    if move_note(note, old_sizes, axes) is some(new_note) { moved.push(new_note) }
+  }
+
+  moved
+}
+
+spec fn cover_alike(old_notes: [Note], new_notes: [Note], old_sizes: [Size], axes: [Axis]) -> Bool {
+  every before: [Size], after: [Size], text: Text {
+    if moves_to(before, after, old_sizes, axes) {
+      has_note(after, text, new_notes) == has_note(before, text, old_notes)
+    }
   }
 }
 
+// Returns none if the footnote covers no selected cell.
+fn move_note(note: Note, old_sizes: [Size], axes: [Axis]) -> Note? {
+  proved require is_plan(axes, old_sizes), every place in note.places { fits(place, old_sizes) }
+  claim if result is some(moved) { moved.text == note.text }
+  claim every before: [Size], after: [Size] {
+    if moves_to(before, after, old_sizes, axes) {
+      is_in_any(before, note.places) == (result is some(moved) and is_in_any(after, moved.places))
+    }
+  }
+
+  places = note.places.filter_map(place => move_place(place, old_sizes, axes))
+  if places.is_empty() { return none }
+  Note { text: note.text, places: broaden(places, new_sizes(axes)) }
+}
+
 // Returns none if the place has no selected cell.
-fn move_place(place: Place, axes: [Axis]) -> Place? {
+fn move_place(place: Place, old_sizes: [Size], axes: [Axis]) -> Place? {
+  require place.size == old_sizes.size
+  proved require is_plan(axes, old_sizes), fits(place, old_sizes)
+  claim if result is some(moved) { fits(moved, new_sizes(axes)) }
+  claim every before: [Size], after: [Size] {
+    if moves_to(before, after, old_sizes, axes) {
+      is_in(before, place) == (result is some(moved) and is_in(after, moved))
+    }
+  }
+
   var moved = Place()
-  for axis in axes {
+  for done, axis in axes {
+    invariant moved.size == done
+    invariant every at in 0..done {
+      match place[axes[at].source] {
+        some(category) => moved[at] is not none and moved[at] == axes[at].new_index[category]
+        none => moved[at] is none
+      }
+    }
+
     match place[axis.source] {
       some(category) => moved.push(try axis.new_index[category])
       none => moved.push(none)

@@ -2,12 +2,14 @@
 
 import ./cell { Cell }
 import ./headings { Dimension, Headings, Side }
-import ./notes { Note, Place, whole_table }
+import ./notes { Note, Place, fits, notes_fit, whole_table }
 import ./scanner { Scanner }
 import ./tables { Table }
 import ./values { Entry, Values }
 
 pub fn read_table(text: Str) -> Table {
+  claim if succeeds { notes_fit(result.notes, result.headings.sizes()) }
+
   var input = Scanner.new(text)
   (headings, cell_count) = read_headings(edit input)
   notes = read_notes(edit input, headings)
@@ -60,14 +62,22 @@ fn read_categories(edit input: Scanner) -> List<Text> {
 
 // Footnotes that have the same text are one footnote, since nobody could tell them apart.
 fn read_notes(edit input: Scanner, headings: Headings) -> List<Note> {
+  claim if succeeds { notes_fit(result, headings.sizes()) }
+
   dimensions = headings.dimension_indexes()
   categories = headings.dimensions.map(dimension => dimension.category_indexes())
   var places_by_text = Map<Text, List<Place>>()
   while input.accept("note") {
+    invariant every _, places in places_by_text {
+      every place in places { fits(place, headings.sizes()) }
+    }
+
     text = input.label()
     input.end_line()
     var places = List<Place>()
     while input.accept("on") {
+      invariant every place in places { fits(place, headings.sizes()) }
+
       places.push(read_place(edit input, dimensions, categories))
       input.end_line()
     }
@@ -85,6 +95,14 @@ fn read_place(
   dimensions: Map<Text, Size>,
   categories: [Map<Text, Size>],
 ) -> Place {
+  claim if succeeds {
+    result.size == categories.size and every at, named in result {
+      if named is some(index) {
+        any _, known in categories[at] { known == index }
+      }
+    }
+  }
+
   var place = whole_table(categories.size)
   loop {
     name = input.label()
