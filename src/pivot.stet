@@ -22,8 +22,11 @@ pub fn rearrange(source: Table, axes: [Axis]) -> Table {
   proved require is_plan(axes, source.headings.sizes())
   proved require notes_fit(source.notes, source.headings.sizes())
 
+  // The new table has the plan's shape.
+  claim result.headings.sizes() == new_sizes(axes)
+  claim every at, axis in axes { result.headings.dimensions[at].side == axis.side }
+
   // A cell has the same label in each dimension as it had before, and the same text.
-  claim result.headings.dimensions.size == axes.size
   claim every before: [Size], after: [Size] {
     if moves_to(before, after, source.headings.sizes(), axes) {
       every at, axis in axes {

@@ -53,7 +53,17 @@ spec fn are_distinct(indexes: [Size], limit: Int) -> Bool {
 pub fn make_plan(headings: Headings, request: Request) -> List<Axis> {
   claim if succeeds { is_plan(result, headings.sizes()) }
 
-  // The dimensions are those of the layout, in its order.
+  // Each dimension comes once, where the layout puts it, or else where it was.
+  claim if succeeds {
+    are_distinct(result.map(axis => axis.source), headings.dimensions.size)
+  }
+
+  claim if succeeds and request.layout is none {
+    every at, axis in result {
+      axis.source == at and axis.side == headings.dimensions[at].side
+    }
+  }
+
   claim if succeeds and request.layout is some(layout) {
     result.map(axis => headings.dimensions[axis.source].name) == layout.rows + layout.columns
       and every at, axis in result { (axis.side is :row) == (at < layout.rows.size) }
@@ -76,30 +86,26 @@ pub fn make_plan(headings: Headings, request: Request) -> List<Axis> {
 
   kept = kept_categories(headings, request.selection)
   sizes = headings.sizes()
-  arrange(headings, request.layout).map(((source, side)) => {
+  sources = match request.layout {
+    some(layout) => find_dimensions(headings, layout.rows + layout.columns)
+    none => indexes_below(sizes.size)
+  }
+
+  List.filled_by(sources.size, at => {
+    source = sources[at]
+    side = match request.layout {
+      some(layout) => if at < layout.rows.size { Side.row } else { Side.column }
+      none => headings.dimensions[source].side
+    }
+
     Axis { source, side, kept: kept[source], new_index: invert(kept[source], sizes[source]) }
   })
 }
 
-// Returns each new dimension's index in the old table, and its side.
-fn arrange(headings: Headings, requested: Layout?) -> List<(Size, Side)> {
-  claim if succeeds {
-    every (source, _) in result { source < headings.dimensions.size }
-  }
+fn indexes_below(limit: Size) -> List<Size> {
+  claim result.size == limit and every at in 0..limit { result[at] == at }
 
-  claim if succeeds {
-    every source in 0..headings.dimensions.size {
-      any placed in result { placed.0 == source }
-    }
-  }
-
-  dimensions = headings.dimensions
-  layout =
-    requested else return List.filled_by(dimensions.size, at => (Size(at), dimensions[at].side))
-  sources = find_dimensions(headings, layout.rows + layout.columns)
-  List.filled_by(sources.size, at => {
-    (sources[at], if at < layout.rows.size { Side.row } else { Side.column })
-  })
+  List.filled_by(limit, index => Size(index))
 }
 
 fn invert(kept: [Size], old_size: Size) -> List<Size?> {
@@ -130,7 +136,7 @@ fn kept_categories(headings: Headings, selection: [Choice]) -> List<List<Size>> 
     }
   }
 
-  var kept = headings.dimensions.map(dimension => all_categories(dimension))
+  var kept = headings.dimensions.map(dimension => indexes_below(dimension.categories.size))
   indexes = headings.dimension_indexes()
   var is_chosen = List.filled(kept.size, false)
   for choice in selection {
@@ -141,10 +147,6 @@ fn kept_categories(headings: Headings, selection: [Choice]) -> List<List<Size>> 
   }
 
   kept
-}
-
-fn all_categories(dimension: Dimension) -> List<Size> {
-  List.filled_by(dimension.categories.size, index => Size(index))
 }
 
 fn find_categories(dimension: Dimension, labels: [Text]) -> List<Size> {
@@ -167,9 +169,7 @@ fn find_categories(dimension: Dimension, labels: [Text]) -> List<Size> {
 // Returns the index of each of `names`, which have to name every dimension once. Leaving one out
 // would lose a label, or put several values in one cell.
 fn find_dimensions(headings: Headings, names: [Text]) -> List<Size> {
-  claim if succeeds {
-    every index in result { index < headings.dimensions.size }
-  }
+  claim if succeeds { are_distinct(result, headings.dimensions.size) }
 
   claim if succeeds {
     result.map(index => headings.dimensions[index].name) == names
