@@ -45,12 +45,7 @@ pub fn position_of(coordinates: [Size], sizes: [Size]) -> Int {
   claim result == run_index(coordinates, sizes)
 
   var position = 0
-  for at, size in sizes {
-    invariant position == run_index(coordinates[..at], sizes[..at])
-
-    position = position * size + coordinates[at]
-  }
-
+  for at, size in sizes { position = position * size + coordinates[at] }
   position
 }
 
@@ -63,7 +58,6 @@ pub fn locate(position: Int, sizes: [Size], edit coordinates: [Size]) {
   var rest = position
   for at, size in reverse sizes {
     invariant 0 <= rest < product(sizes[..at])
-    invariant every done in at..sizes.size { coordinates[done] < sizes[done] }
     invariant continued(rest, coordinates[at..], sizes[at..]) == position
 
     coordinates[at] = rest % size

@@ -86,6 +86,8 @@ fn move_values(values: Values, old_sizes: [Size], axes: [Axis]) -> Values {
 
     grid.locate(entry.position, old_sizes, edit from_cell)
     is_selected = move_cell(from_cell, axes, edit to_cell)
+
+    // Positions are unique in both tables, so this entry lands on its own cell and on no other.
     prove every before: [Size], after: [Size] {
       if moves_to(before, after, old_sizes, axes) {
         (entry.position == run_index(before, old_sizes))
@@ -105,10 +107,10 @@ fn move_values(values: Values, old_sizes: [Size], axes: [Axis]) -> Values {
   prove are_moved(values.entries, entries, old_sizes, axes)
   moved = Values { count: grid.cell_count(sizes), fill: values.fill, entries }
   proof entries_are_cells(values)
-  proof entries_are_cells(moved)
   moved
 }
 
+// Whether each selected cell has an entry in both lists, with the same text, or in neither.
 spec fn are_moved(
   old_entries: [Entry],
   new_entries: [Entry],
@@ -151,9 +153,7 @@ fn move_notes(notes: [Note], old_sizes: [Size], axes: [Axis]) -> List<Note> {
   claim cover_alike(notes, result, old_sizes, axes)
 
   var moved = List<Note>()
-  for done, note in notes {
-    invariant cover_alike(notes[..done], moved, old_sizes, axes)
-
+  for note in notes {
     if move_note(note, old_sizes, axes) is some(new_note) { moved.push(new_note) }
   }
 

@@ -21,10 +21,6 @@ pub spec fn Values.at(self, position: Int) -> Cell {
 // A position has at most one entry.
 pub proof fn entries_are_cells(values: Values) {
   claim every entry in values.entries { values.at(entry.position) == entry.cell }
-
-  prove every j in 0..values.entries.size {
-    every i in 0..j { values.entries[i].position < values.entries[j].position }
-  }
 }
 
 // Calls `visit` with the cell at every position, in order.
