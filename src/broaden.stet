@@ -108,7 +108,10 @@ fn Coverage.new(places: [Place], sizes: [Size]) -> Coverage {
   }
 
   // Splitting first along the dimensions of the broadest places ends the search soonest.
-  complete.sort_by(at => patterns.find_where(pattern => pattern[at]) else patterns.size)
+  complete.sort_by(at => {
+    patterns.find_where(pattern => pattern[at]) else panic("some place names a complete dimension")
+  })
+
   Coverage { sizes, places: Set.of(places), patterns, complete }
 }
 

@@ -78,6 +78,7 @@ test cells_of {
   "sparse 55c\n1=0\nend"       => "c 0 c"
   "sparse ..\nend"             => ".. .. .."
   "1 2 3\nend"                 => "line 3: expected `dense` or `sparse`"
+  "dense\n1 2 3"               => "line 4: the text stops before `end`"
   "dense\n1 2\nend"            => "line 5: there are fewer values than the dimensions call for"
   "dense\n1 2 3 c\nend"        => "line 4: there are more values than the dimensions call for"
   "dense\n1 2 3\nend\n4"       => "line 6: expected nothing after `end`"
