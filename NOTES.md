@@ -18,3 +18,19 @@
 5. A footnote is attached at the broadest level where it still applies.
 6. A table is written in dense or sparse form, whichever is shorter.
 7. A table whose values don't fit its dimensions, or that was cut short, is refused.
+
+## Other rules
+- Names and labels match byte for byte. A dimension needs at least one category, and no name or
+  category may be repeated, in a table or in a request. An empty choice is refused.
+- A dimension stays in the table even if only one of its categories is selected. Nothing is summed.
+- A table may have up to 2^63 - 1 cells, so that positions can be numbered. With no dimensions it
+  has one.
+- An unknown status mark is refused, since it might be someone else's mark for a secret. So are
+  exponents and decimal commas.
+- A confidential cell keeps its other marks, and doesn't show whether it was zero or missing.
+- Footnotes with the same text are one footnote. One that covers no selected cell is left out.
+- "Broadest" means that no `on` line could do without one of its labels, and none is inside
+  another. Two lines may overlap.
+- "Shorter" counts bytes. The sparse form leaves out whichever cell saves the most, and a tie goes
+  to the dense form. Cells count as the same only if they're spelled the same, so `0` isn't `0.0`.
+- A byte order mark, CR LF, indents and blank lines are accepted. Lines are written with LF.

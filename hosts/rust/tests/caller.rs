@@ -63,6 +63,8 @@ fn the_command_prints_a_pivoted_slice() {
 row "Year": "2022" "2021"
 column "Region": "North"
 column "Age": "0-64" "65+"
+note "Boundary changed."
+  on "Year"="2022"
 dense
 103p c
 102.50 ..
