@@ -9,19 +9,50 @@ const status_marks = ascii_set("bcefpru")
 const digits = ascii_set("0123456789")
 
 pub type Cell { pub readonly text: Str }
+  claim is_value(@text)
+
   // A confidential cell holds no digit.
   claim if @text.bytes.has('c') {
     every byte in @text.bytes { byte is 'a'..='z' }
   }
 
+// Whether `word` is a figure and then any marks. Only a confidential cell may lack its figure.
+pub spec fn is_value(word: [u8]) -> Bool {
+  any size in 0..=word.size {
+    (every mark in word[size..] { is_mark(mark) })
+      and if size == 0 { word.has('c') } else { word[..size] == ".." or is_decimal(word[..size]) }
+  }
+}
+
+// What may be written for a stored word: all of it, or only its marks if it's confidential.
+pub spec fn published(word: [u8]) -> [u8] {
+  if word.has('c') { word.filter(is_mark) } else { word }
+}
+
+spec fn is_mark(byte: u8) -> Bool { byte is 'b' | 'c' | 'e' | 'f' | 'p' | 'r' | 'u' }
+
+spec fn is_decimal(figure: [u8]) -> Bool {
+  unsigned = if figure.first() is some('-' | '+') { figure[1..] } else { figure }
+  is_whole(unsigned) or any point in 0..unsigned.size {
+    is_whole(unsigned[..point]) and unsigned[point] == '.' and is_whole(unsigned[point + 1..])
+  }
+}
+
+spec fn is_whole(figure: [u8]) -> Bool {
+  figure.size > 0 and every byte in figure { byte is '0'..='9' }
+}
+
 pub fn Cell.missing() -> Cell { Cell { text: ".." } }
 
 // Reads a word such as `12.50`, `0`, `7p`, `..` (missing), or `1234c` or `c` (confidential).
 pub fn Cell.parse(word: Str) -> Cell? {
-  // A cell is confidential exactly if it was marked so, and any other is kept byte for byte.
-  claim if result is some(cell) {
-    if word.bytes.has('c') { cell.text.bytes.has('c') } else { cell.text == word }
-  }
+  claim (result is not none) == is_value(word)
+
+  // A confidential cell keeps exactly its marks, in order, and any other is kept byte for byte.
+  claim if result is some(cell) { cell.text == published(word) }
+
+  // A cell is confidential exactly if it was marked so.
+  claim if result is some(cell) { cell.text.bytes.has('c') == word.bytes.has('c') }
 
   figure = word.trim_end_chars(status_marks)
   marks = word[figure.size..]
@@ -34,6 +65,8 @@ pub fn Cell.parse(word: Str) -> Cell? {
 }
 
 fn is_number(text: Str) -> Bool {
+  claim result == is_decimal(text)
+
   unsigned = if text.get(0) is some('-' | '+') { text[1..] } else { text }
   match unsigned.cut('.') {
     (whole, some(fraction)) => is_digits(whole) and is_digits(fraction)
