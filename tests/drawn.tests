@@ -1,0 +1,171 @@
+// Draws random tables and requests, and spells a table in any of the ways that the format allows.
+
+import random { Rng }
+import /src/headings { Dimension, Headings }
+import /src/request { Choice, Layout, Request }
+import ./plain { Labels, PlainTable, all_cells }
+
+// Titles, names, categories and footnotes all come from here, so they are often the same as one
+// another, or as the format's own words and signs.
+const awkward_labels: List<Text> = [
+  "a",
+  "A",
+  "a ",
+  " a",
+  "",
+  " ",
+  "\t",
+  "a\rb",
+  "Åland",
+  "\u{feff}",
+  `"`,
+  `""`,
+  `a"b`,
+  `"a"`,
+  `" "`,
+  `": "`,
+  `"="`,
+  ":",
+  "=",
+  "\\",
+  "on",
+  "note",
+  "dense",
+  "sparse 0",
+  "end",
+  "..",
+  "1c",
+  "0=1",
+]
+
+// The digits of every secret but a zero. Nothing else that is drawn has these.
+pub const secret = "777777"
+
+const samples: List<Text> = [
+  "0",
+  "0.00",
+  "-0",
+  "+5",
+  "..",
+  "..b",
+  "12.50p",
+  "1ube",
+  "c",
+  "0c",
+  "..c",
+  "{secret}c",
+  "-{secret}.5pc",
+  "{secret}rcbr",
+]
+
+fn one_of(choices: [Text], edit rng: Rng) -> Text { choices[rng.below(choices.size)] }
+
+// Returns `count` of `choices`, in any order.
+fn some_of(choices: [Text], count: Int, edit rng: Rng) -> List<Text> {
+  var shuffled = copy choices
+  rng.shuffle(edit shuffled)
+  shuffled[..count]
+}
+
+// A table has up to five dimensions, or none.
+pub fn random_table(edit rng: Rng) -> PlainTable {
+  names = some_of(awkward_labels, rng.below(6), edit rng)
+  row_count = rng.below(names.size + 1)
+  dimensions = List.filled_by(names.size, at => Dimension {
+    name: names[at],
+    side: if at < row_count { :row } else { :column },
+    categories: some_of(awkward_labels, 1 + rng.below(if at < 3 { 4 } else { 2 }), edit rng),
+  })
+
+  headings = Headings { title: one_of(awkward_labels, edit rng), dimensions }
+  notes = some_of(awkward_labels, 3, edit rng)
+  places = List.filled_by(rng.below(12), _ => {
+    (one_of(notes, edit rng), random_place(dimensions, edit rng))
+  })
+
+  PlainTable { headings, places, words: random_words(all_cells(headings).size, edit rng) }
+}
+
+fn random_place(dimensions: [Dimension], edit rng: Rng) -> Labels {
+  dimensions
+    .filter(_ => rng.below(4) > 0)
+    .map(dimension => (dimension.name, one_of(dimension.categories, edit rng)))
+    .sorted()
+}
+
+// One word is common, so that the sparse form often wins, and some words occur only once.
+fn random_words(count: Size, edit rng: Rng) -> List<Text> {
+  common = one_of(samples, edit rng)
+  rarity = 1 + rng.below(8)
+  List.filled_by(count, position => {
+    if rng.below(rarity) > 0 { return common }
+    if rng.below(5) == 0 { "{position}.50p" } else { one_of(samples, edit rng) }
+  })
+}
+
+pub fn random_request(headings: Headings, edit rng: Rng) -> Request {
+  var selection = headings.dimensions.filter(_ => rng.below(3) > 0).map(dimension => Choice {
+    dimension: dimension.name,
+    categories: some_of(dimension.categories, 1 + rng.below(dimension.categories.size), edit rng),
+  })
+
+  rng.shuffle(edit selection)
+  if rng.below(4) == 0 { return Request { selection } }
+  names = some_of(headings.dimensions.map(one => one.name), headings.dimensions.size, edit rng)
+  row_count = rng.below(names.size + 1)
+  Request { selection, layout: Layout { rows: names[..row_count], columns: names[row_count..] } }
+}
+
+pub fn spelled(plain: PlainTable, edit rng: Rng) -> Text {
+  var text = one_of(["", "\u{feff}"], edit rng) + one_of(["", " ", "\r\n"], edit rng)
+  text.add(line("table", [quoted(plain.headings.title)], edit rng))
+  for dimension in plain.headings.dimensions {
+    named = quoted(dimension.name) + sign(":", edit rng) + quoted(dimension.categories[0])
+    text.add(line(dimension.side.name, [named] + dimension.categories[1..].map(quoted), edit rng))
+  }
+
+  add_notes(edit text, plain.places, edit rng)
+  for word in value_words(plain.words, edit rng) {
+    text.add(word + one_of([" ", " ", "\t ", "\n", "\r\n", " \n\n "], edit rng))
+  }
+
+  text + one_of(["end", "end\n", "end \r\n\n"], edit rng)
+}
+
+// A footnote's next place may go under the same `note` line, or under a new one.
+fn add_notes(edit text: Text, places: [(Text, Labels)], edit rng: Rng) {
+  var open_note: Text? = none
+  for (note, place) in places {
+    if place.is_empty() or open_note != note or rng.below(3) == 0 {
+      text.add(line("note", [quoted(note)], edit rng))
+    }
+
+    open_note = if place.is_empty() { none } else { note }
+    var pairs = place.map(label => quoted(label.0) + sign("=", edit rng) + quoted(label.1))
+    rng.shuffle(edit pairs)
+    if not place.is_empty() { text.add(line("on", pairs, edit rng)) }
+  }
+}
+
+// The sparse form may have any fill, and may list a cell that is the same as it.
+fn value_words(words: [Text], edit rng: Rng) -> List<Text> {
+  if rng.below(2) == 0 { return ["dense"] + words }
+  fill = one_of(if rng.below(2) == 0 { words } else { samples }, edit rng)
+  var listed: List<Text> = ["sparse", fill]
+  for position, word in words {
+    if word != fill or rng.below(8) == 0 { listed.push("{position}={word}") }
+  }
+
+  listed
+}
+
+fn line(keyword: Str, parts: [Text], edit rng: Rng) -> Text {
+  spaced = parts.map(part => one_of([" ", " ", "\t", "  "], edit rng) + part)
+  keyword + spaced.join("") + one_of(["\n", "\n", "\r\n", " \n\r\n", "\n\t "], edit rng)
+}
+
+fn sign(text: Str, edit rng: Rng) -> Text {
+  one_of(["", " "], edit rng) + text + one_of(["", " "], edit rng)
+}
+
+fn quoted(label: Text) -> Text { `"` + label.split('"').list().join(`""`) + `"` }

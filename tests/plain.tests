@@ -1,0 +1,127 @@
+// A plain model of the format and of `extract`, written from README.md and NOTES.md. It calls
+// nothing of the library's.
+
+import /src/headings { Dimension, Headings, Side }
+import /src/request { Request }
+
+// Pairs of a dimension's name and a category, in sorted order.
+pub type Labels = List<(Text, Text)>
+
+// `places` has a footnote's text beside each place that it's on, and `words` has every cell.
+pub data PlainTable { headings: Headings, places: List<(Text, Labels)>, words: List<Text> }
+
+pub data Facts { word: Text, notes: List<Text> }
+
+// Returns each cell's labels, with the last dimension changing fastest.
+pub fn all_cells(headings: Headings) -> List<Labels> {
+  var all: List<Labels> = [[]]
+  for dimension in headings.dimensions {
+    all = all.flat_map(start => dimension.categories.map(one => start + [(dimension.name, one)]))
+  }
+
+  all.map(labels => labels.sorted())
+}
+
+pub fn is_within(narrow: Labels, wide: Labels) -> Bool { wide.all(label => narrow.has(label)) }
+
+pub fn facts_of(plain: PlainTable) -> Map<Labels, Facts> {
+  var facts = Map<Labels, Facts>()
+  for position, labels in all_cells(plain.headings) {
+    notes = plain.places.filter(place => is_within(labels, place.1)).map(place => place.0)
+    facts[labels] = Facts { word: plain.words[position], notes: Set.of(notes).keys().sorted() }
+  }
+
+  facts
+}
+
+// Returns the headings and the cells that `extract` has to write.
+pub fn plain_extract(plain: PlainTable, request: Request) -> (Headings, Map<Labels, Facts>) {
+  var dimensions = copy plain.headings.dimensions
+  for choice in request.selection {
+    at = dimensions.find_where(one => one.name == choice.dimension) else panic("no such dimension")
+    dimensions[at].categories = choice.categories
+  }
+
+  if request.layout is some(layout) {
+    dimensions = (layout.rows + layout.columns).map(name => {
+      dimension = dimensions.first_where(one => one.name == name) else panic("no such dimension")
+      Dimension { ..dimension, side: if layout.rows.has(name) { :row } else { :column } }
+    })
+  }
+
+  headings = Headings { title: plain.headings.title, dimensions }
+  stored = facts_of(plain)
+  cells = Map.of(all_cells(headings), labels => {
+    facts = stored.get(labels) else panic("no such cell")
+    (labels, Facts { ..facts, word: without_secret(facts.word) })
+  })
+
+  (headings, cells)
+}
+
+fn without_secret(word: Str) -> Text {
+  if word.has('c') { word.trim_start_chars(ascii_set("+-.0123456789")) } else { word }
+}
+
+// Reads a sound table.
+pub fn read_plain(text: Str) -> PlainTable {
+  lines = text.trim_prefix("\u{feff}").split('\n').filter(line => not words_in(line).is_empty())
+  start = lines.find_where(line => words_in(line)[0] is "dense" | "sparse") else panic("no values")
+  var title = "", dimensions = List<Dimension>(), places = List<(Text, Labels)>(), note = ""
+  for at, line in lines[..start] {
+    keyword = words_in(line)[0]
+    labels = labels_in(line)
+    match keyword {
+      "table" => title = labels[0]
+      "row" | "column" => {
+        side: Side = if keyword == "row" { :row } else { :column }
+        dimensions.push(Dimension { name: labels[0], side, categories: labels[1..] })
+      }
+      "note" => {
+        note = labels[0]
+        if words_in(lines[at + 1])[0] != "on" { places.push((note, [])) }
+      }
+      else => places.push((note, labels.chunks(2).map(pair => (pair[0], pair[1])).sorted()))
+    }
+  }
+
+  headings = Headings { title, dimensions }
+  words = read_words(lines[start..].flat_map(words_in), all_cells(headings).size)
+  PlainTable { headings, places, words }
+}
+
+fn read_words(words: [Text], count: Size) -> List<Text> {
+  expect words.last() == "end"
+  listed = words[1..words.size - 1]
+  if words[0] == "dense" {
+    expect listed.size == count
+    return listed
+  }
+
+  var cells = List.filled(count, listed[0])
+  for entry in listed[1..] {
+    parts = entry.split('=').list()
+    cells[parts[0].to_int() else panic("no position")] = parts[1]
+  }
+
+  cells
+}
+
+fn words_in(line: Str) -> List<Text> {
+  line.replace("\t", " ").replace("\r", " ").split(' ').filter(word => word != "").map(w => "{w}")
+}
+
+// Every other piece between quotes is inside a label. Two with nothing between them are one label.
+fn labels_in(line: Str) -> List<Text> {
+  pieces = line.split('"').list()
+  var labels = List<Text>()
+  for at in 1..pieces.size by 2 {
+    if at > 1 and pieces[at - 1] == "" {
+      labels[labels.size - 1].add(`"` + pieces[at])
+    } else {
+      labels.push(pieces[at])
+    }
+  }
+
+  labels
+}
