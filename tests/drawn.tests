@@ -116,6 +116,41 @@ pub fn random_request(headings: Headings, edit rng: Rng) -> Request {
   Request { selection, layout: Layout { rows: names[..row_count], columns: names[row_count..] } }
 }
 
+// Returns a request with one slip in it, which may happen to leave it sound.
+pub fn spoiled(take request: Request, edit rng: Rng) -> Request {
+  var selection = request.selection, layout = request.layout
+  match rng.below(6) {
+    0 => selection.push(Choice {
+      dimension: one_of(awkward_labels, edit rng),
+      categories: some_of(awkward_labels, 1, edit rng),
+    })
+    1 => if rng.choice(selection) is some(choice) { selection.push(choice) }
+    2 | 3 => if edit selection.last() is some(choice) { spoil(edit choice.categories, edit rng) }
+    else => {
+      var named = layout else Layout { rows: [], columns: [] }
+      if rng.below(2) == 0 {
+        spoil(edit named.rows, edit rng, named.columns)
+      } else {
+        spoil(edit named.columns, edit rng, named.rows)
+      }
+
+      layout = named
+    }
+  }
+
+  Request { selection, layout }
+}
+
+// Drops a label, repeats one of these or of `others`, or adds one that may be unknown.
+fn spoil(edit labels: List<Text>, edit rng: Rng, others: [Text] = []) {
+  added = if rng.below(2) == 0 { rng.choice(labels + others) } else { rng.choice(awkward_labels) }
+  if rng.below(3) > 0 and added is some(label) {
+    labels.insert(rng.below(labels.size + 1), label)
+  } else {
+    _ = labels.pop()
+  }
+}
+
 pub fn spelled(plain: PlainTable, edit rng: Rng) -> Text {
   var text = one_of(["", "\u{feff}"], edit rng) + one_of(["", " ", "\r\n"], edit rng)
   text.add(line("table", [quoted(plain.headings.title)], edit rng))

@@ -2,7 +2,7 @@
 // nothing of the library's.
 
 import /src/headings { Dimension, Headings, Side }
-import /src/request { Request }
+import /src/request { BadRequest, Request }
 
 // Pairs of a dimension's name and a category, in sorted order.
 pub type Labels = List<(Text, Text)>
@@ -34,7 +34,42 @@ pub fn facts_of(plain: PlainTable) -> Map<Labels, Facts> {
   facts
 }
 
-// Returns the headings and the cells that `extract` has to write.
+// Returns each reason to refuse a request.
+pub fn objections(headings: Headings, request: Request) -> List<BadRequest> {
+  var found = List<BadRequest>()
+  for choice in request.selection {
+    name = choice.dimension
+    known = headings.dimensions.first_where(one => one.name == name)
+    if known is none { found.push(:unknown_dimension(name)) }
+    if request.selection.count(other => other.dimension == name) > 1 {
+      found.push(:dimension_chosen_twice(name))
+    }
+
+    if choice.categories.is_empty() { found.push(:nothing_chosen(name)) }
+    for label in choice.categories {
+      if known is some(dimension) and not dimension.categories.has(label) {
+        found.push(:unknown_category(name, label))
+      }
+
+      if choice.categories.count(other => other == label) > 1 {
+        found.push(:category_chosen_twice(name, label))
+      }
+    }
+  }
+
+  layout = request.layout else return found
+  names = headings.dimensions.map(dimension => dimension.name)
+  placed = layout.rows + layout.columns
+  for name in names + placed {
+    if not names.has(name) { found.push(:unknown_dimension(name)) }
+    if not placed.has(name) { found.push(:not_placed(name)) }
+    if placed.count(other => other == name) > 1 { found.push(:placed_twice(name)) }
+  }
+
+  found
+}
+
+// Returns the headings and the cells that `extract` has to write, for a request that is sound.
 pub fn plain_extract(plain: PlainTable, request: Request) -> (Headings, Map<Labels, Facts>) {
   var dimensions = copy plain.headings.dimensions
   for choice in request.selection {
