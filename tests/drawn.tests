@@ -204,3 +204,23 @@ fn sign(text: Str, edit rng: Rng) -> Text {
 }
 
 fn quoted(label: Text) -> Text { `"` + label.split('"').list().join(`""`) + `"` }
+
+// What damage may put in a text.
+pub const strays: List<Text> = ["", " ", "\n", "\r", `"`, ":", "=", ".", "-", "0", "c", "x", "é"]
+
+// Returns the text with a character or a stretch replaced, or with a line repeated or moved. What
+// is done depends on where the lines and characters are, and not on what they are.
+pub fn damaged(text: Str, edit rng: Rng) -> Text {
+  if rng.below(4) == 0 {
+    var lines = text.split('\n').list()
+    at = rng.below(lines.size)
+    moved = if rng.below(2) == 0 { lines[at] } else { lines.remove(at) }
+    lines.insert(rng.below(lines.size + 1), moved)
+    return lines.join("\n")
+  }
+
+  count = text.char_count()
+  start = rng.below(count + 1)
+  end = min(start + rng.below(if rng.below(4) == 0 { 40 } else { 2 }), count)
+  text.first_chars(start) + one_of(strays, edit rng) + text[text.first_chars(end).size..]
+}

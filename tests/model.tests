@@ -1,10 +1,16 @@
 // Compares the library with the model in plain.tests, on random tables and requests.
 
-import random
+import random { Rng }
 import /cube { describe, extract }
+import /src/faults { BadTable }
 import /src/request { BadRequest, Request }
-import ./drawn { random_request, random_table, secret, spelled, spoiled }
-import ./plain { facts_of, objections, plain_extract, read_plain }
+import ./drawn { damaged, random_request, random_table, secret, spelled, spoiled, strays }
+import ./plain { PlainTable, facts_of, objections, plain_extract, read_plain }
+
+fn expect_extract(written: Str, stored: PlainTable, request: Request) {
+  published = read_plain(written) else panic("not a sound table: {written}")
+  expect (published.headings, facts_of(published)) == plain_extract(stored, request)
+}
 
 test "every selected cell keeps its value, marks, labels and footnotes" (seed: u64) {
   var rng = random.new(seed)
@@ -15,8 +21,7 @@ test "every selected cell keeps its value, marks, labels and footnotes" (seed: u
 
   request = random_request(stored.headings, edit rng)
   written = extract(text, request)
-  published = read_plain(written)
-  expect (published.headings, facts_of(published)) == plain_extract(stored, request)
+  expect_extract(written, stored, request)
 
   // Other secrets give the same text, and the library reads its own text back unchanged.
   expect extract(text.replace(secret, "123456789"), request) == written
@@ -36,7 +41,58 @@ test "a request is refused exactly if it doesn't fit the table, and for a true r
     }
 
     expect reasons == []
-    published = read_plain(written)
-    expect (published.headings, facts_of(published)) == plain_extract(stored, request)
+    expect_extract(written, stored, request)
+  }
+}
+
+// `twin` is the same text with other secrets. A refusal has to be the same for both.
+fn expect_model_verdict(text: Str, twin: Str, edit rng: Rng) {
+  if read_plain(text) is some(stored) {
+    request = random_request(stored.headings, edit rng)
+    expect describe(text) == stored.headings
+    expect_extract(extract(text, request), stored, request)
+  } else {
+    expect describe(text) fails BadTable { .. }
+    _ = extract(text, Request {}) catch BadTable(bad) {
+      expect not "{bad.fault}".contains("7")
+      expect describe(twin) fails BadTable(other) and other == bad
+      return
+    }
+
+    panic("accepted: {text}")
+  }
+}
+
+test "damaged text is read as the model reads it, or refused whatever its secrets are" (seed: u64) {
+  var rng = random.new(seed)
+  text = spelled(random_table(edit rng), edit rng)
+  twin = text.replace(secret, "888888")
+  for _ in 0..20 {
+    var same_rng = copy rng
+    damaged_text = damaged(text, edit rng)
+    expect_model_verdict(damaged_text, damaged(twin, edit same_rng), edit rng)
+  }
+}
+
+test "so is every text that is one character away from a small table" {
+  headings = """
+    table "T"
+    row "R": "a" "b"
+    column "C": "a" "a""b"
+    note "N"
+      on "R"="a" "C"="a"
+    """
+
+  values = each("dense\n0 -1.5p\n.. {secret}c", "sparse {secret}c\n0=0\n2=..\n3={secret}pc")
+  text = "{headings}\n{values}\nend\n"
+  twin = text.replace(secret, "888888")
+  var rng = random.new(1)
+  for start in 0..text.size {
+    for end in start..=start + 1 {
+      for stray in strays {
+        damaged_twin = twin[..start] + stray + twin[end..]
+        expect_model_verdict(text[..start] + stray + text[end..], damaged_twin, edit rng)
+      }
+    }
   }
 }

@@ -98,65 +98,112 @@ fn without_secret(word: Str) -> Text {
   if word.has('c') { word.trim_start_chars(ascii_set("+-.0123456789")) } else { word }
 }
 
-// Reads a sound table.
-pub fn read_plain(text: Str) -> PlainTable {
+// Returns none unless the text is a sound table.
+pub fn read_plain(text: Str) -> PlainTable? {
   lines = text.trim_prefix("\u{feff}").split('\n').filter(line => not words_in(line).is_empty())
-  start = lines.find_where(line => words_in(line)[0] is "dense" | "sparse") else panic("no values")
-  var title = "", dimensions = List<Dimension>(), places = List<(Text, Labels)>(), note = ""
+  start = try lines.find_where(line => words_in(line)[0] is "dense" | "sparse")
+  var title: Text? = none, dimensions = List<Dimension>(), places = List<(Text, Labels)>()
+  var previous = "", note = ""
   for at, line in lines[..start] {
-    keyword = words_in(line)[0]
-    labels = labels_in(line)
-    match keyword {
-      "table" => title = labels[0]
-      "row" | "column" => {
+    (keyword, labels) = try read_heading(line)
+    match (previous, keyword) {
+      ("", "table") => title = labels[0]
+      ("table" | "row", "row") | ("table" | "row" | "column", "column") => {
         side: Side = if keyword == "row" { :row } else { :column }
         dimensions.push(Dimension { name: labels[0], side, categories: labels[1..] })
       }
-      "note" => {
+      (_, "note") if at > 0 => {
         note = labels[0]
         if words_in(lines[at + 1])[0] != "on" { places.push((note, [])) }
       }
-      else => places.push((note, labels.chunks(2).map(pair => (pair[0], pair[1])).sorted()))
+      ("note" | "on", "on") => {
+        places.push((note, labels.chunks(2).map(pair => (pair[0], pair[1])).sorted()))
+      }
+      else => return none
     }
+
+    previous = keyword
   }
 
-  headings = Headings { title, dimensions }
-  words = read_words(lines[start..].flat_map(words_in), all_cells(headings).size)
+  if has_repeats(dimensions.map(dimension => dimension.name)) { return none }
+  if dimensions.any(dimension => has_repeats(dimension.categories)) { return none }
+  headings = Headings { title: try title, dimensions }
+  cells = all_cells(headings)
+  for (_, place) in places {
+    if has_repeats(place.map(label => label.0)) { return none }
+    if not cells.any(cell => is_within(cell, place)) { return none }
+  }
+
+  words = try read_words(lines[start..].flat_map(words_in), cells.size)
   PlainTable { headings, places, words }
 }
 
-fn read_words(words: [Text], count: Size) -> List<Text> {
-  expect words.last() == "end"
-  listed = words[1..words.size - 1]
-  if words[0] == "dense" {
-    expect listed.size == count
-    return listed
-  }
+fn has_repeats(labels: [Text]) -> Bool { Set.of(labels).size < labels.size }
 
-  var cells = List.filled(count, listed[0])
-  for entry in listed[1..] {
-    parts = entry.split('=').list()
-    cells[parts[0].to_int() else panic("no position")] = parts[1]
-  }
-
-  cells
-}
-
-fn words_in(line: Str) -> List<Text> {
-  line.replace("\t", " ").replace("\r", " ").split(' ').filter(word => word != "").map(w => "{w}")
-}
-
-// Every other piece between quotes is inside a label. Two with nothing between them are one label.
-fn labels_in(line: Str) -> List<Text> {
+// Returns a line's keyword and its labels, if it has the signs that go with that keyword. Every
+// other piece between quotes is inside a label, and two with nothing between them are one label.
+fn read_heading(line: Str) -> (Text, List<Text>)? {
   pieces = line.split('"').list()
-  var labels = List<Text>()
+  if pieces.size % 2 == 0 { return none }
+  var labels = List<Text>(), outline: Text = pieces[0]
   for at in 1..pieces.size by 2 {
     if at > 1 and pieces[at - 1] == "" {
       labels[labels.size - 1].add(`"` + pieces[at])
     } else {
       labels.push(pieces[at])
+      outline.add(`"`)
     }
+
+    outline.add(pieces[at + 1])
   }
 
-  labels
+  words = words_in(outline)
+  signs = match words[0] {
+    "table" | "note" => `"`
+    "row" | "column" => `":` + `"`.repeat(max(labels.size - 1, 1))
+    else => `"="`.repeat(max(labels.size / 2, 1))
+  }
+
+  if words[1..].join("") == signs { (words[0], labels) } else { none }
+}
+
+fn read_words(words: [Text], count: Size) -> List<Text>? {
+  if words.last() != "end" { return none }
+  listed = words[1..words.size - 1]
+  if words[0] == "dense" {
+    return if listed.size == count and listed.all(is_cell) { listed } else { none }
+  }
+
+  fill = try listed.first()
+  if not is_cell(fill) { return none }
+  var cells = List.filled(count, fill), last = -1
+  for entry in listed[1..] {
+    [digits, word] = entry.split('=').list() else return none
+    position = try digits.to_int()
+    if position <= last or position >= count or not is_cell(word) { return none }
+    cells[position] = word
+    last = position
+  }
+
+  cells
+}
+
+// A word's shape has `9` for a run of digits and `m` for a run of marks.
+fn is_cell(word: Text) -> Bool {
+  kinds = word.bytes.map(byte => match byte {
+    '0'..='9' => "9"
+    'b' | 'c' | 'e' | 'f' | 'p' | 'r' | 'u' => "m"
+    '+' | '-' => "-"
+    '.' => "."
+    else => "?"
+  })
+
+  runs = kinds.chunks_by(kind => kind)
+  shape = runs.map(run => if run[0] is "9" | "m" { "{run[0]}" } else { run.join("") }).join("")
+  if shape == "m" { return word.has('c') }
+  shape.trim_suffix("m") is "9" | "-9" | "9.9" | "-9.9" | ".."
+}
+
+fn words_in(line: Str) -> List<Text> {
+  line.replace("\t", " ").replace("\r", " ").split(' ').filter(word => word != "").map(w => "{w}")
 }
