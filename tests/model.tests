@@ -5,11 +5,41 @@ import /cube { describe, extract }
 import /src/faults { BadTable }
 import /src/request { BadRequest, Request }
 import ./drawn { damaged, random_request, random_table, secret, spelled, spoiled, strays }
-import ./plain { PlainTable, facts_of, objections, plain_extract, read_plain }
+import ./plain { PlainTable, facts_of, is_within, objections, plain_extract, read_plain }
 
 fn expect_extract(written: Str, stored: PlainTable, request: Request) {
   published = read_plain(written) else panic("not a sound table: {written}")
   expect (published.headings, facts_of(published)) == plain_extract(stored, request)
+  expect_broadest(published)
+  expect_shortest(written, published.words)
+}
+
+// No place could do without one of its labels, or is inside another of the same footnote.
+fn expect_broadest(published: PlainTable) {
+  facts = facts_of(published)
+  for (note, place) in published.places {
+    expect published.places.count(other => other.0 == note and is_within(place, other.1)) == 1
+    for dropped in place {
+      wider = place.filter(label => label != dropped)
+      expect facts.any((cell, fact) => is_within(cell, wider) and not fact.notes.has(note))
+    }
+  }
+}
+
+// Spells the values in every form that could be the shortest, with the dense one first.
+fn expect_shortest(written: Str, words: [Text]) {
+  var forms: List<Text> = ["dense {words.join(" ")} end "]
+  for fill in Set.of(words).keys().sorted() {
+    var form = "sparse {fill} "
+    for position, word in words {
+      if word != fill { form.add("{position}={word} ") }
+    }
+
+    forms.push(form + "end ")
+  }
+
+  shortest = forms.min_by(form => form.size) else panic("there is always the dense form")
+  expect written.replace("\n", " ").ends_with(`" ` + shortest)
 }
 
 test "every selected cell keeps its value, marks, labels and footnotes" (seed: u64) {
