@@ -1,0 +1,69 @@
+// What a table's text says, by the format in README.md. The claims about the text that is read and
+// the text that is written are stated in these terms. Nothing here runs, and nothing here may call
+// the reader or the writer, or one slip would change both a claim and the code that it judges.
+
+part proofs/document
+
+// A line before the values. Its spaces and its signs aren't kept.
+pub spec data Heading { keyword: List<u8>, labels: List<List<u8>> }
+
+// `values` has every word from `dense` or `sparse` on.
+pub spec data Document { headings: List<Heading>, values: List<List<u8>> }
+
+pub spec fn document(text: [u8]) -> Document {
+  document_of_lines(text.strip_prefix("\u{feff}") else text)
+}
+
+pub spec fn document_of_lines(text: [u8]) -> Document {
+  decreases text.size
+
+  if text.is_empty() { return Document { headings: [], values: [] } }
+  (line, after) = text.cut('\n')
+  rest = after else []
+  with_line(line, rest, document_of_lines(rest))
+}
+
+// Puts a line in front of the text `rest`, which says `later`.
+pub spec fn with_line(line: [u8], rest: [u8], later: Document) -> Document {
+  keyword = words(line).first() else return later
+  if starts_values(keyword) {
+    return Document { headings: [], values: words(line) + words(rest) }
+  }
+
+  Document { ..later, headings: [Heading { keyword, labels: labels(line) }] + later.headings }
+}
+
+pub spec fn starts_values(keyword: [u8]) -> Bool { keyword == "dense" or keyword == "sparse" }
+
+pub spec fn is_blank(byte: u8) -> Bool { byte is ' ' | '\t' | '\r' | '\n' }
+
+pub spec fn is_word(text: [u8]) -> Bool {
+  text.size > 0 and every byte in text { not is_blank(byte) }
+}
+
+pub spec fn words(text: [u8]) -> List<List<u8>> {
+  decreases text.size
+
+  end = text.find_where(is_blank) else return if text.is_empty() { [] } else { [text] }
+  (if end == 0 { [] } else { [text[..end]] }) + words(text[end + 1..])
+}
+
+// Returns what is in quotes on a line.
+pub spec fn labels(line: [u8]) -> List<List<u8>> {
+  decreases line.size
+
+  inside = line.cut('"').1 else return []
+  (label, rest) = unquoted(inside) else return []
+  [label] + labels(rest)
+}
+
+// Returns the label that `text` goes on with, and what follows its closing quote.
+pub spec fn unquoted(text: [u8]) -> (List<u8>, List<u8>)? {
+  decreases text.size
+  claim if result is some((_, rest)) { rest.size < text.size }
+
+  (part, some(rest)) = text.cut('"') else return none
+  if not rest.starts_with(`"`) { return (part, rest) }
+  (more, after) = try unquoted(rest[1..])
+  (part + `"` + more, after)
+}

@@ -1,0 +1,40 @@
+// How the words, labels and lines of a text follow from those of its pieces.
+
+part of document
+
+pub proof fn words_join(left: [u8], blank: u8, right: [u8]) {
+  require is_blank(blank)
+  claim words(left + [blank] + right) == words(left) + words(right)
+  decreases left.size
+
+  if left.find_where(is_blank) is some(end) { words_join(left[end + 1..], blank, right) }
+}
+
+// An indent changes neither the words nor the labels.
+pub proof fn indent_is_ignored(text: [u8], size: Int) {
+  require 0 <= size <= text.size, every at in 0..size { is_blank(text[at]) }
+  claim words(text) == words(text[size..])
+  claim labels(text) == labels(text[size..])
+  decreases size
+
+  if size > 0 { indent_is_ignored(text[1..], size - 1) }
+  labels_start_at_quote(text, size)
+}
+
+pub proof fn labels_start_at_quote(line: [u8], size: Int) {
+  require 0 <= size <= line.size, not line[..size].has('"')
+  claim labels(line) == labels(line[size..])
+}
+
+pub proof fn first_word(text: [u8], size: Int) {
+  require 0 <= size <= text.size, is_word(text[..size]), size == text.size or is_blank(text[size])
+  claim words(text) == [text[..size]] + words(text[size..])
+}
+
+pub proof fn first_line(text: [u8]) {
+  spec line = text.cut('\n').0
+  spec rest = text.cut('\n').1 else []
+  claim words(text) == words(line) + words(rest)
+
+  if text.has('\n') { words_join(line, '\n', rest) }
+}
