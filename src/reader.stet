@@ -1,14 +1,17 @@
 // Reads a table from its text, and checks it. README.md defines the format.
 
-import ./cell { Cell }
+import ./cell { Cell, is_value, published }
+import ./document
 import ./headings { Dimension, Headings, Side }
 import ./notes { Note, Place, fits, notes_fit, whole_table }
+import ./run { is_complete, position_in, word_at, word_in }
 import ./scanner { Scanner }
 import ./tables { Table }
 import ./values { Entry, Values }
 
 pub fn read_table(text: Str) -> Table {
   claim if succeeds { notes_fit(result.notes, result.headings.sizes()) }
+  claim if succeeds { is_read_from(result.values, document.document(text).values) }
 
   var input = Scanner.new(text)
   (headings, cell_count) = read_headings(edit input)
@@ -27,12 +30,16 @@ pub fn read_table(text: Str) -> Table {
 
 // Returns the headings, and the number of cells that they call for.
 fn read_headings(edit input: Scanner) -> (Headings, Int) {
+  claim if succeeds { input.ahead().values == (old input).ahead().values }
+
   if not input.accept("table") { fail input.error(:expected("`table` and a title")) }
   title = input.label()
   input.end_line()
 
   var dimensions = List<Dimension>(), names = Set<Text>(), cell_count = 1
   while accept_side(edit input) is some(side) {
+    invariant input.ahead().values == (old input).ahead().values
+
     if side is :row and dimensions.last()?.side == :column { fail input.error(:row_after_column) }
     name = input.label()
     if not names.add(name) { fail input.error(:repeated_dimension(name)) }
@@ -52,6 +59,8 @@ fn accept_side(edit input: Scanner) -> Side? {
 
 // Reads one or more labels, up to the end of the line.
 fn read_categories(edit input: Scanner) -> List<Text> {
+  claim if succeeds { input.later() == (old input).later() }
+
   var labels = Set<Text>()
   loop {
     label = input.label()
@@ -63,6 +72,7 @@ fn read_categories(edit input: Scanner) -> List<Text> {
 // Footnotes that have the same text are one footnote, since nobody could tell them apart.
 fn read_notes(edit input: Scanner, headings: Headings) -> List<Note> {
   claim if succeeds { notes_fit(result, headings.sizes()) }
+  claim if succeeds { input.ahead().values == (old input).ahead().values }
 
   dimensions = headings.dimension_indexes()
   categories = headings.dimensions.map(dimension => dimension.category_indexes())
@@ -95,6 +105,7 @@ fn read_place(
   dimensions: Map<Text, Size>,
   categories: [Map<Text, Size>],
 ) -> Place {
+  claim if succeeds { input.later() == (old input).later() }
   claim if succeeds {
     result.size == categories.size and every at, named in result {
       if named is some(index) {
@@ -115,9 +126,25 @@ fn read_place(
   }
 }
 
+// Whether each position holds what may be published of the word that the run has for it.
+pub spec fn is_read_from(values: Values, run: [[u8]]) -> Bool {
+  is_complete(run, values.count) and every position in 0..values.count {
+    word_at(run, position) is some(word) and values.at(position).text == published(word)
+  }
+}
+
 fn read_dense(edit input: Scanner, count: Int) -> Values {
+  spec words = (old input).words_left()
+  claim if succeeds { result.count == count }
+  claim if succeeds and input.words_left() == [] { is_read_from(result, ["dense"] + words) }
+
   var entries = List<Entry>()
   while value_word(edit input) is some(word) {
+    invariant entries.size <= words.size and input.words_left() == words[entries.size..]
+    invariant every at, entry in entries {
+      entry.position == at and is_value(words[at]) and entry.cell.text == published(words[at])
+    }
+
     cell = Cell.parse(word) else fail input.error(:bad_cell)
     if entries.size == count { fail input.error(:too_many_values) }
     entries.push(Entry { position: entries.size, cell })
@@ -128,11 +155,22 @@ fn read_dense(edit input: Scanner, count: Int) -> Values {
 }
 
 fn read_sparse(edit input: Scanner, count: Int) -> Values {
+  spec words = (old input).words_left()
+  claim if succeeds { result.count == count }
+  claim if succeeds and input.words_left() == [] { is_read_from(result, ["sparse"] + words) }
+
   fill_word = value_word(edit input) else fail input.error(:expected("a cell after `sparse`"))
   fill = Cell.parse(fill_word) else fail input.error(:bad_cell)
 
   var entries = List<Entry>(), previous = -1
   while value_word(edit input) is some(word) {
+    invariant entries.size < words.size and input.words_left() == words[1 + entries.size..]
+    invariant every at, entry in entries {
+      entry.position == position_in(words[1 + at])
+        and is_value(word_in(words[1 + at]))
+        and entry.cell.text == published(word_in(words[1 + at]))
+    }
+
     (digits, some(cell_word)) = word.cut('=') else fail input.error(:expected("position=cell"))
     position = digits.to_int() else fail input.error(:bad_position)
     if not previous < position < count { fail input.error(:bad_position) }
@@ -147,6 +185,10 @@ fn read_sparse(edit input: Scanner, count: Int) -> Values {
 // Takes the next word of the values, or returns none at `end`. Without that word, a file that was
 // cut off between `1234` and its `c` would be read, and the secret published.
 fn value_word(edit input: Scanner) -> Str? {
+  claim if succeeds {
+    (old input).words_left() == [result else "end"] + input.words_left()
+  }
+
   word = input.word() else fail input.error(:cut_short)
   if word == "end" { none } else { word }
 }
