@@ -10,6 +10,17 @@ pub spec data Heading { keyword: List<u8>, labels: List<List<u8>> }
 // `values` has every word from `dense` or `sparse` on.
 pub spec data Document { headings: List<Heading>, values: List<List<u8>> }
 
+pub spec fn Heading.is_dimension(self) -> Bool { @keyword == "row" or @keyword == "column" }
+
+// A dimension's first label is its name, and the others are its categories.
+pub spec fn Heading.name(self) -> [u8] { @labels.first() else [] }
+
+pub spec fn Heading.categories(self) -> List<List<u8>> { @labels[min(1, @labels.size)..] }
+
+pub spec fn Document.dimensions(self) -> List<Heading> {
+  @headings.filter(line => line.is_dimension())
+}
+
 pub spec fn document(text: [u8]) -> Document {
   document_of_lines(text.strip_prefix("\u{feff}") else text)
 }

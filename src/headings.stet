@@ -1,5 +1,7 @@
 // What a table is about: its title, and the dimensions that label its cells.
 
+import ./document { Document, Heading }
+
 // Whether a dimension's categories run down the rows or across the columns.
 pub type Side = row | column
 
@@ -37,4 +39,32 @@ pub fn Dimension.category_indexes(self) -> Map<Text, Size> {
 pub spec fn Headings.label(self, coordinates: [Size], at: Int) -> (Text, Text)? {
   dimension = try @dimensions.get(at)
   (dimension.name, try dimension.categories.get(try coordinates.get(at)))
+}
+
+// Whether a label tells which dimension or category it is, and fits on a line.
+pub spec fn Headings.is_sound(self) -> Bool {
+  not @title.bytes.has('\n')
+    and @dimensions.all_distinct(dimension => dimension.name)
+    and every dimension in @dimensions {
+      not dimension.name.bytes.has('\n') and are_sound(dimension.categories)
+    }
+}
+
+pub spec fn are_sound(categories: [Text]) -> Bool {
+  categories.all_distinct(label => label)
+    and every label in categories { not label.bytes.has('\n') }
+}
+
+// Whether a text starts with these headings, and has no other dimension.
+pub spec fn Headings.are_in(self, text: Document) -> Bool {
+  text.headings.first() == @lines()[0]
+    and text.dimensions() == @dimensions.map(dimension => dimension.line())
+}
+
+pub spec fn Headings.lines(self) -> List<Heading> {
+  [Heading { keyword: "table", labels: [@title] }] + @dimensions.map(dimension => dimension.line())
+}
+
+pub spec fn Dimension.line(self) -> Heading {
+  Heading { keyword: @side.name, labels: [@name] + @categories }
 }

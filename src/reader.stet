@@ -2,7 +2,7 @@
 
 import ./cell { Cell, is_value, published }
 import ./document
-import ./headings { Dimension, Headings, Side }
+import ./headings { Dimension, Headings, Side, are_sound }
 import ./notes { Note, Place, fits, notes_fit, whole_table }
 import ./run { is_complete, position_in, word_at, word_in }
 import ./scanner { Scanner }
@@ -11,6 +11,10 @@ import ./values { Entry, Values }
 
 pub fn read_table(text: Str) -> Table {
   claim if succeeds { notes_fit(result.notes, result.headings.sizes()) }
+  claim if succeeds {
+    result.headings.are_in(document.document(text)) and result.headings.is_sound()
+  }
+
   claim if succeeds { is_read_from(result.values, document.document(text).values) }
 
   var input = Scanner.new(text)
@@ -30,6 +34,11 @@ pub fn read_table(text: Str) -> Table {
 
 // Returns the headings, and the number of cells that they call for.
 fn read_headings(edit input: Scanner) -> (Headings, Int) {
+  claim if succeeds {
+    (old input).ahead().headings == result.0.lines() + input.ahead().headings
+  }
+
+  claim if succeeds { result.0.is_sound() }
   claim if succeeds { input.ahead().values == (old input).ahead().values }
 
   if not input.accept("table") { fail input.error(:expected("`table` and a title")) }
@@ -39,6 +48,10 @@ fn read_headings(edit input: Scanner) -> (Headings, Int) {
   var dimensions = List<Dimension>(), names = Set<Text>(), cell_count = 1
   while accept_side(edit input) is some(side) {
     invariant input.ahead().values == (old input).ahead().values
+    invariant (old input).ahead().headings
+      == Headings { title, dimensions }.lines() + input.ahead().headings
+    invariant Headings { title, dimensions }.is_sound()
+    invariant every dimension in dimensions { names.has(dimension.name) }
 
     if side is :row and dimensions.last()?.side == :column { fail input.error(:row_after_column) }
     name = input.label()
@@ -60,9 +73,15 @@ fn accept_side(edit input: Scanner) -> Side? {
 // Reads one or more labels, up to the end of the line.
 fn read_categories(edit input: Scanner) -> List<Text> {
   claim if succeeds { input.later() == (old input).later() }
+  claim if succeeds {
+    result == document.labels((old input).line) and are_sound(result)
+  }
 
   var labels = Set<Text>()
   loop {
+    invariant document.labels((old input).line) == labels.keys() + document.labels(input.line)
+    invariant are_sound(labels.keys())
+
     label = input.label()
     if not labels.add(label) { fail input.error(:repeated_category(label)) }
     if input.is_at_line_end() { return labels.keys() }
@@ -71,13 +90,20 @@ fn read_categories(edit input: Scanner) -> List<Text> {
 
 // Footnotes that have the same text are one footnote, since nobody could tell them apart.
 fn read_notes(edit input: Scanner, headings: Headings) -> List<Note> {
+  spec before = (old input).ahead()
   claim if succeeds { notes_fit(result, headings.sizes()) }
-  claim if succeeds { input.ahead().values == (old input).ahead().values }
+  claim if succeeds {
+    input.ahead().dimensions() == (old input).ahead().dimensions()
+  }
+
+  claim if succeeds { input.ahead().values == before.values }
 
   dimensions = headings.dimension_indexes()
   categories = headings.dimensions.map(dimension => dimension.category_indexes())
   var places_by_text = Map<Text, List<Place>>()
   while input.accept("note") {
+    invariant input.ahead().dimensions() == before.dimensions()
+      and input.ahead().values == before.values
     invariant every _, places in places_by_text {
       every place in places { fits(place, headings.sizes()) }
     }
@@ -86,6 +112,8 @@ fn read_notes(edit input: Scanner, headings: Headings) -> List<Note> {
     input.end_line()
     var places = List<Place>()
     while input.accept("on") {
+      invariant input.ahead().dimensions() == before.dimensions()
+        and input.ahead().values == before.values
       invariant every place in places { fits(place, headings.sizes()) }
 
       places.push(read_place(edit input, dimensions, categories))
