@@ -21,6 +21,33 @@ pub spec fn Document.dimensions(self) -> List<Heading> {
   @headings.filter(line => line.is_dimension())
 }
 
+// A dimension's name, and one of its categories.
+pub spec data Label { name: List<u8>, category: List<u8> }
+
+// Whether these headings put the footnote `text` on the cell that has the labels `cell`.
+pub spec fn has_footnote(cell: [Label], text: [u8], headings: [Heading]) -> Bool {
+  first = headings.first() else return false
+  places = places_at_start(headings[1..])
+  is_covered = places.is_empty() or any place in places { has_all(cell, place) }
+  (first == Heading { keyword: "note", labels: [text] } and is_covered)
+    or has_footnote(cell, text, headings[1..])
+}
+
+pub spec fn has_all(cell: [Label], place: [Label]) -> Bool {
+  every label in place { cell.has(label) }
+}
+
+// Returns the labels of each `on` line that comes before any other heading.
+pub spec fn places_at_start(headings: [Heading]) -> List<List<Label>> {
+  first = headings.first() else return []
+  if first.keyword == "on" { [paired(first.labels)] + places_at_start(headings[1..]) } else { [] }
+}
+
+pub spec fn paired(labels: [[u8]]) -> List<Label> {
+  if labels.size < 2 { return [] }
+  [Label { name: labels[0], category: labels[1] }] + paired(labels[2..])
+}
+
 pub spec fn document(text: [u8]) -> Document {
   document_of_lines(text.strip_prefix("\u{feff}") else text)
 }

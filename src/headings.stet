@@ -1,6 +1,6 @@
 // What a table is about: its title, and the dimensions that label its cells.
 
-import ./document { Document, Heading }
+import ./document { Document, Heading, Label }
 
 // Whether a dimension's categories run down the rows or across the columns.
 pub type Side = row | column
@@ -67,4 +67,12 @@ pub spec fn Headings.lines(self) -> List<Heading> {
 
 pub spec fn Dimension.line(self) -> Heading {
   Heading { keyword: @side.name, labels: [@name] + @categories }
+}
+
+pub spec fn Dimension.label(self, category: Int) -> Label {
+  Label { name: @name, category: @categories.get(category) else "" }
+}
+
+pub spec fn Headings.labels(self, cell: [Size]) -> List<Label> {
+  range_list(0, min(cell.size, @dimensions.size)).map(at => @dimensions[at].label(cell[at]))
 }

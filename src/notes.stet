@@ -1,5 +1,9 @@
 // Footnotes, and the cells that they cover.
 
+import ./document { Heading, Label, has_all, has_footnote }
+import ./grid { is_cell }
+import ./headings { Headings }
+
 // For each of a table's dimensions, the index of one category, or none for all of them. So a place
 // may be the whole table, a category, a single cell or anything between.
 pub type Place = List<Size?>
@@ -33,4 +37,40 @@ pub spec fn is_in_any(cell: [Size], places: [Place]) -> Bool {
 
 pub spec fn has_note(cell: [Size], text: Text, notes: [Note]) -> Bool {
   any note in notes { note.text == text and is_in_any(cell, note.places) }
+}
+
+// Whether the heading lines of a text put the same footnotes on each cell as `notes` does.
+pub spec fn notes_are_in(notes: [Note], headings: Headings, lines: [Heading]) -> Bool {
+  every cell: [Size], text: Text {
+    if is_cell(cell, headings.sizes()) {
+      has_note(cell, text, notes) == has_footnote(headings.labels(cell), text, lines)
+    }
+  }
+}
+
+// Whether `labels` are those of the categories that `place` names, in any order.
+pub spec fn is_spelled_by(place: [Size?], labels: [Label], headings: Headings) -> Bool {
+  place.size == headings.dimensions.size
+    and (every at, named in place {
+      if named is some(index) { labels.has(headings.dimensions[at].label(index)) }
+    })
+    and every label in labels {
+      any at, named in place {
+        named is some(index) and headings.dimensions[at].label(index) == label
+      }
+    }
+}
+
+pub spec fn cover_same_cells(place: [Size?], labels: [Label], headings: Headings) -> Bool {
+  every cell: [Size] {
+    if is_cell(cell, headings.sizes()) {
+      is_in(cell, place) == has_all(headings.labels(cell), labels)
+    }
+  }
+}
+
+// Since no label is repeated, a cell is in a place exactly if it has that place's labels.
+pub proof fn labels_find_place(place: [Size?], labels: [Label], headings: Headings) {
+  require headings.is_sound(), fits(place, headings.sizes()), is_spelled_by(place, labels, headings)
+  claim cover_same_cells(place, labels, headings)
 }

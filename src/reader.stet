@@ -1,9 +1,13 @@
 // Reads a table from its text, and checks it. README.md defines the format.
 
 import ./cell { Cell, is_value, published }
-import ./document
+import ./document { Label, has_all, has_footnote, paired, places_at_start }
+import ./grid { is_cell }
 import ./headings { Dimension, Headings, Side, are_sound }
-import ./notes { Note, Place, fits, notes_fit, whole_table }
+import ./notes {
+  Note, Place, cover_same_cells, fits, is_in_any, is_spelled_by, labels_find_place, notes_are_in,
+  notes_fit, whole_table,
+}
 import ./run { is_complete, position_in, word_at, word_in }
 import ./scanner { Scanner }
 import ./tables { Table }
@@ -15,10 +19,19 @@ pub fn read_table(text: Str) -> Table {
     result.headings.are_in(document.document(text)) and result.headings.is_sound()
   }
 
+  claim if succeeds {
+    notes_are_in(result.notes, result.headings, document.document(text).headings)
+  }
+
+  claim if succeeds {
+    every note in result.notes { not note.text.bytes.has('\n') }
+  }
+
   claim if succeeds { is_read_from(result.values, document.document(text).values) }
 
   var input = Scanner.new(text)
   (headings, cell_count) = read_headings(edit input)
+  proof document.footnotes_start_at_note(headings.lines(), input.ahead().headings)
   notes = read_notes(edit input, headings)
   values = if input.accept("dense") {
     read_dense(edit input, cell_count)
@@ -90,13 +103,18 @@ fn read_categories(edit input: Scanner) -> List<Text> {
 
 // Footnotes that have the same text are one footnote, since nobody could tell them apart.
 fn read_notes(edit input: Scanner, headings: Headings) -> List<Note> {
+  proved require headings.is_sound()
   spec before = (old input).ahead()
   claim if succeeds { notes_fit(result, headings.sizes()) }
   claim if succeeds {
-    input.ahead().dimensions() == (old input).ahead().dimensions()
+    every note in result { not note.text.bytes.has('\n') }
   }
 
+  claim if succeeds { input.ahead().dimensions() == before.dimensions() }
   claim if succeeds { input.ahead().values == before.values }
+  claim if succeeds and input.ahead().headings == [] {
+    notes_are_in(result, headings, before.headings)
+  }
 
   dimensions = headings.dimension_indexes()
   categories = headings.dimensions.map(dimension => dimension.category_indexes())
@@ -104,52 +122,127 @@ fn read_notes(edit input: Scanner, headings: Headings) -> List<Note> {
   while input.accept("note") {
     invariant input.ahead().dimensions() == before.dimensions()
       and input.ahead().values == before.values
-    invariant every _, places in places_by_text {
-      every place in places { fits(place, headings.sizes()) }
+    invariant every text, places in places_by_text {
+      not text.bytes.has('\n') and every place in places { fits(place, headings.sizes()) }
+    }
+
+    invariant every cell: [Size], text: Text {
+      if is_cell(cell, headings.sizes()) {
+        has_footnote(headings.labels(cell), text, before.headings)
+          == ((places_by_text.get(text) is some(places) and is_in_any(cell, places))
+            or has_footnote(headings.labels(cell), text, input.ahead().headings))
+      }
     }
 
     text = input.label()
     input.end_line()
-    var places = List<Place>()
-    while input.accept("on") {
-      invariant input.ahead().dimensions() == before.dimensions()
-        and input.ahead().values == before.values
-      invariant every place in places { fits(place, headings.sizes()) }
-
-      places.push(read_place(edit input, dimensions, categories))
-      input.end_line()
-    }
-
-    if places.is_empty() { places.push(whole_table(categories.size)) }
+    places = read_places(edit input, headings, dimensions, categories)
     places_by_text.get_or_insert(text, []).append(places)
   }
 
   places_by_text.map((text, places) => Note { text, places })
 }
 
-// Reads one or more of `"dimension"="category"`, up to the end of the line.
-fn read_place(
-  edit input: Scanner,
+// Whether these are the maps from the headings' labels to their indexes.
+spec fn are_indexes(
   dimensions: Map<Text, Size>,
   categories: [Map<Text, Size>],
-) -> Place {
-  claim if succeeds { input.later() == (old input).later() }
+  headings: Headings,
+) -> Bool {
+  categories.size == headings.dimensions.size
+    and (every name, at in dimensions {
+      at < categories.size and headings.dimensions[at].name == name
+    })
+    and every at, indexes in categories {
+      every label, index in indexes { headings.dimensions[at].categories.get(index) == label }
+    }
+}
+
+// Reads the `on` lines of one footnote. With none, it is on the whole table.
+fn read_places(
+  edit input: Scanner,
+  headings: Headings,
+  dimensions: Map<Text, Size>,
+  categories: [Map<Text, Size>],
+) -> List<Place> {
+  proved require headings.is_sound(), are_indexes(dimensions, categories, headings)
+  proved require input.is_past_blank_lines()
+  spec before = (old input).ahead()
+  spec listed = places_at_start(before.headings)
   claim if succeeds {
-    result.size == categories.size and every at, named in result {
-      if named is some(index) {
-        any _, known in categories[at] { known == index }
+    every place in result { fits(place, headings.sizes()) }
+  }
+
+  claim if succeeds { input.ahead().dimensions() == before.dimensions() }
+  claim if succeeds { input.ahead().values == before.values }
+  claim if succeeds {
+    every cell: [Size], text: Text {
+      has_footnote(headings.labels(cell), text, input.ahead().headings)
+        == has_footnote(headings.labels(cell), text, before.headings)
+    }
+  }
+
+  claim if succeeds {
+    every cell: [Size] {
+      if is_cell(cell, headings.sizes()) {
+        is_in_any(cell, result)
+          == (listed.is_empty() or any place in listed { has_all(headings.labels(cell), place) })
       }
     }
   }
 
-  var place = whole_table(categories.size)
+  var places = List<Place>()
+  while input.accept("on") {
+    invariant input.is_past_blank_lines()
+    invariant input.ahead().dimensions() == before.dimensions()
+      and input.ahead().values == before.values
+    invariant every cell: [Size], text: Text {
+      has_footnote(headings.labels(cell), text, input.ahead().headings)
+        == has_footnote(headings.labels(cell), text, before.headings)
+    }
+
+    invariant places.size <= listed.size
+      and listed[places.size..] == places_at_start(input.ahead().headings)
+    invariant every at, place in places {
+      fits(place, headings.sizes()) and cover_same_cells(place, listed[at], headings)
+    }
+
+    places.push(read_place(edit input, headings, dimensions, categories))
+    input.end_line()
+  }
+
+  if places.is_empty() { places.push(whole_table(categories.size)) }
+  places
+}
+
+// Reads one or more of `"dimension"="category"`, up to the end of the line.
+fn read_place(
+  edit input: Scanner,
+  headings: Headings,
+  dimensions: Map<Text, Size>,
+  categories: [Map<Text, Size>],
+) -> Place {
+  proved require headings.is_sound(), are_indexes(dimensions, categories, headings)
+  spec listed = paired(document.labels((old input).line))
+  claim if succeeds { input.later() == (old input).later() }
+  claim if succeeds {
+    fits(result, headings.sizes()) and cover_same_cells(result, listed, headings)
+  }
+
+  var place = whole_table(headings.dimensions.size)
+  spec var done: List<Label> = []
   loop {
+    invariant listed == done + paired(document.labels(input.line))
+    invariant fits(place, headings.sizes()) and is_spelled_by(place, done, headings)
+
     name = input.label()
     at = dimensions.get(name) else fail input.error(:unknown_dimension(name))
     if place[at] is not none { fail input.error(:repeated_dimension(name)) }
     input.sign("=")
     label = input.label()
     place[at] = categories[at].get(label) else fail input.error(:unknown_category(label))
+    spec done = done + [Label { name, category: label }]
+    proof labels_find_place(place, done, headings)
     if input.is_at_line_end() { return place }
   }
 }

@@ -19,6 +19,9 @@ pub spec fn Scanner.later(self) -> Document { document_of_lines(@later_text()) }
 
 pub spec fn Scanner.words_left(self) -> List<List<u8>> { words(@line) + words(@later_text()) }
 
+// Whether anything is left of this line, unless the text has ended.
+pub spec fn Scanner.is_past_blank_lines(self) -> Bool { not @line.is_empty() or @rest is none }
+
 spec fn Scanner.later_text(self) -> [u8] { @rest else "" }
 
 // Starts at the first line that isn't blank, after any byte order mark.
@@ -38,6 +41,7 @@ pub fn Scanner.is_at_line_end(self) -> Bool { @line.is_empty() }
 // Moves on to the next line that isn't blank. The current one has to be used up.
 pub fn Scanner.end_line(edit self) {
   claim if succeeds { labels(old @line) == [] and @ahead() == (old self).later() }
+  claim if succeeds { @is_past_blank_lines() }
 
   if not @is_at_line_end() { fail @error(:expected("the end of the line")) }
   @skip_blank_lines()
@@ -133,7 +137,7 @@ fn Scanner.move_to(edit self, rest_of_line: Str) {
 
 fn Scanner.skip_blank_lines(edit self) {
   claim @ahead() == (old self).ahead() and @words_left() == (old self).words_left()
-  claim not @line.is_empty() or @rest is none
+  claim @is_past_blank_lines()
 
   while @line.is_empty() and @rest is some(text) {
     invariant @ahead() == (old self).ahead() and @words_left() == (old self).words_left()

@@ -38,3 +38,14 @@ pub proof fn first_line(text: [u8]) {
 
   if text.has('\n') { words_join(line, '\n', rest) }
 }
+
+pub proof fn footnotes_start_at_note(others: [Heading], rest: [Heading]) {
+  require every line in others { line.keyword != "note" }
+  claim every cell: [Label], text: Text {
+    has_footnote(cell, text, others + rest) == has_footnote(cell, text, rest)
+  }
+
+  decreases others.size
+
+  if others.size > 0 { footnotes_start_at_note(others[1..], rest) }
+}
