@@ -24,7 +24,7 @@ pub spec fn word_at(run: [[u8]], position: Int) -> [u8]? {
   }
 }
 
-spec fn are_entries(entries: [[u8]], count: Int) -> Bool {
+pub spec fn are_entries(entries: [[u8]], count: Int) -> Bool {
   every at, entry in entries {
     0 <= position_in(entry) < count
       and is_value(word_in(entry))

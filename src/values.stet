@@ -23,14 +23,32 @@ pub proof fn entries_are_cells(values: Values) {
   claim every entry in values.entries { values.at(entry.position) == entry.cell }
 }
 
-// Calls `visit` with the cell at every position, in order.
-pub fn Values.visit_all(self, visit: fn(Entry)) {
+// The positions between the entry `at` and the one before it hold the fill.
+pub proof fn gap_has_fill(values: Values, at: Int) {
+  require 0 <= at <= values.entries.size
+
+  spec start = if at == 0 { 0 } else { values.entries[at - 1].position + 1 }
+  spec end = if at == values.entries.size { values.count } else { values.entries[at].position }
+  claim every position in start..end { values.at(position) == values.fill }
+  claim at == values.entries.size or values.at(end) == values.entries[at].cell
+}
+
+pub spec fn Values.has_text(self, text: [u8]) -> Bool {
+  @fill.text == text or any entry in @entries { entry.cell.text == text }
+}
+
+// Calls `visit` with every position and its cell, in order.
+pub fn Values.visit_all(self, visit: fn(Int, Cell)) {
   var next = 0
-  for entry in @entries {
-    for position in next..entry.position { visit(Entry { position, cell: @fill }) }
-    visit(entry)
+  for at, entry in @entries {
+    invariant next == if at == 0 { 0 } else { @entries[at - 1].position + 1 }
+
+    proof gap_has_fill(self, at)
+    for position in next..entry.position { visit(position, @fill) }
+    visit(entry.position, entry.cell)
     next = entry.position + 1
   }
 
-  for position in next..@count { visit(Entry { position, cell: @fill }) }
+  proof gap_has_fill(self, @entries.size)
+  for position in next..@count { visit(position, @fill) }
 }

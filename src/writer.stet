@@ -1,9 +1,14 @@
 // Writes a table as text, in the form that takes the fewest bytes.
 
+import ./cell { Cell, is_value }
+import ./document { is_blank, is_word, words }
 import ./headings { Headings }
 import ./notes { Note }
+import ./run { are_entries, is_complete, position_in, word_at, word_in }
 import ./tables { Table }
-import ./values { Entry, Values }
+import ./values { Values, gap_has_fill }
+
+part proofs/writer
 
 // The sparse form names one cell, its fill, and lists only those that differ from it.
 type Form = dense | sparse(Str)
@@ -12,13 +17,42 @@ pub fn write_table(source: Table) -> Text {
   var out = ""
   write_headings(edit out, source.headings)
   for note in source.notes { write_note(edit out, note, source.headings) }
-  match shortest_form(source.values) {
-    :dense => write_dense(edit out, source.values, row_length(source.headings))
-    :sparse(fill) => write_sparse(edit out, source.values, fill)
+  write_values(edit out, source.values, row_length(source.headings))
+  out
+}
+
+// Whether the run has exactly each position's own cell.
+pub spec fn is_written_as(values: Values, run: [[u8]]) -> Bool {
+  is_complete(run, values.count)
+    and every position in 0..values.count { word_at(run, position) == values.at(position).text }
+}
+
+spec fn ends_in_blank(text: [u8]) -> Bool { text.last() is some(byte) and is_blank(byte) }
+
+// Whether `after` is `before` and then these words.
+spec fn adds_words(before: [u8], after: [u8], added: [[u8]]) -> Bool {
+  before.is_prefix_of(after) and ends_in_blank(after) and words(after) == words(before) + added
+}
+
+spec fn added_words(before: [u8], after: [u8]) -> List<List<u8>> {
+  words(after)[min(words(before).size, words(after).size)..]
+}
+
+fn write_values(edit out: Text, values: Values, row_length: Int) {
+  proved require ends_in_blank(out)
+  claim adds_words(old out, out, added_words(old out, out))
+  claim is_written_as(values, added_words(old out, out))
+
+  match shortest_form(values) {
+    :dense => write_dense(edit out, values, row_length)
+    :sparse(fill) => {
+      proof entries_list_cells(values, fill, values.count)
+      write_sparse(edit out, values, fill)
+    }
   }
 
+  proof add_word(out, "end", '\n')
   out.add("end\n")
-  out
 }
 
 fn write_headings(edit out: Text, headings: Headings) {
@@ -57,31 +91,85 @@ fn row_length(headings: Headings) -> Int {
   length
 }
 
+spec fn texts(values: Values, count: Int) -> List<List<u8>> {
+  range_list(0, count).map(position => values.at(position).text.bytes)
+}
+
 fn write_dense(edit out: Text, values: Values, row_length: Int) {
+  proved require ends_in_blank(out)
+  claim adds_words(old out, out, ["dense"] + texts(values, values.count))
+
+  proof add_word(out, "dense", '\n')
   out.add("dense\n")
-  values.visit_all(entry => {
-    out.add(entry.cell.text)
-    out.push(if (entry.position + 1) % row_length == 0 { '\n' } else { ' ' })
+  values.visit_all((position, cell) => {
+    invariant adds_words(old out, out, ["dense"] + texts(values, position))
+
+    separator: u8 = if (position + 1) % row_length == 0 { '\n' } else { ' ' }
+    proof if ends_in_blank(out) { add_word(out, cell.text, separator) }
+    out.add(cell.text)
+    out.push(separator)
   })
 }
 
+// The sparse form's entries for the positions before `end`.
+spec fn entry_words(values: Values, fill: [u8], end: Int) -> List<List<u8>> {
+  if end <= 0 { return [] }
+  entry_words(values, fill, end - 1) + entry_unless_fill(end - 1, values.at(end - 1).text, fill)
+}
+
+spec fn entry_unless_fill(position: Int, word: [u8], fill: [u8]) -> List<List<u8>> {
+  if word == fill { [] } else { [signed_decimal(position) + "=" + word] }
+}
+
 fn write_sparse(edit out: Text, values: Values, fill: Str) {
+  proved require ends_in_blank(out), is_value(fill)
+  claim adds_words(old out, out, ["sparse", fill] + entry_words(values, fill, values.count))
+
+  proof add_word(out, "sparse", ' ')
+  proof add_word(out + "sparse ", fill, '\n')
   out.add("sparse {fill}\n")
   if fill == values.fill.text {
     // The table may be far too large to visit each of its positions.
-    for entry in values.entries { write_unless_fill(edit out, entry, fill) }
+    spec var next = 0
+    for at, entry in values.entries {
+      invariant next == if at == 0 { 0 } else { values.entries[at - 1].position + 1 }
+      invariant adds_words(old out, out, ["sparse", fill] + entry_words(values, fill, next))
+
+      proof gap_has_fill(values, at)
+      proof fill_is_skipped(values, next, entry.position)
+      write_unless_fill(edit out, entry.position, entry.cell, fill)
+      spec next = entry.position + 1
+    }
+
+    proof gap_has_fill(values, values.entries.size)
+    proof fill_is_skipped(values, next, values.count)
   } else {
-    values.visit_all(entry => write_unless_fill(edit out, entry, fill))
+    values.visit_all((position, cell) => {
+      invariant adds_words(old out, out, ["sparse", fill] + entry_words(values, fill, position))
+
+      write_unless_fill(edit out, position, cell, fill)
+    })
   }
 }
 
-fn write_unless_fill(edit out: Text, entry: Entry, fill: Str) {
-  if entry.cell.text != fill { out.add("{entry.position}={entry.cell.text}\n") }
+fn write_unless_fill(edit out: Text, position: Int, cell: Cell, fill: Str) {
+  claim if ends_in_blank(old out) and position >= 0 {
+    adds_words(old out, out, entry_unless_fill(position, cell.text, fill))
+  }
+
+  proof if ends_in_blank(out) and position >= 0 {
+    entry_reads_back(position, cell.text)
+    add_word(out, signed_decimal(position) + "=" + cell.text, '\n')
+  }
+
+  if cell.text != fill { out.add("{position}={cell.text}\n") }
 }
 
 // Works out the size of each form without writing it, since the dense form of a small sparse file
 // may not fit in memory. Ties go to the dense form, and then to the fill that sorts first.
 fn shortest_form(values: Values) -> Form {
+  claim if result is :sparse(fill) { values.has_text(fill) }
+
   var cell_bytes = i128(values.count - values.entries.size) * (values.fill.text.size + 1)
   var line_bytes = Map<Str, i128>()  // For each cell, the bytes of the sparse lines that hold it.
   var entry_bytes: i128 = 0
