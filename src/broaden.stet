@@ -7,6 +7,7 @@ import ./notes { Place, fits, is_in, is_in_any }
 // its categories. It follows that none of them is inside another.
 pub fn broaden(places: [Place], sizes: [Size]) -> List<Place> {
   proved require every place in places { fits(place, sizes) }
+  claim every place in result { fits(place, sizes) }
   claim every cell: [Size] {
     if is_cell(cell, sizes) { is_in_any(cell, result) == is_in_any(cell, places) }
   }
@@ -16,7 +17,7 @@ pub fn broaden(places: [Place], sizes: [Size]) -> List<Place> {
   var answers = Map<Place, Bool>(), broadest = Set<Place>()
   for done, place in trimmed {
     invariant coverage.agrees_with(answers)
-    invariant every wide in broadest { coverage.has_all(wide) }
+    invariant every wide in broadest { fits(wide, sizes) and coverage.has_all(wide) }
     invariant every narrow in trimmed[..done] {
       any wide in broadest { is_within(narrow, wide) }
     }
@@ -35,7 +36,7 @@ spec fn is_within(narrow: [Size?], wide: [Size?]) -> Bool {
 // Naming a dimension's only category says nothing.
 fn without_only_categories(place: Place, sizes: [Size]) -> Place {
   proved require fits(place, sizes)
-  claim result.size == sizes.size
+  claim fits(result, sizes)
   claim every cell: [Size] {
     if is_cell(cell, sizes) { is_in(cell, result) == is_in(cell, place) }
   }

@@ -25,6 +25,17 @@ pub fn rearrange(source: Table, axes: [Axis]) -> Table {
   // The new table has the plan's shape.
   claim result.headings.sizes() == new_sizes(axes)
   claim every at, axis in axes { result.headings.dimensions[at].side == axis.side }
+  claim notes_fit(result.notes, new_sizes(axes))
+
+  // It has no title, label or footnote that the old one didn't have.
+  claim result.headings.title == source.headings.title
+  claim if source.headings.is_sound() and axes.all_distinct(axis => axis.source) {
+    result.headings.is_sound()
+  }
+
+  claim every note in result.notes {
+    any old_note in source.notes { old_note.text == note.text }
+  }
 
   // A cell has the same label in each dimension as it had before, and the same text.
   claim every before: [Size], after: [Size] {
@@ -151,6 +162,10 @@ fn move_cell(before: [Size], axes: [Axis], edit after: [Size]) -> Bool {
 fn move_notes(notes: [Note], old_sizes: [Size], axes: [Axis]) -> List<Note> {
   proved require is_plan(axes, old_sizes), notes_fit(notes, old_sizes)
   claim cover_alike(notes, result, old_sizes, axes)
+  claim notes_fit(result, new_sizes(axes))
+  claim every note in result {
+    any old_note in notes { old_note.text == note.text }
+  }
 
   var moved = List<Note>()
   for note in notes {
@@ -171,7 +186,10 @@ spec fn cover_alike(old_notes: [Note], new_notes: [Note], old_sizes: [Size], axe
 // Returns none if the footnote covers no selected cell.
 fn move_note(note: Note, old_sizes: [Size], axes: [Axis]) -> Note? {
   proved require is_plan(axes, old_sizes), every place in note.places { fits(place, old_sizes) }
-  claim if result is some(moved) { moved.text == note.text }
+  claim if result is some(moved) {
+    moved.text == note.text and every place in moved.places { fits(place, new_sizes(axes)) }
+  }
+
   claim every before: [Size], after: [Size] {
     if moves_to(before, after, old_sizes, axes) {
       is_in_any(before, note.places) == (result is some(moved) and is_in_any(after, moved.places))

@@ -1,9 +1,16 @@
 // Writes a table as text, in the form that takes the fewest bytes.
 
 import ./cell { Cell, is_value }
-import ./document { is_blank, is_word, words }
-import ./headings { Headings }
-import ./notes { Note }
+import ./document {
+  Document, Heading, Label, document_of_lines, has_all, has_footnote, is_blank, is_whole_lines,
+  is_word, labels, paired, places_at_start, unquoted, words,
+}
+import ./headings { Dimension, Headings, are_sound }
+import ./notes {
+  Note, Place, cover_same_cells, fits, has_note, is_in_any, is_spelled_by, labels_find_place,
+  notes_are_in, notes_fit,
+}
+import ./grid { is_cell }
 import ./run { are_entries, is_complete, position_in, word_at, word_in }
 import ./tables { Table }
 import ./values { Values, gap_has_fill }
@@ -14,10 +21,40 @@ part proofs/writer
 type Form = dense | sparse(Str)
 
 pub fn write_table(source: Table) -> Text {
+  proved require source.headings.is_sound(),
+    every note in source.notes { not note.text.bytes.has('\n') }
+  proved require notes_fit(source.notes, source.headings.sizes())
+  spec written = document.document(result)
+  claim source.headings.are_in(written)
+  claim notes_are_in(source.notes, source.headings, written.headings)
+  claim is_written_as(source.values, written.values)
+
   var out = ""
   write_headings(edit out, source.headings)
-  for note in source.notes { write_note(edit out, note, source.headings) }
+  for done, note in source.notes {
+    invariant out.bytes.starts_with("table")
+    invariant every written_note in source.notes[..done] { not written_note.places.is_empty() }
+    invariant is_head(
+      out,
+      source.headings.lines() + notes_lines(source.notes[..done], source.headings),
+    )
+
+    write_note(edit out, note, source.headings)
+  }
+
+  spec head = out
   write_values(edit out, source.values, row_length(source.headings))
+  proof document.values_follow_head(head, out.bytes[head.size..])
+  proof notes_read_back(source.notes, source.headings)
+  proof document.footnotes_start_at_note(
+    source.headings.lines(),
+    notes_lines(source.notes, source.headings),
+  )
+  proof headings_read_back(
+    source.headings,
+    document_of_lines(out),
+    notes_lines(source.notes, source.headings),
+  )
   out
 }
 
@@ -55,32 +92,115 @@ fn write_values(edit out: Text, values: Values, row_length: Int) {
   out.add("end\n")
 }
 
+// Whether `text` is whole lines, which are these headings.
+spec fn is_head(text: [u8], lines: [Heading]) -> Bool {
+  is_whole_lines(text) and document_of_lines(text) == Document { headings: lines, values: [] }
+}
+
+// Whether `after` is `before` and then these headings.
+spec fn adds_lines(before: [u8], after: [u8], lines: [Heading]) -> Bool {
+  before.is_prefix_of(after) and is_head(after, document_of_lines(before).headings + lines)
+}
+
+spec fn is_before_values(text: [u8]) -> Bool { is_head(text, document_of_lines(text).headings) }
+
 fn write_headings(edit out: Text, headings: Headings) {
+  proved require out.is_empty(), headings.is_sound()
+  claim is_head(out, headings.lines()) and out.bytes.starts_with("table")
+
+  proof add_titled_line(out, "table", headings.title)
   out.add("table {quoted(headings.title)}\n")
-  for dimension in headings.dimensions {
-    out.add("{dimension.side.name} {quoted(dimension.name)}:")
-    for label in dimension.categories { out.add(" {quoted(label)}") }
-    out.push('\n')
+  for done, dimension in headings.dimensions {
+    invariant is_head(out, headings.lines()[..1 + done]) and out.bytes.starts_with("table")
+
+    write_dimension(edit out, dimension)
+  }
+}
+
+fn write_dimension(edit out: Text, dimension: Dimension) {
+  proved require is_before_values(out),
+    not dimension.name.bytes.has('\n'),
+    are_sound(dimension.categories)
+  claim adds_lines(old out, out, [dimension.line()])
+
+  out.add("{dimension.side.name} {quoted(dimension.name)}:")
+  spec start = out
+  for done, label in dimension.categories {
+    invariant out == start + categories_text(dimension.categories[..done])
+
+    out.add(" {quoted(label)}")
+  }
+
+  out.push('\n')
+  proof add_dimension_line(old out, dimension)
+}
+
+spec fn notes_lines(notes: [Note], headings: Headings) -> List<Heading> {
+  notes.flat_map(note => note_lines(note, headings))
+}
+
+spec fn note_lines(note: Note, headings: Headings) -> List<Heading> {
+  is_on_table = any place in note.places {
+    every category in place { category is none }
+  }
+
+  [Heading { keyword: "note", labels: [note.text] }]
+    + if is_on_table { [] } else { place_lines(note.places, headings) }
+}
+
+spec fn place_lines(places: [Place], headings: Headings) -> List<Heading> {
+  places.map(place => Heading { keyword: "on", labels: unpaired(place_labels(place, headings)) })
+}
+
+// The labels of the categories that `place` names.
+spec fn place_labels(place: [Size?], headings: Headings) -> List<Label> {
+  last = place.last() else return []
+  before = place_labels(place[..place.size - 1], headings)
+  if last is some(index) and headings.dimensions.get(place.size - 1) is some(dimension) {
+    before + [dimension.label(index)]
+  } else {
+    before
   }
 }
 
 fn write_note(edit out: Text, note: Note, headings: Headings) {
   require not note.places.is_empty()  // With no `on` line, it would be read as on the whole table.
+  proved require is_before_values(out), headings.is_sound(), not note.text.bytes.has('\n')
+  proved require every place in note.places { fits(place, headings.sizes()) }
+  claim adds_lines(old out, out, note_lines(note, headings))
 
+  proof add_titled_line(out, "note", note.text)
   out.add("note {quoted(note.text)}\n")
   if note.places.any(place => place.all(category => category is none)) { return }
-  for place in note.places {
-    out.add("  on")
-    for at, dimension in headings.dimensions {
-      category = place[at] else continue
-      out.add(" {quoted(dimension.name)}={quoted(dimension.categories[category])}")
-    }
+  for done, place in note.places {
+    invariant adds_lines(old out, out, note_lines(note, headings)[..1 + done])
 
-    out.push('\n')
+    write_place(edit out, place, headings)
   }
 }
 
-fn quoted(label: Str) -> Text { `"` + label.replace(`"`, `""`) + `"` }
+fn write_place(edit out: Text, place: Place, headings: Headings) {
+  proved require is_before_values(out), headings.is_sound(), fits(place, headings.sizes())
+  claim adds_lines(old out, out, place_lines([place], headings))
+
+  out.add("  on")
+  for at, dimension in headings.dimensions {
+    invariant out == old out + "  on" + place_text(place_labels(place[..at], headings))
+
+    category = place[at] else continue
+    out.add(" {quoted(dimension.name)}={quoted(dimension.categories[category])}")
+  }
+
+  out.push('\n')
+  proof labels_spell_place(place, headings)
+  proof add_place_line(old out, place_labels(place, headings))
+}
+
+fn quoted(label: Str) -> Text {
+  claim result == in_quotes(label)
+
+  `"` + label.replace(`"`, `""`) + `"`
+}
 
 fn row_length(headings: Headings) -> Int {
   var length = 1

@@ -49,3 +49,43 @@ pub proof fn footnotes_start_at_note(others: [Heading], rest: [Heading]) {
 
   if others.size > 0 { footnotes_start_at_note(others[1..], rest) }
 }
+
+pub spec fn is_whole_lines(text: [u8]) -> Bool { text.is_empty() or text[text.size - 1] == '\n' }
+
+pub proof fn lines_join(head: [u8], rest: [u8]) {
+  require is_whole_lines(head), document_of_lines(head).values == []
+
+  spec later = document_of_lines(rest)
+  claim document_of_lines(head + rest)
+    == Document { ..later, headings: document_of_lines(head).headings + later.headings }
+
+  decreases head.size
+
+  if head.cut('\n') is (line, some(others)) {
+    prove (head + rest).cut('\n') == (line, others + rest)
+    lines_join(others, rest)
+  }
+}
+
+pub proof fn values_follow_head(head: [u8], body: [u8]) {
+  require is_whole_lines(head), head.size > 0, document_of_lines(head).values == []
+  require words(head + body).get(words(head).size) is some(word) and starts_values(word)
+  claim document_of_lines(head + body) == Document {
+    headings: document_of_lines(head).headings,
+    values: words(head + body)[words(head).size..],
+  }
+
+  words_join(head[..head.size - 1], '\n', [])
+  words_join(head[..head.size - 1], '\n', body)
+  only_values(body)
+  lines_join(head, body)
+}
+
+proof fn only_values(text: [u8]) {
+  require words(text).first() is some(word) and starts_values(word)
+  claim document_of_lines(text) == Document { headings: [], values: words(text) }
+  decreases text.size
+
+  first_line(text)
+  if text.cut('\n') is (line, some(rest)) and words(line).is_empty() { only_values(rest) }
+}

@@ -47,3 +47,230 @@ proof fn entries_list_cells(values: Values, fill: [u8], end: Int) {
     entry_reads_back(end - 1, values.at(end - 1).text)
   }
 }
+
+// ## Labels
+
+spec fn in_quotes(label: [u8]) -> List<u8> { `"` + label.replace(`"`, `""`) + `"` }
+
+spec fn categories_text(categories: [[u8]]) -> List<u8> {
+  categories.flat_map(label => " " + in_quotes(label))
+}
+
+spec fn place_text(place: [Label]) -> List<u8> {
+  place.flat_map(label => " " + in_quotes(label.name) + "=" + in_quotes(label.category))
+}
+
+spec fn unpaired(place: [Label]) -> List<List<u8>> {
+  place.flat_map(label => [label.name, label.category])
+}
+
+proof fn one_byte_is_found(text: [u8], byte: u8) {
+  claim text.find_bytes([byte]) == text.find(byte)
+
+  if text.find(byte) is some(at) { prove appears_at(text, [byte], at) }
+  if text.find_bytes([byte]) is some(at) { prove appears_at(text, [byte], at) and text[at] == byte }
+}
+
+proof fn quotes_are_undone(label: [u8], rest: [u8]) {
+  require not rest.starts_with(`"`)
+  claim unquoted(label.replace(`"`, `""`) + `"` + rest) == (label, rest)
+  claim label.replace(`"`, `""`).has('\n') == label.has('\n')
+  decreases label.size
+
+  one_byte_is_found(label, '"')
+
+  if label.find('"') is some(at) { quotes_are_undone(label[at + 1..], rest) }
+}
+
+proof fn label_reads_back(before: [u8], label: [u8], rest: [u8]) {
+  require not before.has('"'), not rest.starts_with(`"`)
+  claim labels(before + in_quotes(label) + rest) == [label] + labels(rest)
+  claim in_quotes(label).has('\n') == label.has('\n')
+
+  quotes_are_undone(label, rest)
+}
+
+proof fn categories_read_back(categories: [[u8]]) {
+  require every label in categories { not label.has('\n') }
+
+  spec text = categories_text(categories)
+  claim labels(text) == categories and not text.has('\n') and (text.is_empty() or text[0] == ' ')
+
+  decreases categories.size
+
+  if categories.size > 0 {
+    rest = categories_text(categories[1..])
+    categories_read_back(categories[1..])
+    prove text == " " + in_quotes(categories[0]) + rest
+    label_reads_back(" ", categories[0], rest)
+  }
+}
+
+proof fn place_reads_back(place: [Label]) {
+  require every label in place { not label.name.has('\n') and not label.category.has('\n') }
+
+  spec text = place_text(place)
+  claim labels(text) == unpaired(place)
+    and not text.has('\n')
+    and (text.is_empty() or text[0] == ' ')
+
+  decreases place.size
+
+  if place.size > 0 {
+    rest = place_text(place[1..])
+    place_reads_back(place[1..])
+    prove text == " " + in_quotes(place[0].name) + ("=" + in_quotes(place[0].category) + rest)
+    label_reads_back("=", place[0].category, rest)
+    label_reads_back(" ", place[0].name, "=" + in_quotes(place[0].category) + rest)
+  }
+}
+
+// ## Lines
+
+proof fn add_line(text: [u8], line: [u8], keyword: [u8]) {
+  require is_before_values(text), not line.has('\n')
+  require words(line).first() == keyword, not document.starts_values(keyword)
+  claim adds_lines(text, text + line + "\n", [Heading { keyword, labels: labels(line) }])
+
+  prove (line + "\n").cut('\n') == (line, [])
+
+  document.lines_join(text, line + "\n")
+}
+
+proof fn add_titled_line(text: [u8], keyword: [u8], label: [u8]) {
+  require is_before_values(text), keyword == "table" or keyword == "note", not label.has('\n')
+
+  spec line = keyword + " " + in_quotes(label)
+  claim adds_lines(text, text + line + "\n", [Heading { keyword, labels: [label] }])
+
+  label_reads_back(keyword + " ", label, [])
+  document.first_word(line, keyword.size)
+  add_line(text, line, keyword)
+}
+
+proof fn add_dimension_line(text: [u8], dimension: Dimension) {
+  require is_before_values(text),
+    not dimension.name.bytes.has('\n'),
+    are_sound(dimension.categories)
+
+  spec keyword = dimension.side.name.bytes
+  spec rest = ":" + categories_text(dimension.categories)
+  spec line = keyword + " " + in_quotes(dimension.name) + rest
+  claim adds_lines(text, text + line + "\n", [dimension.line()])
+
+  categories_read_back(dimension.categories)
+  document.labels_start_at_quote(rest, 1)
+  label_reads_back(keyword + " ", dimension.name, rest)
+  document.first_word(line, keyword.size)
+  add_line(text, line, keyword)
+}
+
+proof fn add_place_line(text: [u8], place: [Label]) {
+  require is_before_values(text)
+  require every label in place { not label.name.has('\n') and not label.category.has('\n') }
+
+  spec line = "  on" + place_text(place)
+  claim adds_lines(text, text + line + "\n", [Heading { keyword: "on", labels: unpaired(place) }])
+
+  place_reads_back(place)
+  document.labels_start_at_quote(line, 4)
+  document.indent_is_ignored(line, 2)
+  document.first_word(line[2..], 2)
+  add_line(text, line, "on")
+}
+
+// ## Footnotes
+
+proof fn labels_spell_place(place: [Size?], headings: Headings) {
+  require place.size <= headings.dimensions.size
+
+  spec spelled = place_labels(place, headings)
+  claim every at, named in place {
+    if named is some(index) { spelled.has(headings.dimensions[at].label(index)) }
+  }
+
+  claim every label in spelled {
+    any at, named in place {
+      named is some(index) and headings.dimensions[at].label(index) == label
+    }
+  }
+
+  decreases place.size
+
+  if place.size > 0 { labels_spell_place(place[..place.size - 1], headings) }
+}
+
+proof fn pairs_read_back(place: [Label]) {
+  claim paired(unpaired(place)) == place
+  decreases place.size
+
+  if place.size > 0 {
+    prove unpaired(place) == [place[0].name, place[0].category] + unpaired(place[1..])
+    pairs_read_back(place[1..])
+  }
+}
+
+proof fn places_read_back(places: [Place], headings: Headings, rest: [Heading]) {
+  require places_at_start(rest) == []
+  claim places_at_start(place_lines(places, headings) + rest)
+    == places.map(place => place_labels(place, headings))
+  decreases places.size
+
+  if places.size > 0 {
+    pairs_read_back(place_labels(places[0], headings))
+    prove (place_lines(places, headings) + rest)[1..] == place_lines(places[1..], headings) + rest
+    places_read_back(places[1..], headings, rest)
+  }
+}
+
+proof fn note_reads_back(note: Note, headings: Headings, rest: [Heading]) {
+  require headings.is_sound(), places_at_start(rest) == []
+  require not note.places.is_empty(), every place in note.places { fits(place, headings.sizes()) }
+
+  spec lines = note_lines(note, headings)
+  claim every cell: [Size], text: Text {
+    if is_cell(cell, headings.sizes()) {
+      has_footnote(headings.labels(cell), text, lines + rest)
+        == ((note.text == text and is_in_any(cell, note.places))
+          or has_footnote(headings.labels(cell), text, rest))
+    }
+  }
+
+  prove every place in note.places {
+    cover_same_cells(place, place_labels(place, headings), headings)
+  } by {
+    labels_spell_place(place, headings)
+    labels_find_place(place, place_labels(place, headings), headings)
+  }
+
+  places_read_back(note.places, headings, rest)
+  document.footnotes_start_at_note(lines[1..], rest)
+  prove (lines + rest)[1..] == lines[1..] + rest
+}
+
+proof fn notes_read_back(notes: [Note], headings: Headings) {
+  require headings.is_sound(), notes_fit(notes, headings.sizes())
+  require every note in notes { not note.places.is_empty() }
+
+  spec lines = notes_lines(notes, headings)
+  claim notes_are_in(notes, headings, lines)
+  claim places_at_start(lines) == [] and every line in lines { not line.is_dimension() }
+
+  decreases notes.size
+
+  if notes.size > 0 {
+    rest = notes_lines(notes[1..], headings)
+    notes_read_back(notes[1..], headings)
+    prove lines == note_lines(notes[0], headings) + rest
+    note_reads_back(notes[0], headings, rest)
+  }
+}
+
+proof fn headings_read_back(headings: Headings, text: Document, notes: [Heading]) {
+  require text.headings == headings.lines() + notes, every line in notes { not line.is_dimension() }
+  claim headings.are_in(text)
+
+  listed = headings.dimensions.map(dimension => dimension.line())
+  prove listed.filter(line => line.is_dimension()) == listed
+  prove notes.filter(line => line.is_dimension()) == []
+}
