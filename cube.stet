@@ -1,18 +1,51 @@
 // Reads and writes statistical tables as text, and slices and pivots them.
 
+import ./src/document { document }
 import ./src/faults { BadTable }
 import ./src/headings { Headings }
 import ./src/pivot { rearrange }
 import ./src/plan { make_plan }
+import ./src/promises
 import ./src/reader { read_table }
 import ./src/request { BadRequest, Request }
 import ./src/writer { write_table }
 
 // Checks a whole table, and returns its title and dimensions, from which to make a request.
-export fn describe(text: Str) -> Headings fails BadTable { read_table(text).headings }
+export fn describe(text: Str) -> Headings fails BadTable {
+  claim if succeeds { result.are_in(document(text)) and document(text).is_whole() }
+
+  source = read_table(text)
+  proof promises.text_has_same_cells(source.headings, document(text))
+  source.headings
+}
 
 // Reads a table, and writes the cells that `request` selects in the layout that it asks for.
 export fn extract(text: Str, request: Request) -> Text fails BadTable | BadRequest {
+  spec stored = document(text)
+  spec written = document(result)
+
+  // In both texts the values fit the dimensions, and aren't cut short.
+  claim if succeeds { stored.is_whole() and written.is_whole() }
+
+  // The new table has the old one's title, and the shape that was asked for.
+  claim if succeeds { written.headings.first() == stored.headings.first() }
+  claim if succeeds { promises.has_layout(stored, written, request) }
+  claim if succeeds { promises.has_selection(stored, written, request) }
+
+  // Each of its cells has the labels of a stored cell, and that cell's word and footnotes. Of a
+  // confidential word it has just the marks.
+  claim if succeeds { promises.invents_no_cell(stored, written) }
+  claim if succeeds { promises.keeps_values(stored, written) }
+  claim if succeeds { promises.keeps_footnotes(stored, written) }
+
   source = read_table(text)
-  write_table(rearrange(source, make_plan(source.headings, request)))
+  axes = make_plan(source.headings, request)
+  target = rearrange(source, axes)
+  out = write_table(target)
+  proof {
+    promises.request_is_met(stored, source.headings, request, axes, target.headings, document(out))
+    promises.cells_are_found(stored, source.headings, axes, target.headings, document(out))
+  }
+
+  out
 }

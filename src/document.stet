@@ -2,6 +2,9 @@
 // the text that is written are stated in these terms. Nothing here runs, and nothing here may call
 // the reader or the writer, or one slip would change both a claim and the code that it judges.
 
+import ./grid { is_cell, product, run_index }
+import ./run { is_complete, word_at }
+
 part proofs/document
 
 // A line before the values. Its spaces and its signs aren't kept.
@@ -19,6 +22,32 @@ pub spec fn Heading.categories(self) -> List<List<u8>> { @labels[min(1, @labels.
 
 pub spec fn Document.dimensions(self) -> List<Heading> {
   @headings.filter(line => line.is_dimension())
+}
+
+pub spec fn Document.sizes(self) -> List<Size> {
+  @dimensions().map(line => Size.of(line.categories().size) else 0)
+}
+
+// Whether the text has one value for each cell that its dimensions call for, and then `end`.
+pub spec fn Document.is_whole(self) -> Bool { is_complete(@values, product(@sizes())) }
+
+// A cell is given by the index of its category in each dimension.
+pub spec fn Document.has_cell(self, cell: [Size]) -> Bool { is_cell(cell, @sizes()) }
+
+pub spec fn Document.word(self, cell: [Size]) -> [u8]? {
+  word_at(@values, run_index(cell, @sizes()))
+}
+
+pub spec fn Document.labels(self, cell: [Size]) -> List<Label> {
+  lines = @dimensions()
+  range_list(0, min(cell.size, lines.size)).map(at => Label {
+    name: lines[at].name(),
+    category: lines[at].categories().get(cell[at]) else [],
+  })
+}
+
+pub spec fn Document.has_note(self, cell: [Size], text: [u8]) -> Bool {
+  has_footnote(@labels(cell), text, @headings)
 }
 
 // A dimension's name, and one of its categories.

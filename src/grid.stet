@@ -32,6 +32,15 @@ pub proof fn positions_differ(a: [Size], b: [Size], sizes: [Size]) {
   }
 }
 
+pub proof fn position_is_inside(cell: [Size], sizes: [Size]) {
+  require is_cell(cell, sizes)
+  claim run_index(cell, sizes) < product(sizes)
+
+  if sizes.size > 0 {
+    position_is_inside(cell[..sizes.size - 1], sizes[..sizes.size - 1])
+  }
+}
+
 pub fn cell_count(sizes: [Size]) -> Int {
   claim result == product(sizes)
 

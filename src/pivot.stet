@@ -18,13 +18,26 @@ pub spec fn moves_to(before: [Size], after: [Size], old_sizes: [Size], axes: [Ax
   }
 }
 
+// Whether `target` has the dimensions and categories that the plan takes from `source`.
+pub spec fn is_moved(source: Headings, axes: [Axis], target: Headings) -> Bool {
+  target.dimensions.size == axes.size and every at, axis in axes {
+    source.dimensions.get(axis.source) is some(was)
+      and target.dimensions[at].name == was.name
+      and target.dimensions[at].side == axis.side
+      and target.dimensions[at].categories.size == axis.kept.size
+      and every to, from in axis.kept {
+        was.categories.get(from) == target.dimensions[at].categories[to]
+      }
+  }
+}
+
 pub fn rearrange(source: Table, axes: [Axis]) -> Table {
   proved require is_plan(axes, source.headings.sizes())
   proved require notes_fit(source.notes, source.headings.sizes())
 
   // The new table has the plan's shape.
   claim result.headings.sizes() == new_sizes(axes)
-  claim every at, axis in axes { result.headings.dimensions[at].side == axis.side }
+  claim is_moved(source.headings, axes, result.headings)
   claim notes_fit(result.notes, new_sizes(axes))
 
   // It has no title, label or footnote that the old one didn't have.

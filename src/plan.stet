@@ -49,40 +49,33 @@ spec fn are_distinct(indexes: [Size], limit: Int) -> Bool {
   }
 }
 
+// Whether the plan does what the request asks.
+pub spec fn is_plan_for(axes: [Axis], headings: Headings, request: Request) -> Bool {
+  // Each dimension comes once, where the layout puts it, or else where it was.
+  are_distinct(axes.map(axis => axis.source), headings.dimensions.size)
+    and match request.layout {
+      none => every at, axis in axes {
+        axis.source == at and axis.side == headings.dimensions[at].side
+      }
+      some(layout) => axes.map(axis => headings.dimensions[axis.source].name)
+          == layout.rows + layout.columns
+        and every at, axis in axes { (axis.side is :row) == (at < layout.rows.size) }
+    }
+    // The categories are those that were chosen, in that order, or else all of them.
+    and (every choice in request.selection {
+      any axis in axes {
+        is_as_chosen(headings.dimensions[axis.source], axis.kept, choice)
+      }
+    })
+    and every axis in axes {
+      is_whole_unless_chosen(headings.dimensions[axis.source], axis.kept, request.selection)
+    }
+}
+
 // Returns the new table's dimensions in order.
 pub fn make_plan(headings: Headings, request: Request) -> List<Axis> {
   claim if succeeds { is_plan(result, headings.sizes()) }
-
-  // Each dimension comes once, where the layout puts it, or else where it was.
-  claim if succeeds {
-    are_distinct(result.map(axis => axis.source), headings.dimensions.size)
-  }
-
-  claim if succeeds and request.layout is none {
-    every at, axis in result {
-      axis.source == at and axis.side == headings.dimensions[at].side
-    }
-  }
-
-  claim if succeeds and request.layout is some(layout) {
-    result.map(axis => headings.dimensions[axis.source].name) == layout.rows + layout.columns
-      and every at, axis in result { (axis.side is :row) == (at < layout.rows.size) }
-  }
-
-  // The categories are those that were chosen, in that order, or else all of them.
-  claim if succeeds {
-    every choice in request.selection {
-      any axis in result {
-        is_as_chosen(headings.dimensions[axis.source], axis.kept, choice)
-      }
-    }
-  }
-
-  claim if succeeds {
-    every axis in result {
-      is_whole_unless_chosen(headings.dimensions[axis.source], axis.kept, request.selection)
-    }
-  }
+  claim if succeeds { is_plan_for(result, headings, request) }
 
   kept = kept_categories(headings, request.selection)
   sizes = headings.sizes()

@@ -1,0 +1,77 @@
+// What `extract` promises of the text that it returns. `stored` is what the text that it's given
+// says, and `written` is what the result says.
+
+import ./cell { published }
+import ./document { Document, Heading, has_all }
+import ./grid { is_cell, product, run_index }
+import ./headings { Headings }
+import ./pivot { is_moved, moves_to }
+import ./plan { Axis, is_plan, is_plan_for }
+import ./request { Request }
+
+part proofs/promises
+
+// Each dimension comes once, where the layout puts it, or else where it was.
+pub spec fn has_layout(stored: Document, written: Document, request: Request) -> Bool {
+  placed = written.dimensions().map(line => (line.keyword, line.name()))
+  written.dimensions().all_distinct(line => line.name())
+    and (every was in stored.dimensions() {
+      any now in written.dimensions() { now.name() == was.name() }
+    })
+    and match request.layout {
+      some(layout) => placed
+        == layout.rows.map(name => ("row".bytes, name.bytes))
+          + layout.columns.map(name => ("column".bytes, name.bytes))
+      none => placed == stored.dimensions().map(line => (line.keyword, line.name()))
+    }
+}
+
+// The categories are those that were chosen, in that order, or else all of them.
+pub spec fn has_selection(stored: Document, written: Document, request: Request) -> Bool {
+  (every choice in request.selection {
+    any now in written.dimensions() {
+      now.name() == choice.dimension and now.categories() == choice.categories
+    }
+  })
+    and every now in written.dimensions() {
+      (any choice in request.selection { choice.dimension == now.name() })
+        or any was in stored.dimensions() { was.labels == now.labels }
+    }
+}
+
+// Whether the stored cell `before` and the written cell `after` have the same labels.
+pub spec fn is_same_cell(
+  stored: Document,
+  before: [Size],
+  written: Document,
+  after: [Size],
+) -> Bool {
+  stored.has_cell(before)
+    and written.has_cell(after)
+    and has_all(stored.labels(before), written.labels(after))
+    and has_all(written.labels(after), stored.labels(before))
+}
+
+pub spec fn invents_no_cell(stored: Document, written: Document) -> Bool {
+  every after: [Size] {
+    if written.has_cell(after) {
+      any before: [Size] { is_same_cell(stored, before, written, after) }
+    }
+  }
+}
+
+pub spec fn keeps_values(stored: Document, written: Document) -> Bool {
+  every before: [Size], after: [Size] {
+    if is_same_cell(stored, before, written, after) {
+      stored.word(before) is some(word) and written.word(after) == published(word)
+    }
+  }
+}
+
+pub spec fn keeps_footnotes(stored: Document, written: Document) -> Bool {
+  every before: [Size], after: [Size], text: Text {
+    if is_same_cell(stored, before, written, after) {
+      written.has_note(after, text) == stored.has_note(before, text)
+    }
+  }
+}
