@@ -13,6 +13,7 @@ import ./src/writer { write_table }
 // Checks a whole table, and returns its title and dimensions, from which to make a request.
 export fn describe(text: Str) -> Headings fails BadTable {
   claim if succeeds { result.are_in(document(text)) and document(text).is_whole() }
+  claim if fails bad { bad.fault.quotes_only(document(text).all_labels()) }
 
   source = read_table(text)
   proof promises.text_has_same_cells(source.headings, document(text))
@@ -37,6 +38,10 @@ export fn extract(text: Str, request: Request) -> Text fails BadTable | BadReque
   claim if succeeds { promises.invents_no_cell(stored, written) }
   claim if succeeds { promises.keeps_values(stored, written) }
   claim if succeeds { promises.keeps_footnotes(stored, written) }
+
+  // Of the stored text, a refusal quotes only labels, and so never a value.
+  claim if fails BadTable(bad) { bad.fault.quotes_only(stored.all_labels()) }
+  claim if fails BadRequest(bad) { bad.quotes_only(request, stored.all_labels()) }
 
   source = read_table(text)
   axes = make_plan(source.headings, request)

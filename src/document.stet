@@ -24,6 +24,9 @@ pub spec fn Document.dimensions(self) -> List<Heading> {
   @headings.filter(line => line.is_dimension())
 }
 
+// All that is in quotes before the values.
+pub spec fn Document.all_labels(self) -> List<List<u8>> { @headings.flat_map(line => line.labels) }
+
 pub spec fn Document.sizes(self) -> List<Size> {
   @dimensions().map(line => Size.of(line.categories().size) else 0)
 }

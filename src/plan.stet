@@ -76,6 +76,9 @@ pub spec fn is_plan_for(axes: [Axis], headings: Headings, request: Request) -> B
 pub fn make_plan(headings: Headings, request: Request) -> List<Axis> {
   claim if succeeds { is_plan(result, headings.sizes()) }
   claim if succeeds { is_plan_for(result, headings, request) }
+  claim if fails bad {
+    bad.quotes_only(request, headings.dimensions.map(one => one.name))
+  }
 
   kept = kept_categories(headings, request.selection)
   sizes = headings.sizes()

@@ -14,6 +14,7 @@ import ./tables { Table }
 import ./values { Entry, Values }
 
 pub fn read_table(text: Str) -> Table {
+  claim if fails bad { bad.fault.quotes_only(document.document(text).all_labels()) }
   claim if succeeds { notes_fit(result.notes, result.headings.sizes()) }
   claim if succeeds {
     result.headings.are_in(document.document(text)) and result.headings.is_sound()
@@ -47,6 +48,7 @@ pub fn read_table(text: Str) -> Table {
 
 // Returns the headings, and the number of cells that they call for.
 fn read_headings(edit input: Scanner) -> (Headings, Int) {
+  claim if fails bad { bad.fault.quotes_only((old input).ahead().all_labels()) }
   claim if succeeds {
     (old input).ahead().headings == result.0.lines() + input.ahead().headings
   }
@@ -85,6 +87,7 @@ fn accept_side(edit input: Scanner) -> Side? {
 
 // Reads one or more labels, up to the end of the line.
 fn read_categories(edit input: Scanner) -> List<Text> {
+  claim if fails bad { bad.fault.quotes_only(document.labels((old input).line)) }
   claim if succeeds { input.later() == (old input).later() }
   claim if succeeds {
     result == document.labels((old input).line) and are_sound(result)
@@ -105,6 +108,7 @@ fn read_categories(edit input: Scanner) -> List<Text> {
 fn read_notes(edit input: Scanner, headings: Headings) -> List<Note> {
   proved require headings.is_sound()
   spec before = (old input).ahead()
+  claim if fails bad { bad.fault.quotes_only(before.all_labels()) }
   claim if succeeds { notes_fit(result, headings.sizes()) }
   claim if succeeds {
     every note in result { not note.text.bytes.has('\n') }
@@ -112,6 +116,10 @@ fn read_notes(edit input: Scanner, headings: Headings) -> List<Note> {
 
   claim if succeeds { input.ahead().dimensions() == before.dimensions() }
   claim if succeeds { input.ahead().values == before.values }
+  claim if succeeds {
+    every label in input.ahead().all_labels() { before.all_labels().has(label) }
+  }
+
   claim if succeeds and input.ahead().headings == [] {
     notes_are_in(result, headings, before.headings)
   }
@@ -122,6 +130,7 @@ fn read_notes(edit input: Scanner, headings: Headings) -> List<Note> {
   while input.accept("note") {
     invariant input.ahead().dimensions() == before.dimensions()
       and input.ahead().values == before.values
+    invariant every label in input.ahead().all_labels() { before.all_labels().has(label) }
     invariant every text, places in places_by_text {
       not text.bytes.has('\n') and every place in places { fits(place, headings.sizes()) }
     }
@@ -169,12 +178,17 @@ fn read_places(
   proved require input.is_past_blank_lines()
   spec before = (old input).ahead()
   spec listed = places_at_start(before.headings)
+  claim if fails bad { bad.fault.quotes_only(before.all_labels()) }
   claim if succeeds {
     every place in result { fits(place, headings.sizes()) }
   }
 
   claim if succeeds { input.ahead().dimensions() == before.dimensions() }
   claim if succeeds { input.ahead().values == before.values }
+  claim if succeeds {
+    every label in input.ahead().all_labels() { before.all_labels().has(label) }
+  }
+
   claim if succeeds {
     every cell: [Size], text: Text {
       has_footnote(headings.labels(cell), text, input.ahead().headings)
@@ -196,6 +210,7 @@ fn read_places(
     invariant input.is_past_blank_lines()
     invariant input.ahead().dimensions() == before.dimensions()
       and input.ahead().values == before.values
+    invariant every label in input.ahead().all_labels() { before.all_labels().has(label) }
     invariant every cell: [Size], text: Text {
       has_footnote(headings.labels(cell), text, input.ahead().headings)
         == has_footnote(headings.labels(cell), text, before.headings)
@@ -224,6 +239,7 @@ fn read_place(
 ) -> Place {
   proved require headings.is_sound(), are_indexes(dimensions, categories, headings)
   spec listed = paired(document.labels((old input).line))
+  claim if fails bad { bad.fault.quotes_only(document.labels((old input).line)) }
   claim if succeeds { input.later() == (old input).later() }
   claim if succeeds {
     fits(result, headings.sizes()) and cover_same_cells(result, listed, headings)
@@ -256,6 +272,7 @@ pub spec fn is_read_from(values: Values, run: [[u8]]) -> Bool {
 
 fn read_dense(edit input: Scanner, count: Int) -> Values {
   spec words = (old input).words_left()
+  claim if fails bad { bad.fault.quotes_only([]) }
   claim if succeeds { result.count == count }
   claim if succeeds and input.words_left() == [] { is_read_from(result, ["dense"] + words) }
 
@@ -277,6 +294,7 @@ fn read_dense(edit input: Scanner, count: Int) -> Values {
 
 fn read_sparse(edit input: Scanner, count: Int) -> Values {
   spec words = (old input).words_left()
+  claim if fails bad { bad.fault.quotes_only([]) }
   claim if succeeds { result.count == count }
   claim if succeeds and input.words_left() == [] { is_read_from(result, ["sparse"] + words) }
 
@@ -306,6 +324,7 @@ fn read_sparse(edit input: Scanner, count: Int) -> Values {
 // Takes the next word of the values, or returns none at `end`. Without that word, a file that was
 // cut off between `1234` and its `c` would be read, and the secret published.
 fn value_word(edit input: Scanner) -> Str? {
+  claim if fails bad { bad.fault.quotes_only([]) }
   claim if succeeds {
     (old input).words_left() == [result else "end"] + input.words_left()
   }

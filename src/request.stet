@@ -21,6 +21,24 @@ pub type BadRequest =
   | placed_twice(Text)
   | not_placed(Text)
 
+// Whether all the text in a refusal comes from the request, or is one of `names`.
+pub spec fn BadRequest.quotes_only(self, request: Request, names: [[u8]]) -> Bool {
+  match self {
+    :unknown_category(name, label) | :category_chosen_twice(name, label) =>
+      request.has(name) and request.has(label)
+    :unknown_dimension(name)
+      | :dimension_chosen_twice(name)
+      | :nothing_chosen(name)
+      | :placed_twice(name) => request.has(name)
+    :not_placed(name) => names.has(name)
+  }
+}
+
+spec fn Request.has(self, text: Text) -> Bool {
+  (any choice in @selection { choice.dimension == text or choice.categories.has(text) })
+    or (@layout is some(layout) and (layout.rows + layout.columns).has(text))
+}
+
 pub BadRequest is Shown {
   fn text(self) -> Text {
     match self {

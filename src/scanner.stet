@@ -3,7 +3,7 @@
 import ./document {
   Document, Heading, document_of_lines, is_blank, is_word, labels, starts_values, unquoted, words,
 }
-import ./faults { BadTable, Fault }
+import ./faults { BadTable, Fault, has_no_digit }
 
 const spaces = ascii_set(" \t\r")
 
@@ -42,6 +42,7 @@ pub fn Scanner.is_at_line_end(self) -> Bool { @line.is_empty() }
 pub fn Scanner.end_line(edit self) {
   claim if succeeds { labels(old @line) == [] and @ahead() == (old self).later() }
   claim if succeeds { @is_past_blank_lines() }
+  claim if fails bad { bad.fault.quotes_only([]) }
 
   if not @is_at_line_end() { fail @error(:expected("the end of the line")) }
   @skip_blank_lines()
@@ -89,7 +90,7 @@ pub fn Scanner.word(edit self) -> Str? {
 
 // Takes a sign such as `:`, which needs no spaces around it.
 pub fn Scanner.sign(edit self, sign: Str) {
-  proved require not sign.bytes.has('"')
+  proved require not sign.bytes.has('"'), has_no_digit(sign)
   claim if succeeds {
     labels(@line) == labels(old @line) and @later() == (old self).later()
   }
@@ -105,6 +106,7 @@ pub fn Scanner.label(edit self) -> Text {
   }
 
   claim if succeeds { not result.bytes.has('\n') }
+  claim if fails bad { bad.fault.quotes_only([]) }
 
   var rest = @line.strip_prefix("\"") else fail @error(:expected("a label in quotes"))
   var label = ""
