@@ -39,7 +39,9 @@ export fn extract(text: Str, request: Request) -> Text fails BadTable | BadReque
   claim if succeeds { promises.keeps_values(stored, written) }
   claim if succeeds { promises.keeps_footnotes(stored, written) }
 
-  // Of the stored text, a refusal quotes only labels, and so never a value.
+  // No confidential figure is written, even as a fill that no cell has. Of the stored text, a
+  // refusal quotes only labels.
+  claim if succeeds { promises.writes_no_secret(stored, written) }
   claim if fails BadTable(bad) { bad.fault.quotes_only(stored.all_labels()) }
   claim if fails BadRequest(bad) { bad.quotes_only(request, stored.all_labels()) }
 

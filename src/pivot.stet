@@ -40,7 +40,8 @@ pub fn rearrange(source: Table, axes: [Axis]) -> Table {
   claim is_moved(source.headings, axes, result.headings)
   claim notes_fit(result.notes, new_sizes(axes))
 
-  // It has no title, label or footnote that the old one didn't have.
+  // It has no title, label, footnote or value that the old one didn't have.
+  claim result.values.comes_from(source.values)
   claim result.headings.title == source.headings.title
   claim if source.headings.is_sound() and axes.all_distinct(axis => axis.source) {
     result.headings.is_sound()
@@ -96,6 +97,7 @@ fn move_headings(headings: Headings, axes: [Axis]) -> Headings {
 // Only the entries are moved, so the time doesn't depend on how many cells hold the fill.
 fn move_values(values: Values, old_sizes: [Size], axes: [Axis]) -> Values {
   proved require is_plan(axes, old_sizes), values.count == product(old_sizes)
+  claim result.comes_from(values)
   claim every before: [Size], after: [Size] {
     if moves_to(before, after, old_sizes, axes) {
       result.at(run_index(after, new_sizes(axes))) == values.at(run_index(before, old_sizes))
@@ -106,6 +108,7 @@ fn move_values(values: Values, old_sizes: [Size], axes: [Axis]) -> Values {
   var from_cell = List.filled(old_sizes.size, Size(0)), to_cell = List.filled(axes.size, Size(0))
   var entries = List<Entry>()
   for done, entry in values.entries {
+    invariant every kept in entries { values.has_text(kept.cell.text) }
     invariant are_moved(values.entries[..done], entries, old_sizes, axes)
 
     grid.locate(entry.position, old_sizes, edit from_cell)

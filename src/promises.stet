@@ -3,11 +3,13 @@
 
 import ./cell { published }
 import ./document { Document, Heading, has_all }
+import ./faults { has_no_digit }
 import ./grid { is_cell, product, run_index }
 import ./headings { Headings }
 import ./pivot { is_moved, moves_to }
 import ./plan { Axis, is_plan, is_plan_for }
 import ./request { Request }
+import ./run { values_in }
 
 part proofs/promises
 
@@ -65,6 +67,13 @@ pub spec fn keeps_values(stored: Document, written: Document) -> Bool {
     if is_same_cell(stored, before, written, after) {
       stored.word(before) is some(word) and written.word(after) == published(word)
     }
+  }
+}
+
+// No word with a `c` has a digit, and no figure is written unless it was stored without a `c`.
+pub spec fn writes_no_secret(stored: Document, written: Document) -> Bool {
+  every word in values_in(written.values) {
+    has_no_digit(word) or (not word.has('c') and values_in(stored.values).has(word))
   }
 }
 

@@ -8,7 +8,7 @@ import ./notes {
   Note, Place, cover_same_cells, fits, is_in_any, is_spelled_by, labels_find_place, notes_are_in,
   notes_fit, whole_table,
 }
-import ./run { is_complete, position_in, word_at, word_in }
+import ./run { is_complete, is_publishable, position_in, word_at, word_in }
 import ./scanner { Scanner }
 import ./tables { Table }
 import ./values { Entry, Values }
@@ -29,6 +29,9 @@ pub fn read_table(text: Str) -> Table {
   }
 
   claim if succeeds { is_read_from(result.values, document.document(text).values) }
+  claim if succeeds {
+    keeps_no_secret(result.values, document.document(text).values)
+  }
 
   var input = Scanner.new(text)
   (headings, cell_count) = read_headings(edit input)
@@ -270,11 +273,19 @@ pub spec fn is_read_from(values: Values, run: [[u8]]) -> Bool {
   }
 }
 
+// Whether every cell that is kept, even one that no position has, may be published.
+pub spec fn keeps_no_secret(values: Values, run: [[u8]]) -> Bool {
+  is_publishable(values.fill.text, run)
+    and every entry in values.entries { is_publishable(entry.cell.text, run) }
+}
+
 fn read_dense(edit input: Scanner, count: Int) -> Values {
   spec words = (old input).words_left()
   claim if fails bad { bad.fault.quotes_only([]) }
   claim if succeeds { result.count == count }
-  claim if succeeds and input.words_left() == [] { is_read_from(result, ["dense"] + words) }
+  claim if succeeds and input.words_left() == [] {
+    is_read_from(result, ["dense"] + words) and keeps_no_secret(result, ["dense"] + words)
+  }
 
   var entries = List<Entry>()
   while value_word(edit input) is some(word) {
@@ -296,7 +307,9 @@ fn read_sparse(edit input: Scanner, count: Int) -> Values {
   spec words = (old input).words_left()
   claim if fails bad { bad.fault.quotes_only([]) }
   claim if succeeds { result.count == count }
-  claim if succeeds and input.words_left() == [] { is_read_from(result, ["sparse"] + words) }
+  claim if succeeds and input.words_left() == [] {
+    is_read_from(result, ["sparse"] + words) and keeps_no_secret(result, ["sparse"] + words)
+  }
 
   fill_word = value_word(edit input) else fail input.error(:expected("a cell after `sparse`"))
   fill = Cell.parse(fill_word) else fail input.error(:bad_cell)

@@ -1,7 +1,7 @@
 // What the run of values in a table's text says. A `run` is the text's words, from `dense` or
 // `sparse` to `end`. Like document.stet, this is only for claims.
 
-import ./cell { is_value }
+import ./cell { is_value, published }
 
 // Whether the run has one value for each of `count` positions, and goes on to its `end`.
 pub spec fn is_complete(run: [[u8]], count: Int) -> Bool {
@@ -22,6 +22,21 @@ pub spec fn word_at(run: [[u8]], position: Int) -> [u8]? {
     some(entry) => word_in(entry)
     none => run[1]
   }
+}
+
+// Every value that a complete run spells, which includes a fill that no position has.
+pub spec fn values_in(run: [[u8]]) -> List<List<u8>> {
+  if run.size < 3 { return [] }
+  if run[0] == "dense" {
+    run[1..run.size - 1]
+  } else {
+    [run[1]] + run[2..run.size - 1].map(word_in)
+  }
+}
+
+// Whether `word` is the sign for a missing cell, or what may be published of one of a run's values.
+pub spec fn is_publishable(word: [u8], run: [[u8]]) -> Bool {
+  word == ".." or any stored in values_in(run) { word == published(stored) }
 }
 
 pub spec fn are_entries(entries: [[u8]], count: Int) -> Bool {

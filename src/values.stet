@@ -37,6 +37,11 @@ pub spec fn Values.has_text(self, text: [u8]) -> Bool {
   @fill.text == text or any entry in @entries { entry.cell.text == text }
 }
 
+// Whether each cell that `self` keeps is one that `other` keeps.
+pub spec fn Values.comes_from(self, other: Values) -> Bool {
+  @fill == other.fill and every entry in @entries { other.has_text(entry.cell.text) }
+}
+
 // Calls `visit` with every position and its cell, in order.
 pub fn Values.visit_all(self, visit: fn(Int, Cell)) {
   var next = 0

@@ -11,7 +11,7 @@ import ./notes {
   notes_are_in, notes_fit,
 }
 import ./grid { is_cell }
-import ./run { are_entries, is_complete, position_in, word_at, word_in }
+import ./run { are_entries, is_complete, position_in, values_in, word_at, word_in }
 import ./tables { Table }
 import ./values { Values, gap_has_fill }
 
@@ -58,9 +58,10 @@ pub fn write_table(source: Table) -> Text {
   out
 }
 
-// Whether the run has exactly each position's own cell.
+// Whether the run has exactly each position's own cell, and no value from anywhere else.
 pub spec fn is_written_as(values: Values, run: [[u8]]) -> Bool {
   is_complete(run, values.count)
+    and (every word in values_in(run) { values.has_text(word) })
     and every position in 0..values.count { word_at(run, position) == values.at(position).text }
 }
 
