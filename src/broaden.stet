@@ -3,11 +3,32 @@
 import ./grid { is_cell }
 import ./notes { Place, fits, is_in, is_in_any }
 
+part proofs/broaden
+
+// Whether no place could do without one of its categories, and none is inside another.
+pub spec fn is_broadest(places: [Place], sizes: [Size]) -> Bool {
+  (every place in places {
+    every at, named in place {
+      if named is not none { not is_covered(place.with_item_at(at, none), places, sizes) }
+    }
+  })
+    and every at, place in places {
+      every other_at, other in places { at == other_at or not is_within(place, other) }
+    }
+}
+
+spec fn is_covered(region: [Size?], places: [Place], sizes: [Size]) -> Bool {
+  every cell: [Size] {
+    if is_cell(cell, sizes) and is_in(cell, region) { is_in_any(cell, places) }
+  }
+}
+
 // Returns places that cover the same cells as `places`, and none of which could do without one of
 // its categories. It follows that none of them is inside another.
 pub fn broaden(places: [Place], sizes: [Size]) -> List<Place> {
   proved require every place in places { fits(place, sizes) }
   claim every place in result { fits(place, sizes) }
+  claim is_broadest(result, sizes)
   claim every cell: [Size] {
     if is_cell(cell, sizes) { is_in_any(cell, result) == is_in_any(cell, places) }
   }
@@ -18,6 +39,7 @@ pub fn broaden(places: [Place], sizes: [Size]) -> List<Place> {
   for done, place in trimmed {
     invariant coverage.agrees_with(answers)
     invariant every wide in broadest { fits(wide, sizes) and coverage.has_all(wide) }
+    invariant every wide in broadest { coverage.needs_categories(wide, wide.size) }
     invariant every narrow in trimmed[..done] {
       any wide in broadest { is_within(narrow, wide) }
     }
@@ -25,6 +47,7 @@ pub fn broaden(places: [Place], sizes: [Size]) -> List<Place> {
     _ = broadest.add(widen(place, coverage, edit answers))
   }
 
+  proof none_is_inside_another(broadest.keys(), coverage)
   broadest.keys()
 }
 
@@ -48,10 +71,12 @@ fn without_only_categories(place: Place, sizes: [Size]) -> Place {
 // needed now is still needed once the place is wider. Neighboring places ask the same questions, so
 // `answers` remembers them.
 fn widen(place: Place, coverage: Coverage, edit answers: Map<Place, Bool>) -> Place {
-  proved require place.size == coverage.sizes.size,
+  proved require fits(place, coverage.sizes),
+    coverage.is_indexed(),
     coverage.has_all(place),
     coverage.agrees_with(answers)
   claim is_within(place, result) and coverage.has_all(result)
+  claim coverage.needs_categories(result, result.size)
   claim coverage.agrees_with(answers)
 
   var widest = place
@@ -59,10 +84,12 @@ fn widen(place: Place, coverage: Coverage, edit answers: Map<Place, Bool>) -> Pl
     invariant is_within(place, widest)
       and coverage.has_all(widest)
       and coverage.agrees_with(answers)
+    invariant coverage.needs_categories(widest, at)
 
     if widest[at] is none { continue }
     wider = with_category(widest, at, none)
     if answers.get_or_insert_by(wider, () => coverage.covers(wider, coverage.complete)) {
+      proof still_needs_categories(coverage, widest, at)
       widest = wider
     }
   }
@@ -91,21 +118,69 @@ spec fn Coverage.has_all(self, region: [Size?]) -> Bool {
 }
 
 spec fn Coverage.agrees_with(self, answers: Map<Place, Bool>) -> Bool {
-  every region, is_covered in answers {
-    if is_covered { @has_all(region) }
+  every region, answer in answers { answer == @has_all(region) }
+}
+
+// Whether `place` would leave the footnote without any one of its categories before `end`.
+spec fn Coverage.needs_categories(self, place: [Size?], end: Int) -> Bool {
+  every at, named in place {
+    if at < end and named is not none { not @has_all(place.with_item_at(at, none)) }
+  }
+}
+
+spec fn Coverage.is_indexed(self) -> Bool {
+  (every place in @places {
+    place.size == @sizes.size and any pattern in @patterns { is_pattern_of(pattern, place) }
+  }) and every at in 0..@sizes.size { @complete.has(at) or @has_unnamed(at) }
+}
+
+spec fn is_pattern_of(pattern: [Bool], place: [Size?]) -> Bool {
+  pattern.size == place.size and every at, named in place { pattern[at] == (named is not none) }
+}
+
+// Whether the dimension `at` has a category that no place names.
+spec fn Coverage.has_unnamed(self, at: Int) -> Bool {
+  unnamed(@places.keys(), at, @sizes.get(at) else 0) is not none
+}
+
+spec fn unnamed(places: [Place], at: Int, size: Size) -> Size? {
+  claim if result is some(category) {
+    category < size and every place in places { place.get(at) != some(some(category)) }
+  }
+
+  claim if result is none {
+    every category in 0..size {
+      any place in places { place.get(at) is some(some(named)) and named == category }
+    }
+  }
+
+  if size == 0 { return none }
+  if any place in places { place.get(at) is some(some(named)) and named == size - 1 } {
+    unnamed(places, at, size - 1)
+  } else {
+    Size(size - 1)
   }
 }
 
 fn Coverage.new(places: [Place], sizes: [Size]) -> Coverage {
+  proved require every place in places { fits(place, sizes) }
   claim result.sizes == sizes and result.places == Set.of(places)
+  claim result.is_indexed()
 
-  patterns = Set.of(places.map(place => place.map(category => category is not none)))
-    .keys()
-    .sorted_by(pattern => pattern.count(is_named => is_named))
+  patterns =
+    Set.of(places.map(pattern_of)).keys().sorted_by(pattern => pattern.count(is_named => is_named))
 
+  distinct = Set.of(places)
   var complete = List<Size>()
   for at, size in sizes {
-    if Set.of(places.filter_map(place => place[at])).size == size { complete.push(at) }
+    invariant every done in 0..at {
+      complete.has(done) or unnamed(distinct.keys(), done, sizes[done]) is not none
+    }
+
+    named = Set.of(places.filter_map(place => place[at]))
+    proof if unnamed(distinct.keys(), at, size) is none { full_set_has_size(named.keys(), size) }
+
+    if named.size == size { complete.push(at) }
   }
 
   // Splitting first along the dimensions of the broadest places ends the search soonest.
@@ -113,17 +188,26 @@ fn Coverage.new(places: [Place], sizes: [Size]) -> Coverage {
     patterns.find_where(pattern => pattern[at]) else panic("some place names a complete dimension")
   })
 
-  Coverage { sizes, places: Set.of(places), patterns, complete }
+  Coverage { sizes, places: distinct, patterns, complete }
 }
 
 // Returns whether the footnote covers all of `region`, splitting it along the dimensions in
 // `splits` until each part is inside one place. Those dimensions have two categories or more, so
 // there are at most 62 of them.
 fn Coverage.covers(self, region: Place, splits: [Size]) -> Bool {
-  claim if result { @has_all(region) }
+  proved require @is_indexed(), fits(region, @sizes)
+  proved require every at, named in region {
+    named is not none or splits.has(at) or @has_unnamed(at)
+  }
+
+  claim result == @has_all(region)
 
   if @patterns.any(pattern => @places.has(masked(region, pattern))) { return true }
-  next = splits.find_where(at => region[at] is none) else return false
+  next = splits.find_where(at => region[at] is none) else {
+    proof if @has_all(region) { one_place_has_all(self, region) }
+    return false
+  }
+
   at = splits[next]
   for category in 0..@sizes[at] {
     invariant every cell: [Size] {
@@ -138,9 +222,18 @@ fn Coverage.covers(self, region: Place, splits: [Size]) -> Bool {
   true
 }
 
+fn pattern_of(place: Place) -> List<Bool> {
+  claim is_pattern_of(result, place)
+
+  place.map(category => category is not none)
+}
+
 // Returns the place around `region` that names only the dimensions in `pattern`.
 fn masked(region: Place, pattern: [Bool]) -> Place {
   claim is_within(region, result)
+  claim every at, named in result {
+    named == if pattern[at] { region[at] } else { none }
+  }
 
   List.filled_by(region.size, at => if pattern[at] { region[at] } else { none })
 }

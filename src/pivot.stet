@@ -1,6 +1,6 @@
 // Slices and pivots a table by a plan.
 
-import ./broaden { broaden }
+import ./broaden { broaden, is_broadest }
 import ./cell { Cell }
 import ./grid { is_cell, product, run_index }
 import ./headings { Dimension, Headings }
@@ -73,6 +73,13 @@ pub fn rearrange(source: Table, axes: [Axis]) -> Table {
       has_note(after, text, result.notes) == has_note(before, text, source.notes)
     }
   }
+
+  // Each footnote is attached once, at the broadest level where it applies.
+  claim if source.notes.all_distinct(note => note.text) {
+    result.notes.all_distinct(note => note.text)
+  }
+
+  claim every note in result.notes { is_broadest(note.places, new_sizes(axes)) }
 
   old_sizes = source.headings.sizes()
   Table {
@@ -179,6 +186,8 @@ fn move_notes(notes: [Note], old_sizes: [Size], axes: [Axis]) -> List<Note> {
   proved require is_plan(axes, old_sizes), notes_fit(notes, old_sizes)
   claim cover_alike(notes, result, old_sizes, axes)
   claim notes_fit(result, new_sizes(axes))
+  claim if notes.all_distinct(note => note.text) { result.all_distinct(note => note.text) }
+  claim every note in result { is_broadest(note.places, new_sizes(axes)) }
   claim every note in result {
     any old_note in notes { old_note.text == note.text }
   }
@@ -202,6 +211,7 @@ spec fn cover_alike(old_notes: [Note], new_notes: [Note], old_sizes: [Size], axe
 // Returns none if the footnote covers no selected cell.
 fn move_note(note: Note, old_sizes: [Size], axes: [Axis]) -> Note? {
   proved require is_plan(axes, old_sizes), every place in note.places { fits(place, old_sizes) }
+  claim if result is some(moved) { is_broadest(moved.places, new_sizes(axes)) }
   claim if result is some(moved) {
     moved.text == note.text and every place in moved.places { fits(place, new_sizes(axes)) }
   }

@@ -16,6 +16,7 @@ import ./values { Entry, Values }
 pub fn read_table(text: Str) -> Table {
   claim if fails bad { bad.fault.quotes_only(document.document(text).all_labels()) }
   claim if succeeds { notes_fit(result.notes, result.headings.sizes()) }
+  claim if succeeds { result.notes.all_distinct(note => note.text) }
   claim if succeeds {
     result.headings.are_in(document.document(text)) and result.headings.is_sound()
   }
@@ -113,6 +114,7 @@ fn read_notes(edit input: Scanner, headings: Headings) -> List<Note> {
   spec before = (old input).ahead()
   claim if fails bad { bad.fault.quotes_only(before.all_labels()) }
   claim if succeeds { notes_fit(result, headings.sizes()) }
+  claim if succeeds { result.all_distinct(note => note.text) }
   claim if succeeds {
     every note in result { not note.text.bytes.has('\n') }
   }
