@@ -15,7 +15,7 @@ import ./run { are_entries, is_complete, position_in, values_in, word_at, word_i
 import ./tables { Table }
 import ./values { Values, gap_has_fill }
 
-part proofs/writer
+part proofs/writer, proofs/sizes
 
 // The sparse form names one cell, its fill, and lists only those that differ from it.
 type Form = dense | sparse(Str)
@@ -67,9 +67,26 @@ pub spec fn is_written_as(values: Values, run: [[u8]]) -> Bool {
 
 spec fn ends_in_blank(text: [u8]) -> Bool { text.last() is some(byte) and is_blank(byte) }
 
-// Whether `after` is `before` and then these words.
+// Whether `after` is `before` and then these words, each followed by one blank.
 spec fn adds_words(before: [u8], after: [u8], added: [[u8]]) -> Bool {
-  before.is_prefix_of(after) and ends_in_blank(after) and words(after) == words(before) + added
+  before.is_prefix_of(after)
+    and ends_in_blank(after)
+    and words(after) == words(before) + added
+    and after.size == before.size + run_size(added)
+}
+
+spec fn run_size(run: [[u8]]) -> Int { run.sum(word => word.size + 1) }
+
+// Whether no form takes fewer than `size` bytes before its `end`, whichever fill it leaves out.
+spec fn is_least_size(size: Int, values: Values) -> Bool {
+  size <= run_size(dense_run(values))
+    and every fill: Str { size <= run_size(sparse_run(values, fill)) }
+}
+
+spec fn dense_run(values: Values) -> List<List<u8>> { ["dense"] + texts(values, values.count) }
+
+spec fn sparse_run(values: Values, fill: [u8]) -> List<List<u8>> {
+  ["sparse", fill] + entry_words(values, fill, values.count)
 }
 
 spec fn added_words(before: [u8], after: [u8]) -> List<List<u8>> {
@@ -80,11 +97,15 @@ fn write_values(edit out: Text, values: Values, row_length: Int) {
   proved require ends_in_blank(out)
   claim adds_words(old out, out, added_words(old out, out))
   claim is_written_as(values, added_words(old out, out))
+  claim is_least_size(out.size - old out.size - "end\n".size, values)
 
   match shortest_form(values) {
-    :dense => write_dense(edit out, values, row_length)
+    :dense => {
+      proof dense_reads_back(values)
+      write_dense(edit out, values, row_length)
+    }
     :sparse(fill) => {
-      proof entries_list_cells(values, fill, values.count)
+      proof sparse_reads_back(values, fill)
       write_sparse(edit out, values, fill)
     }
   }
@@ -218,7 +239,7 @@ spec fn texts(values: Values, count: Int) -> List<List<u8>> {
 
 fn write_dense(edit out: Text, values: Values, row_length: Int) {
   proved require ends_in_blank(out)
-  claim adds_words(old out, out, ["dense"] + texts(values, values.count))
+  claim adds_words(old out, out, dense_run(values))
 
   proof add_word(out, "dense", '\n')
   out.add("dense\n")
@@ -244,7 +265,7 @@ spec fn entry_unless_fill(position: Int, word: [u8], fill: [u8]) -> List<List<u8
 
 fn write_sparse(edit out: Text, values: Values, fill: Str) {
   proved require ends_in_blank(out), is_value(fill)
-  claim adds_words(old out, out, ["sparse", fill] + entry_words(values, fill, values.count))
+  claim adds_words(old out, out, sparse_run(values, fill))
 
   proof add_word(out, "sparse", ' ')
   proof add_word(out + "sparse ", fill, '\n')
@@ -290,40 +311,92 @@ fn write_unless_fill(edit out: Text, position: Int, cell: Cell, fill: Str) {
 // may not fit in memory. Ties go to the dense form, and then to the fill that sorts first.
 fn shortest_form(values: Values) -> Form {
   claim if result is :sparse(fill) { values.has_text(fill) }
+  claim match result {
+    :dense => is_least_size(run_size(dense_run(values)), values)
+    :sparse(fill) => is_least_size(run_size(sparse_run(values, fill)), values)
+  }
 
   var cell_bytes = i128(values.count - values.entries.size) * (values.fill.text.size + 1)
   var line_bytes = Map<Str, i128>()  // For each cell, the bytes of the sparse lines that hold it.
   var entry_bytes: i128 = 0
-  for entry in values.entries {
+  for at, entry in values.entries {
+    spec next = after_entries(values, at)
+
+    invariant cell_bytes
+      == cells_size(values, next)
+        + (values.count - next - values.entries.size + at) * (values.fill.text.size + 1)
+    invariant every word, _ in line_bytes { values.has_text(word) }
+    invariant every word: Str {
+      lines_size(values, word, next)
+        == (line_bytes.get(word) else 0)
+          + if word == values.fill.text { all_lines_size(values, next) - entry_bytes } else { 0 }
+    }
+
+    proof gap_has_fill(values, at)
+    proof sizes_of_gap(values, after_entries(values, at), entry.position)
     size = digit_count(entry.position) + entry.cell.text.size + "=\n".size
     line_bytes.get_or_insert(entry.cell.text, 0) += size
     entry_bytes += size
     cell_bytes += entry.cell.text.size + 1
   }
 
+  proof gap_has_fill(values, values.entries.size)
+  proof sizes_of_gap(values, after_entries(values, values.entries.size), values.count)
   all_line_bytes = digits_below(values.count) + values.count + cell_bytes
   line_bytes.get_or_insert(values.fill.text, 0) += all_line_bytes - entry_bytes
 
+  prove every word: Str {
+    lines_size(values, word, values.count) == (line_bytes.get(word) else 0)
+  }
+
   var best = Form.dense, best_size = "dense\n".size + cell_bytes
   for fill, saved in line_bytes {
+    invariant best_size <= dense_size(values)
+    invariant match best {
+      :dense => best_size == dense_size(values)
+      :sparse(word) => best_size == sparse_size(values, word) and values.has_text(word)
+    }
+
+    invariant every word, _ in line_bytes {
+      _rest.has(word) or best_size <= sparse_size(values, word)
+    }
+
     size = "sparse \n".size + fill.size + all_line_bytes - saved
     if size < best_size or (size == best_size and best is :sparse(rival) and fill < rival) {
       (best, best_size) = (:sparse(fill), size)
     }
   }
 
+  proof sizes_are_of_runs(values)
   best
 }
 
 fn digit_count(number: Int) -> Int {
+  claim if number >= 0 { result == signed_decimal(number).size }
+
   var count = 1, rest = number
-  while rest >= 10 { (count, rest) = (count + 1, rest / 10) }
+  while rest >= 10 {
+    invariant if number >= 0 {
+      rest >= 0 and count - 1 + signed_decimal(rest).size == signed_decimal(number).size
+    }
+
+    (count, rest) = (count + 1, rest / 10)
+  }
+
   count
 }
 
 // Returns the total number of digits in the numbers from 0 up to, but not including, `limit`.
 fn digits_below(limit: Int) -> i128 {
+  claim if limit >= 0 { result == positions_size(limit) }
+
   var total = i128(limit), power: i128 = 10
-  while power < limit { (total, power) = (total + limit - power, power * 10) }
+  while power < limit {
+    invariant power >= 10 and total + digits_from(power, limit) == limit + digits_from(10, limit)
+
+    (total, power) = (total + limit - power, power * 10)
+  }
+
+  proof if limit >= 0 { digits_add_up(limit) }
   total
 }

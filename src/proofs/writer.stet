@@ -2,6 +2,8 @@
 
 part of writer
 
+// ## Values
+
 proof fn add_word(text: [u8], word: [u8], blank: u8) {
   require ends_in_blank(text), is_word(word), is_blank(blank)
   claim adds_words(text, text + word + [blank], [word])
@@ -46,6 +48,21 @@ proof fn entries_list_cells(values: Values, fill: [u8], end: Int) {
     entries_list_cells(values, fill, end - 1)
     entry_reads_back(end - 1, values.at(end - 1).text)
   }
+}
+
+proof fn dense_reads_back(values: Values) {
+  claim is_written_as(values, dense_run(values) + ["end"])
+}
+
+proof fn sparse_reads_back(values: Values, fill: [u8]) {
+  require values.has_text(fill)
+
+  spec listed = entry_words(values, fill, values.count)
+  spec run = sparse_run(values, fill) + ["end"]
+  claim is_written_as(values, run)
+
+  entries_list_cells(values, fill, values.count)
+  prove run[2..run.size - 1] == listed
 }
 
 // ## Labels
