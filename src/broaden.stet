@@ -84,12 +84,13 @@ fn widen(place: Place, coverage: Coverage, edit answers: Map<Place, Bool>) -> Pl
     invariant is_within(place, widest)
       and coverage.has_all(widest)
       and coverage.agrees_with(answers)
+
+    // The categories that were kept so far are all still needed.
     invariant coverage.needs_categories(widest, at)
 
     if widest[at] is none { continue }
     wider = with_category(widest, at, none)
     if answers.get_or_insert_by(wider, () => coverage.covers(wider, coverage.complete)) {
-      proof still_needs_categories(coverage, widest, at)
       widest = wider
     }
   }

@@ -115,7 +115,6 @@ fn move_values(values: Values, old_sizes: [Size], axes: [Axis]) -> Values {
   var from_cell = List.filled(old_sizes.size, Size(0)), to_cell = List.filled(axes.size, Size(0))
   var entries = List<Entry>()
   for done, entry in values.entries {
-    invariant every kept in entries { values.has_text(kept.cell.text) }
     invariant are_moved(values.entries[..done], entries, old_sizes, axes)
 
     grid.locate(entry.position, old_sizes, edit from_cell)

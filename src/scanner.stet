@@ -65,7 +65,6 @@ pub fn Scanner.accept(edit self, keyword: Str) -> Bool {
 
   after = @line.strip_prefix(keyword) else return false
   if after.get(0) is some(byte) and not spaces.has(byte) { return false }
-  proof document.first_word(@line, keyword.size)
   proof document.labels_start_at_quote(@line, keyword.size)
   @move_to(after)
   true
@@ -95,7 +94,6 @@ pub fn Scanner.sign(edit self, sign: Str) {
     labels(@line) == labels(old @line) and @later() == (old self).later()
   }
 
-  proof if @line.bytes.starts_with(sign) { document.labels_start_at_quote(@line, sign.size) }
   @move_to(@line.strip_prefix(sign) else fail @error(:expected("`{sign}`")))
 }
 

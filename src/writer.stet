@@ -33,7 +33,6 @@ pub fn write_table(source: Table) -> Text {
   write_headings(edit out, source.headings)
   for done, note in source.notes {
     invariant out.bytes.starts_with("table")
-    invariant every written_note in source.notes[..done] { not written_note.places.is_empty() }
     invariant is_head(
       out,
       source.headings.lines() + notes_lines(source.notes[..done], source.headings),
@@ -300,7 +299,6 @@ fn write_unless_fill(edit out: Text, position: Int, cell: Cell, fill: Str) {
   }
 
   proof if ends_in_blank(out) and position >= 0 {
-    entry_reads_back(position, cell.text)
     add_word(out, signed_decimal(position) + "=" + cell.text, '\n')
   }
 

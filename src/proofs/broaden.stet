@@ -31,17 +31,6 @@ proof fn one_place_has_all(coverage: Coverage, region: [Size?]) {
   }
 }
 
-proof fn still_needs_categories(coverage: Coverage, place: [Size?], at: Int) {
-  require 0 <= at < place.size, coverage.needs_categories(place, at)
-  claim coverage.needs_categories(place.with_item_at(at, none), at + 1)
-
-  prove every other in 0..at {
-    if coverage.has_all(place.with_item_at(at, none).with_item_at(other, none)) {
-      coverage.has_all(place.with_item_at(other, none))
-    }
-  }
-}
-
 proof fn none_is_inside_another(places: [Place], coverage: Coverage) {
   require every place in places {
     coverage.has_all(place) and coverage.needs_categories(place, place.size)

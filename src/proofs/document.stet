@@ -35,8 +35,6 @@ pub proof fn first_line(text: [u8]) {
   spec line = text.cut('\n').0
   spec rest = text.cut('\n').1 else []
   claim words(text) == words(line) + words(rest)
-
-  if text.has('\n') { words_join(line, '\n', rest) }
 }
 
 pub proof fn footnotes_start_at_note(others: [Heading], rest: [Heading]) {

@@ -26,10 +26,6 @@ proof fn same_labels_mean_moved(
   require is_cell(before, source.sizes()), is_cell(after, target.sizes())
   require has_all(source.labels(before), target.labels(after))
   claim moves_to(before, after, source.sizes(), axes)
-
-  prove every at, axis in axes { axis.kept[after[at]] == before[axis.source] } by {
-    prove source.labels(before).has(target.labels(after)[at])
-  }
 }
 
 proof fn moved_means_same_labels(
@@ -89,7 +85,6 @@ pub proof fn cells_are_found(
   } by {
     same_labels_mean_moved(source, axes, target, before, after)
     grid.position_is_inside(before, source.sizes())
-    grid.position_is_inside(after, target.sizes())
   }
 
   text_has_same_cells(source, stored)

@@ -66,10 +66,7 @@ proof fn sizes_are_of_words(values: Values, fill: [u8], end: Int) {
   claim run_size(entry_words(values, fill, end))
     == all_lines_size(values, end) - lines_size(values, fill, end)
 
-  if end > 0 {
-    sizes_are_of_words(values, fill, end - 1)
-    prove texts(values, end) == texts(values, end - 1) + [values.at(end - 1).text.bytes]
-  }
+  if end > 0 { sizes_are_of_words(values, fill, end - 1) }
 }
 
 proof fn sizes_are_of_runs(values: Values) {

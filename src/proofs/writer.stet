@@ -11,7 +11,6 @@ proof fn add_word(text: [u8], word: [u8], blank: u8) {
   start = text[..text.size - 1]
   document.words_join(start, text[text.size - 1], [])
   document.words_join(start, text[text.size - 1], word + [blank])
-  document.words_join(word, blank, [])
 }
 
 proof fn entry_reads_back(position: Int, word: [u8]) {
@@ -19,8 +18,6 @@ proof fn entry_reads_back(position: Int, word: [u8]) {
 
   spec entry = signed_decimal(position) + "=" + word
   claim is_word(entry) and position_in(entry) == position and word_in(entry) == word
-
-  int_reads_back(position, 0)
 }
 
 proof fn fill_is_skipped(values: Values, start: Int, end: Int) {
@@ -83,9 +80,6 @@ spec fn unpaired(place: [Label]) -> List<List<u8>> {
 
 proof fn one_byte_is_found(text: [u8], byte: u8) {
   claim text.find_bytes([byte]) == text.find(byte)
-
-  if text.find(byte) is some(at) { prove appears_at(text, [byte], at) }
-  if text.find_bytes([byte]) is some(at) { prove appears_at(text, [byte], at) and text[at] == byte }
 }
 
 proof fn quotes_are_undone(label: [u8], rest: [u8]) {
@@ -149,8 +143,6 @@ proof fn add_line(text: [u8], line: [u8], keyword: [u8]) {
   require words(line).first() == keyword, not document.starts_values(keyword)
   claim adds_lines(text, text + line + "\n", [Heading { keyword, labels: labels(line) }])
 
-  prove (line + "\n").cut('\n') == (line, [])
-
   document.lines_join(text, line + "\n")
 }
 
@@ -161,7 +153,6 @@ proof fn add_titled_line(text: [u8], keyword: [u8], label: [u8]) {
   claim adds_lines(text, text + line + "\n", [Heading { keyword, labels: [label] }])
 
   label_reads_back(keyword + " ", label, [])
-  document.first_word(line, keyword.size)
   add_line(text, line, keyword)
 }
 
@@ -178,7 +169,6 @@ proof fn add_dimension_line(text: [u8], dimension: Dimension) {
   categories_read_back(dimension.categories)
   document.labels_start_at_quote(rest, 1)
   label_reads_back(keyword + " ", dimension.name, rest)
-  document.first_word(line, keyword.size)
   add_line(text, line, keyword)
 }
 
@@ -192,7 +182,6 @@ proof fn add_place_line(text: [u8], place: [Label]) {
   place_reads_back(place)
   document.labels_start_at_quote(line, 4)
   document.indent_is_ignored(line, 2)
-  document.first_word(line[2..], 2)
   add_line(text, line, "on")
 }
 
@@ -235,7 +224,6 @@ proof fn places_read_back(places: [Place], headings: Headings, rest: [Heading]) 
 
   if places.size > 0 {
     pairs_read_back(place_labels(places[0], headings))
-    prove (place_lines(places, headings) + rest)[1..] == place_lines(places[1..], headings) + rest
     places_read_back(places[1..], headings, rest)
   }
 }
@@ -262,7 +250,6 @@ proof fn note_reads_back(note: Note, headings: Headings, rest: [Heading]) {
 
   places_read_back(note.places, headings, rest)
   document.footnotes_start_at_note(lines[1..], rest)
-  prove (lines + rest)[1..] == lines[1..] + rest
 }
 
 proof fn notes_read_back(notes: [Note], headings: Headings) {
@@ -286,8 +273,4 @@ proof fn notes_read_back(notes: [Note], headings: Headings) {
 proof fn headings_read_back(headings: Headings, text: Document, notes: [Heading]) {
   require text.headings == headings.lines() + notes, every line in notes { not line.is_dimension() }
   claim headings.are_in(text)
-
-  listed = headings.dimensions.map(dimension => dimension.line())
-  prove listed.filter(line => line.is_dimension()) == listed
-  prove notes.filter(line => line.is_dimension()) == []
 }
