@@ -13,72 +13,7 @@ pub spec data Heading { keyword: List<u8>, labels: List<List<u8>> }
 // `values` has every word from `dense` or `sparse` on.
 pub spec data Document { headings: List<Heading>, values: List<List<u8>> }
 
-pub spec fn Heading.is_dimension(self) -> Bool { @keyword == "row" or @keyword == "column" }
-
-// A dimension's first label is its name, and the others are its categories.
-pub spec fn Heading.name(self) -> [u8] { @labels.first() else [] }
-
-pub spec fn Heading.categories(self) -> List<List<u8>> { @labels[min(1, @labels.size)..] }
-
-pub spec fn Document.dimensions(self) -> List<Heading> {
-  @headings.filter(line => line.is_dimension())
-}
-
-// All that is in quotes before the values.
-pub spec fn Document.all_labels(self) -> List<List<u8>> { @headings.flat_map(line => line.labels) }
-
-pub spec fn Document.sizes(self) -> List<Size> {
-  @dimensions().map(line => Size.of(line.categories().size) else 0)
-}
-
-// Whether the text has one value for each cell that its dimensions call for, and then `end`.
-pub spec fn Document.is_whole(self) -> Bool { is_complete(@values, product(@sizes())) }
-
-// A cell is given by the index of its category in each dimension.
-pub spec fn Document.has_cell(self, cell: [Size]) -> Bool { is_cell(cell, @sizes()) }
-
-pub spec fn Document.word(self, cell: [Size]) -> [u8]? {
-  word_at(@values, run_index(cell, @sizes()))
-}
-
-pub spec fn Document.labels(self, cell: [Size]) -> List<Label> {
-  lines = @dimensions()
-  range_list(0, min(cell.size, lines.size)).map(at => Label {
-    name: lines[at].name(),
-    category: lines[at].categories().get(cell[at]) else [],
-  })
-}
-
-pub spec fn Document.has_note(self, cell: [Size], text: [u8]) -> Bool {
-  has_footnote(@labels(cell), text, @headings)
-}
-
-// A dimension's name, and one of its categories.
-pub spec data Label { name: List<u8>, category: List<u8> }
-
-// Whether these headings put the footnote `text` on the cell that has the labels `cell`.
-pub spec fn has_footnote(cell: [Label], text: [u8], headings: [Heading]) -> Bool {
-  first = headings.first() else return false
-  places = places_at_start(headings[1..])
-  is_covered = places.is_empty() or any place in places { has_all(cell, place) }
-  (first == Heading { keyword: "note", labels: [text] } and is_covered)
-    or has_footnote(cell, text, headings[1..])
-}
-
-pub spec fn has_all(cell: [Label], place: [Label]) -> Bool {
-  every label in place { cell.has(label) }
-}
-
-// Returns the labels of each `on` line that comes before any other heading.
-pub spec fn places_at_start(headings: [Heading]) -> List<List<Label>> {
-  first = headings.first() else return []
-  if first.keyword == "on" { [paired(first.labels)] + places_at_start(headings[1..]) } else { [] }
-}
-
-pub spec fn paired(labels: [[u8]]) -> List<Label> {
-  if labels.size < 2 { return [] }
-  [Label { name: labels[0], category: labels[1] }] + paired(labels[2..])
-}
+// ## Lines, words and labels
 
 pub spec fn document(text: [u8]) -> Document {
   document_of_lines(text.strip_prefix("\u{feff}") else text)
@@ -136,4 +71,75 @@ pub spec fn unquoted(text: [u8]) -> (List<u8>, List<u8>)? {
   if not rest.starts_with(`"`) { return (part, rest) }
   (more, after) = try unquoted(rest[1..])
   (part + `"` + more, after)
+}
+
+// ## Dimensions and cells
+
+pub spec fn Heading.is_dimension(self) -> Bool { @keyword == "row" or @keyword == "column" }
+
+// A dimension's first label is its name, and the others are its categories.
+pub spec fn Heading.name(self) -> [u8] { @labels.first() else [] }
+
+pub spec fn Heading.categories(self) -> List<List<u8>> { @labels[min(1, @labels.size)..] }
+
+pub spec fn Document.dimensions(self) -> List<Heading> {
+  @headings.filter(line => line.is_dimension())
+}
+
+// All that is in quotes before the values.
+pub spec fn Document.all_labels(self) -> List<List<u8>> { @headings.flat_map(line => line.labels) }
+
+pub spec fn Document.sizes(self) -> List<Size> {
+  @dimensions().map(line => Size.of(line.categories().size) else 0)
+}
+
+// Whether the text has one value for each cell that its dimensions call for, and then `end`.
+pub spec fn Document.is_whole(self) -> Bool { is_complete(@values, product(@sizes())) }
+
+// A cell is given by the index of its category in each dimension.
+pub spec fn Document.has_cell(self, cell: [Size]) -> Bool { is_cell(cell, @sizes()) }
+
+pub spec fn Document.word(self, cell: [Size]) -> [u8]? {
+  word_at(@values, run_index(cell, @sizes()))
+}
+
+// A dimension's name, and one of its categories.
+pub spec data Label { name: List<u8>, category: List<u8> }
+
+pub spec fn Document.labels(self, cell: [Size]) -> List<Label> {
+  lines = @dimensions()
+  range_list(0, min(cell.size, lines.size)).map(at => Label {
+    name: lines[at].name(),
+    category: lines[at].categories().get(cell[at]) else [],
+  })
+}
+
+// ## Footnotes
+
+pub spec fn Document.has_note(self, cell: [Size], text: [u8]) -> Bool {
+  has_footnote(@labels(cell), text, @headings)
+}
+
+// Whether these headings put the footnote `text` on the cell that has the labels `cell`.
+pub spec fn has_footnote(cell: [Label], text: [u8], headings: [Heading]) -> Bool {
+  first = headings.first() else return false
+  places = places_at_start(headings[1..])
+  is_covered = places.is_empty() or any place in places { has_all(cell, place) }
+  (first == Heading { keyword: "note", labels: [text] } and is_covered)
+    or has_footnote(cell, text, headings[1..])
+}
+
+pub spec fn has_all(cell: [Label], place: [Label]) -> Bool {
+  every label in place { cell.has(label) }
+}
+
+// Returns the labels of each `on` line that comes before any other heading.
+pub spec fn places_at_start(headings: [Heading]) -> List<List<Label>> {
+  first = headings.first() else return []
+  if first.keyword == "on" { [paired(first.labels)] + places_at_start(headings[1..]) } else { [] }
+}
+
+pub spec fn paired(labels: [[u8]]) -> List<Label> {
+  if labels.size < 2 { return [] }
+  [Label { name: labels[0], category: labels[1] }] + paired(labels[2..])
 }

@@ -1,7 +1,7 @@
 // Reads a table from its text, and checks it. README.md defines the format.
 
 import ./cell { Cell, is_value, published }
-import ./document { Label, has_all, has_footnote, paired, places_at_start }
+import ./document { Document, Label, has_all, has_footnote, paired, places_at_start }
 import ./grid { is_cell }
 import ./headings { Dimension, Headings, Side, are_sound }
 import ./notes {
@@ -14,25 +14,18 @@ import ./tables { Table }
 import ./values { Entry, Values }
 
 pub fn read_table(text: Str) -> Table {
-  claim if fails bad { bad.fault.quotes_only(document.document(text).all_labels()) }
+  spec stored = document.document(text)
+  claim if succeeds {
+    result.headings.are_in(stored) and result.headings.is_sound()
+  }
+
+  claim if succeeds { notes_are_in(result.notes, result.headings, stored.headings) }
   claim if succeeds { notes_fit(result.notes, result.headings.sizes()) }
   claim if succeeds { result.notes.all_distinct(note => note.text) }
-  claim if succeeds {
-    result.headings.are_in(document.document(text)) and result.headings.is_sound()
-  }
-
-  claim if succeeds {
-    notes_are_in(result.notes, result.headings, document.document(text).headings)
-  }
-
-  claim if succeeds {
-    every note in result.notes { not note.text.bytes.has('\n') }
-  }
-
-  claim if succeeds { is_read_from(result.values, document.document(text).values) }
-  claim if succeeds {
-    keeps_no_secret(result.values, document.document(text).values)
-  }
+  claim if succeeds { result.notes.all(note => not note.text.bytes.has('\n')) }
+  claim if succeeds { is_read_from(result.values, stored.values) }
+  claim if succeeds { keeps_no_secret(result.values, stored.values) }
+  claim if fails bad { bad.fault.quotes_only(stored.all_labels()) }
 
   var input = Scanner.new(text)
   (headings, cell_count) = read_headings(edit input)
@@ -108,6 +101,13 @@ fn read_categories(edit input: Scanner) -> List<Text> {
   }
 }
 
+// Whether the text that is left has all the dimensions and values that it had, and no new label.
+spec fn has_passed_only_notes(before: Document, now: Document) -> Bool {
+  now.dimensions() == before.dimensions()
+    and now.values == before.values
+    and every label in now.all_labels() { before.all_labels().has(label) }
+}
+
 // Footnotes that have the same text are one footnote, since nobody could tell them apart.
 fn read_notes(edit input: Scanner, headings: Headings) -> List<Note> {
   proved require headings.is_sound()
@@ -119,11 +119,7 @@ fn read_notes(edit input: Scanner, headings: Headings) -> List<Note> {
     every note in result { not note.text.bytes.has('\n') }
   }
 
-  claim if succeeds { input.ahead().dimensions() == before.dimensions() }
-  claim if succeeds { input.ahead().values == before.values }
-  claim if succeeds {
-    every label in input.ahead().all_labels() { before.all_labels().has(label) }
-  }
+  claim if succeeds { has_passed_only_notes(before, input.ahead()) }
 
   claim if succeeds and input.ahead().headings == [] {
     notes_are_in(result, headings, before.headings)
@@ -133,9 +129,7 @@ fn read_notes(edit input: Scanner, headings: Headings) -> List<Note> {
   categories = headings.dimensions.map(dimension => dimension.category_indexes())
   var places_by_text = Map<Text, List<Place>>()
   while input.accept("note") {
-    invariant input.ahead().dimensions() == before.dimensions()
-      and input.ahead().values == before.values
-    invariant every label in input.ahead().all_labels() { before.all_labels().has(label) }
+    invariant has_passed_only_notes(before, input.ahead())
     invariant every text, places in places_by_text {
       not text.bytes.has('\n') and every place in places { fits(place, headings.sizes()) }
     }
@@ -188,11 +182,7 @@ fn read_places(
     every place in result { fits(place, headings.sizes()) }
   }
 
-  claim if succeeds { input.ahead().dimensions() == before.dimensions() }
-  claim if succeeds { input.ahead().values == before.values }
-  claim if succeeds {
-    every label in input.ahead().all_labels() { before.all_labels().has(label) }
-  }
+  claim if succeeds { has_passed_only_notes(before, input.ahead()) }
 
   claim if succeeds {
     every cell: [Size], text: Text {
@@ -213,9 +203,7 @@ fn read_places(
   var places = List<Place>()
   while input.accept("on") {
     invariant input.is_past_blank_lines()
-    invariant input.ahead().dimensions() == before.dimensions()
-      and input.ahead().values == before.values
-    invariant every label in input.ahead().all_labels() { before.all_labels().has(label) }
+    invariant has_passed_only_notes(before, input.ahead())
     invariant every cell: [Size], text: Text {
       has_footnote(headings.labels(cell), text, input.ahead().headings)
         == has_footnote(headings.labels(cell), text, before.headings)

@@ -5,17 +5,17 @@ import ./document {
   Document, Heading, Label, document_of_lines, has_all, has_footnote, is_blank, is_whole_lines,
   is_word, labels, paired, places_at_start, unquoted, words,
 }
+import ./grid { is_cell }
 import ./headings { Dimension, Headings, are_sound }
 import ./notes {
   Note, Place, cover_same_cells, fits, has_note, is_in_any, is_spelled_by, labels_find_place,
   notes_are_in, notes_fit,
 }
-import ./grid { is_cell }
 import ./run { are_entries, is_complete, position_in, values_in, word_at, word_in }
 import ./tables { Table }
 import ./values { Values, gap_has_fill }
 
-part proofs/writer, proofs/sizes
+part forms, proofs/writer, proofs/sizes
 
 // The sparse form names one cell, its fill, and lists only those that differ from it.
 type Form = dense | sparse(Str)
@@ -33,97 +33,16 @@ pub fn write_table(source: Table) -> Text {
   write_headings(edit out, source.headings)
   for done, note in source.notes {
     invariant out.bytes.starts_with("table")
-    invariant is_head(
-      out,
-      source.headings.lines() + notes_lines(source.notes[..done], source.headings),
-    )
+    invariant is_head(out, head_lines(source.headings, source.notes[..done]))
 
     write_note(edit out, note, source.headings)
   }
 
   spec head = out
   write_values(edit out, source.values, row_length(source.headings))
-  proof document.values_follow_head(head, out.bytes[head.size..])
-  proof notes_read_back(source.notes, source.headings)
-  proof document.footnotes_start_at_note(
-    source.headings.lines(),
-    notes_lines(source.notes, source.headings),
-  )
-  proof headings_read_back(
-    source.headings,
-    document_of_lines(out),
-    notes_lines(source.notes, source.headings),
-  )
+  proof table_reads_back(source, head, out.bytes[head.size..])
   out
 }
-
-// Whether the run has exactly each position's own cell, and no value from anywhere else.
-pub spec fn is_written_as(values: Values, run: [[u8]]) -> Bool {
-  is_complete(run, values.count)
-    and (every word in values_in(run) { values.has_text(word) })
-    and every position in 0..values.count { word_at(run, position) == values.at(position).text }
-}
-
-spec fn ends_in_blank(text: [u8]) -> Bool { text.last() is some(byte) and is_blank(byte) }
-
-// Whether `after` is `before` and then these words, each followed by one blank.
-spec fn adds_words(before: [u8], after: [u8], added: [[u8]]) -> Bool {
-  before.is_prefix_of(after)
-    and ends_in_blank(after)
-    and words(after) == words(before) + added
-    and after.size == before.size + run_size(added)
-}
-
-spec fn run_size(run: [[u8]]) -> Int { run.sum(word => word.size + 1) }
-
-// Whether no form takes fewer than `size` bytes before its `end`, whichever fill it leaves out.
-spec fn is_least_size(size: Int, values: Values) -> Bool {
-  size <= run_size(dense_run(values))
-    and every fill: Str { size <= run_size(sparse_run(values, fill)) }
-}
-
-spec fn dense_run(values: Values) -> List<List<u8>> { ["dense"] + texts(values, values.count) }
-
-spec fn sparse_run(values: Values, fill: [u8]) -> List<List<u8>> {
-  ["sparse", fill] + entry_words(values, fill, values.count)
-}
-
-spec fn added_words(before: [u8], after: [u8]) -> List<List<u8>> {
-  words(after)[min(words(before).size, words(after).size)..]
-}
-
-fn write_values(edit out: Text, values: Values, row_length: Int) {
-  proved require ends_in_blank(out)
-  claim adds_words(old out, out, added_words(old out, out))
-  claim is_written_as(values, added_words(old out, out))
-  claim is_least_size(out.size - old out.size - "end\n".size, values)
-
-  match shortest_form(values) {
-    :dense => {
-      proof dense_reads_back(values)
-      write_dense(edit out, values, row_length)
-    }
-    :sparse(fill) => {
-      proof sparse_reads_back(values, fill)
-      write_sparse(edit out, values, fill)
-    }
-  }
-
-  proof add_word(out, "end", '\n')
-  out.add("end\n")
-}
-
-// Whether `text` is whole lines, which are these headings.
-spec fn is_head(text: [u8], lines: [Heading]) -> Bool {
-  is_whole_lines(text) and document_of_lines(text) == Document { headings: lines, values: [] }
-}
-
-// Whether `after` is `before` and then these headings.
-spec fn adds_lines(before: [u8], after: [u8], lines: [Heading]) -> Bool {
-  before.is_prefix_of(after) and is_head(after, document_of_lines(before).headings + lines)
-}
-
-spec fn is_before_values(text: [u8]) -> Bool { is_head(text, document_of_lines(text).headings) }
 
 fn write_headings(edit out: Text, headings: Headings) {
   proved require out.is_empty(), headings.is_sound()
@@ -154,34 +73,6 @@ fn write_dimension(edit out: Text, dimension: Dimension) {
 
   out.push('\n')
   proof add_dimension_line(old out, dimension)
-}
-
-spec fn notes_lines(notes: [Note], headings: Headings) -> List<Heading> {
-  notes.flat_map(note => note_lines(note, headings))
-}
-
-spec fn note_lines(note: Note, headings: Headings) -> List<Heading> {
-  is_on_table = any place in note.places {
-    every category in place { category is none }
-  }
-
-  [Heading { keyword: "note", labels: [note.text] }]
-    + if is_on_table { [] } else { place_lines(note.places, headings) }
-}
-
-spec fn place_lines(places: [Place], headings: Headings) -> List<Heading> {
-  places.map(place => Heading { keyword: "on", labels: unpaired(place_labels(place, headings)) })
-}
-
-// The labels of the categories that `place` names.
-spec fn place_labels(place: [Size?], headings: Headings) -> List<Label> {
-  last = place.last() else return []
-  before = place_labels(place[..place.size - 1], headings)
-  if last is some(index) and headings.dimensions.get(place.size - 1) is some(dimension) {
-    before + [dimension.label(index)]
-  } else {
-    before
-  }
 }
 
 fn write_note(edit out: Text, note: Note, headings: Headings) {
@@ -232,8 +123,25 @@ fn row_length(headings: Headings) -> Int {
   length
 }
 
-spec fn texts(values: Values, count: Int) -> List<List<u8>> {
-  range_list(0, count).map(position => values.at(position).text.bytes)
+fn write_values(edit out: Text, values: Values, row_length: Int) {
+  proved require ends_in_blank(out)
+  claim adds_words(old out, out, added_words(old out, out))
+  claim is_written_as(values, added_words(old out, out))
+  claim is_least_size(out.size - old out.size - "end\n".size, values)
+
+  match shortest_form(values) {
+    :dense => {
+      proof dense_reads_back(values)
+      write_dense(edit out, values, row_length)
+    }
+    :sparse(fill) => {
+      proof sparse_reads_back(values, fill)
+      write_sparse(edit out, values, fill)
+    }
+  }
+
+  proof add_word(out, "end", '\n')
+  out.add("end\n")
 }
 
 fn write_dense(edit out: Text, values: Values, row_length: Int) {
@@ -252,16 +160,6 @@ fn write_dense(edit out: Text, values: Values, row_length: Int) {
   })
 }
 
-// The sparse form's entries for the positions before `end`.
-spec fn entry_words(values: Values, fill: [u8], end: Int) -> List<List<u8>> {
-  if end <= 0 { return [] }
-  entry_words(values, fill, end - 1) + entry_unless_fill(end - 1, values.at(end - 1).text, fill)
-}
-
-spec fn entry_unless_fill(position: Int, word: [u8], fill: [u8]) -> List<List<u8>> {
-  if word == fill { [] } else { [signed_decimal(position) + "=" + word] }
-}
-
 fn write_sparse(edit out: Text, values: Values, fill: Str) {
   proved require ends_in_blank(out), is_value(fill)
   claim adds_words(old out, out, sparse_run(values, fill))
@@ -271,19 +169,18 @@ fn write_sparse(edit out: Text, values: Values, fill: Str) {
   out.add("sparse {fill}\n")
   if fill == values.fill.text {
     // The table may be far too large to visit each of its positions.
-    spec var next = 0
     for at, entry in values.entries {
-      invariant next == if at == 0 { 0 } else { values.entries[at - 1].position + 1 }
+      spec next = after_entries(values, at)
+
       invariant adds_words(old out, out, ["sparse", fill] + entry_words(values, fill, next))
 
       proof gap_has_fill(values, at)
-      proof fill_is_skipped(values, next, entry.position)
+      proof fill_is_skipped(values, after_entries(values, at), entry.position)
       write_unless_fill(edit out, entry.position, entry.cell, fill)
-      spec next = entry.position + 1
     }
 
     proof gap_has_fill(values, values.entries.size)
-    proof fill_is_skipped(values, next, values.count)
+    proof fill_is_skipped(values, after_entries(values, values.entries.size), values.count)
   } else {
     values.visit_all((position, cell) => {
       invariant adds_words(old out, out, ["sparse", fill] + entry_words(values, fill, position))

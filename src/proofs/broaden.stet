@@ -2,6 +2,41 @@
 
 part of broaden
 
+// Whether `patterns` and `complete` leave nothing out.
+spec fn Coverage.is_indexed(self) -> Bool {
+  (every place in @places {
+    place.size == @sizes.size and any pattern in @patterns { is_pattern_of(pattern, place) }
+  }) and every at in 0..@sizes.size { @complete.has(at) or @has_unnamed(at) }
+}
+
+spec fn is_pattern_of(pattern: [Bool], place: [Size?]) -> Bool {
+  pattern.size == place.size and every at, named in place { pattern[at] == (named is not none) }
+}
+
+// Whether the dimension `at` has a category that no place names.
+spec fn Coverage.has_unnamed(self, at: Int) -> Bool {
+  unnamed(@places.keys(), at, @sizes.get(at) else 0) is not none
+}
+
+spec fn unnamed(places: [Place], at: Int, size: Size) -> Size? {
+  claim if result is some(category) {
+    category < size and every place in places { place.get(at) != some(some(category)) }
+  }
+
+  claim if result is none {
+    every category in 0..size {
+      any place in places { place.get(at) is some(some(named)) and named == category }
+    }
+  }
+
+  if size == 0 { return none }
+  if any place in places { place.get(at) is some(some(named)) and named == size - 1 } {
+    unnamed(places, at, size - 1)
+  } else {
+    Size(size - 1)
+  }
+}
+
 proof fn full_set_has_size(members: [Size], size: Size) {
   require members.all_distinct(member => member), every member in members { member < size }
   require every category in 0..size { members.has(category) }

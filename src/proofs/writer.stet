@@ -4,6 +4,20 @@ part of writer
 
 // ## Values
 
+spec fn ends_in_blank(text: [u8]) -> Bool { text.last() is some(byte) and is_blank(byte) }
+
+// Whether `after` is `before` and then these words, each followed by one blank.
+spec fn adds_words(before: [u8], after: [u8], added: [[u8]]) -> Bool {
+  before.is_prefix_of(after)
+    and ends_in_blank(after)
+    and words(after) == words(before) + added
+    and after.size == before.size + run_size(added)
+}
+
+spec fn added_words(before: [u8], after: [u8]) -> List<List<u8>> {
+  words(after)[min(words(before).size, words(after).size)..]
+}
+
 proof fn add_word(text: [u8], word: [u8], blank: u8) {
   require ends_in_blank(text), is_word(word), is_blank(blank)
   claim adds_words(text, text + word + [blank], [word])
@@ -138,6 +152,18 @@ proof fn place_reads_back(place: [Label]) {
 
 // ## Lines
 
+// Whether `text` is whole lines, which are these headings.
+spec fn is_head(text: [u8], lines: [Heading]) -> Bool {
+  is_whole_lines(text) and document_of_lines(text) == Document { headings: lines, values: [] }
+}
+
+// Whether `after` is `before` and then these headings.
+spec fn adds_lines(before: [u8], after: [u8], lines: [Heading]) -> Bool {
+  before.is_prefix_of(after) and is_head(after, document_of_lines(before).headings + lines)
+}
+
+spec fn is_before_values(text: [u8]) -> Bool { is_head(text, document_of_lines(text).headings) }
+
 proof fn add_line(text: [u8], line: [u8], keyword: [u8]) {
   require is_before_values(text), not line.has('\n')
   require words(line).first() == keyword, not document.starts_values(keyword)
@@ -186,6 +212,34 @@ proof fn add_place_line(text: [u8], place: [Label]) {
 }
 
 // ## Footnotes
+
+spec fn notes_lines(notes: [Note], headings: Headings) -> List<Heading> {
+  notes.flat_map(note => note_lines(note, headings))
+}
+
+spec fn note_lines(note: Note, headings: Headings) -> List<Heading> {
+  is_on_table = any place in note.places {
+    every category in place { category is none }
+  }
+
+  [Heading { keyword: "note", labels: [note.text] }]
+    + if is_on_table { [] } else { place_lines(note.places, headings) }
+}
+
+spec fn place_lines(places: [Place], headings: Headings) -> List<Heading> {
+  places.map(place => Heading { keyword: "on", labels: unpaired(place_labels(place, headings)) })
+}
+
+// The labels of the categories that `place` names.
+spec fn place_labels(place: [Size?], headings: Headings) -> List<Label> {
+  last = place.last() else return []
+  before = place_labels(place[..place.size - 1], headings)
+  if last is some(index) and headings.dimensions.get(place.size - 1) is some(dimension) {
+    before + [dimension.label(index)]
+  } else {
+    before
+  }
+}
 
 proof fn labels_spell_place(place: [Size?], headings: Headings) {
   require place.size <= headings.dimensions.size
@@ -270,7 +324,31 @@ proof fn notes_read_back(notes: [Note], headings: Headings) {
   }
 }
 
+// ## The whole table
+
+spec fn head_lines(headings: Headings, notes: [Note]) -> List<Heading> {
+  headings.lines() + notes_lines(notes, headings)
+}
+
 proof fn headings_read_back(headings: Headings, text: Document, notes: [Heading]) {
   require text.headings == headings.lines() + notes, every line in notes { not line.is_dimension() }
   claim headings.are_in(text)
+}
+
+proof fn table_reads_back(source: Table, head: [u8], body: [u8]) {
+  require source.headings.is_sound(), notes_fit(source.notes, source.headings.sizes())
+  require every note in source.notes { not note.places.is_empty() }
+  require head.size > 0, is_head(head, head_lines(source.headings, source.notes))
+  require is_written_as(source.values, added_words(head, head + body))
+
+  spec written = document_of_lines(head + body)
+  claim source.headings.are_in(written)
+  claim notes_are_in(source.notes, source.headings, written.headings)
+  claim written.values == added_words(head, head + body)
+
+  lines = notes_lines(source.notes, source.headings)
+  document.values_follow_head(head, body)
+  notes_read_back(source.notes, source.headings)
+  document.footnotes_start_at_note(source.headings.lines(), lines)
+  headings_read_back(source.headings, written, lines)
 }
