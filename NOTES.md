@@ -33,4 +33,6 @@
   another. Two lines may overlap.
 - "Shorter" counts bytes. The sparse form leaves out whichever cell saves the most, and a tie goes
   to the dense form. Cells count as the same only if they're spelled the same, so `0` isn't `0.0`.
+- A sparse table may list a cell that is the same as its fill, and a position may have a sign or
+  leading zeros. Neither is ever written.
 - A byte order mark, CR LF, indents and blank lines are accepted. Lines are written with LF.

@@ -95,20 +95,51 @@ it: `b` break in series, `c` confidential, `e` estimated, `f` forecast, `p` prov
 and `u` unreliable. A cell with a `c` is written as its marks alone, and may be stored that way too.
 
 ## What's proved
-These hold for every call that returns an answer.
-- A cell that is marked confidential is still marked so once it's read, and holds no digit. Any other
-  cell is kept byte for byte, so zero and missing stay what they were.
-- The new table has the dimensions and categories that were asked for, in that order.
-- Each selected cell has the same text and the same labels after slicing and pivoting.
-- Each selected cell has the footnotes that it had before and no others, after they've been moved to
-  a broader level too.
+These are claims on `extract` in cube.stet, about the text that goes in and the text that comes out.
+They hold for every call that returns an answer.
+- Both texts have one value for each of their cells, and then `end`.
+- The new table has the old one's title, and the dimensions and categories that were asked for, in
+  that order.
+- Each of its cells has the labels of a stored cell, and that cell's value and marks, byte for byte,
+  in either form. So zero and missing stay what they were. A confidential cell has exactly its marks
+  and nothing else.
+- Each of its cells has the footnotes that it had before, and no others.
+- Every figure among its values, including a sparse form's fill, was stored without a `c`.
 
-The last three are about the table in memory, between reading and writing. That its cells are stored
-in order and fit its dimensions is checked on every call.
+`describe` is proved to return the text's own title and dimensions, and only if the values fit them.
+If either call refuses, the text in its error is a label from the table's headings or footnotes, a
+label from the request, or a message with no digit in it. So it's never a value.
+
+Three more rules are proved of the step that keeps each, and not of `extract`'s text.
+- A word is taken as a cell exactly if the format allows it (`Cell.parse`).
+- Each footnote is attached once. None of its places could do without a label, or is inside another
+  (`rearrange`).
+- The values take no more bytes than in the dense form, or in the sparse form with any fill
+  (`write_values`).
+
+### Where the proofs stop
+- What a text says is defined in src/document.stet and src/run.stet, and by `is_value` and
+  `published` in src/cell.stet. Those share no code with the reader or the writer. That they match
+  the format above is for a reader to judge, and is tested through the library.
+- Of a heading, that definition sees only the first word and the labels. It doesn't see the signs
+  between them, or where the values' lines break.
+- Nothing proved says that a call succeeds, ends or doesn't panic.
+- A secret could still be in a label or a footnote's text, or be worked out from totals. How long a
+  call takes can depend on a secret's length.
+
+## What's checked on every call
+That a table's cells are held in order and are as many as its dimensions call for, that a footnote
+which is written has a place, and the indexes and sums that the compiler didn't prove safe. The call
+panics if one of these is wrong.
 
 ## What's only tested
-- Reading the text, which includes finding each cell's word, and writing it. A plain model with its
-  own reader and writer checks these from end to end, on random tables and requests.
-- That sound tables and requests are accepted and bad ones refused, and that no error quotes a value.
-- That no footnote could be attached more broadly, and that no other form is shorter.
-- The Rust caller, and tables with millions of cells (test/hosts.sh).
+A plain model with its own reader (tests/) checks all the rules from end to end. It draws tables of
+up to five dimensions, or none, with quotes, signs and keywords in their labels.
+- That sound tables and requests are accepted, and that damaged text and bad requests are refused
+  exactly when the model refuses them.
+- That the headings are written with the right signs, and that the library reads its own text back.
+- That other secrets give the same text, or the same error on the same line.
+- Which form wins a tie.
+
+Examples check where the dense form's lines break, the errors' wording and line numbers, the Rust
+caller, and tables with millions of cells (test/hosts.sh).

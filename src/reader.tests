@@ -76,6 +76,7 @@ test cells_of {
   "dense 1\r\n\n\t2.0p  3 end" => "1 2.0p 3"
   "sparse 0\n0=..\n2=9c\nend"  => ".. 0 c"
   "sparse 55c\n1=0\nend"       => "c 0 c"
+  "sparse 0 +0=0 02=5 end"     => "0 0 5"
   "sparse ..\nend"             => ".. .. .."
   "1 2 3\nend"                 => "line 3: expected `dense` or `sparse`"
   "dense\n1 2 3"               => "line 4: the text stops before `end`"
