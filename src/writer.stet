@@ -33,6 +33,8 @@ pub fn write_table(source: Table) -> Text {
   write_headings(edit out, source.headings)
   for done, note in source.notes {
     invariant out.bytes.starts_with("table")
+
+    // The text so far reads as the headings and the footnotes that are done.
     invariant is_head(out, head_lines(source.headings, source.notes[..done]))
 
     write_note(edit out, note, source.headings)
