@@ -1,6 +1,7 @@
 // Footnotes with many places, on tables that are far too large to go through cell by cell. A call
 // that works too hard runs into the limit on a test, so don't raise that with `set_time_limit`.
 
+import random { Rng }
 import /cube { extract }
 import /src/request { Request }
 
@@ -36,4 +37,48 @@ test "a footnote is lifted to the table without a search of the dimensions that 
   }
 
   expect extract(footnoted(sizes, places), Request {}) == footnoted(sizes, [])
+}
+
+// Returns `count` places, each with from `fewest` to `most` labels.
+fn random_places(sizes: [Int], count: Size, fewest: Int, most: Int, edit rng: Rng) -> List<Place> {
+  List.filled_by(count, _ => {
+    var labels = random_cell(sizes, edit rng)
+    rng.shuffle(edit labels)
+    labels[..min(fewest + rng.below(most - fewest + 1), labels.size)].sorted()
+  })
+}
+
+fn random_cell(sizes: [Int], edit rng: Rng) -> Place {
+  List.filled_by(sizes.size, at => (at, rng.below(sizes[at])))
+}
+
+fn places_in(text: Str) -> List<Place> {
+  places = text.lines().filter(line => line.starts_with("  on")).map(line => {
+    numbers = line.split('"').filter_map(piece => piece.to_int())
+    numbers.chunks(2).map(pair => (pair[0], pair[1]))
+  })
+
+  if places.is_empty() { [[]] } else { places }
+}
+
+fn covers(places: [Place], cell: Place) -> Bool {
+  places.any(place => place.all(label => cell[label.0] == label))
+}
+
+// The table is written in time, and a sample of its cells have the footnote if they had it before.
+fn expect_written(sizes: [Int], places: [Place], edit rng: Rng) {
+  written = places_in(extract(footnoted(sizes, places), Request {}))
+  for _ in 0..20 {
+    cell = random_cell(sizes, edit rng)
+    expect covers(written, cell) == covers(places, cell)
+  }
+}
+
+test "a footnote with places scattered over up to ten dimensions is written in time" (seed: u64) {
+  var rng = random.new(seed)
+  usual_sizes = [2, 2, 3, 5, 8, 12, 20, 50, 100, 300]
+  sizes = List.filled_by(4 + rng.below(7), _ => usual_sizes[rng.below(usual_sizes.size)])
+  fewest = 1 + rng.below(4)
+  places = random_places(sizes, 1 + rng.below(1000), fewest, fewest + 3, edit rng)
+  expect_written(sizes, places, edit rng)
 }
