@@ -1,7 +1,7 @@
 // Attaches a footnote at the broadest level where it applies, without changing what it covers.
 
 import ./grid { is_cell }
-import ./notes { Place, fits, is_in, is_in_any }
+import ./notes { Place, fits, is_in, is_in_any, whole_table }
 
 part proofs/broaden
 
@@ -90,9 +90,7 @@ fn widen(place: Place, coverage: Coverage, edit answers: Map<Place, Bool>) -> Pl
 
     if widest[at] is none { continue }
     wider = with_category(widest, at, none)
-    if answers.get_or_insert_by(wider, () => coverage.covers(wider, coverage.complete)) {
-      widest = wider
-    }
+    if answers.get_or_insert_by(wider, () => coverage.covers(wider)) { widest = wider }
   }
 
   widest
@@ -150,43 +148,66 @@ fn Coverage.new(places: [Place], sizes: [Size]) -> Coverage {
     if named.size == size { complete.push(at) }
   }
 
-  // Splitting first along the dimensions of the broadest places ends the search soonest.
-  complete.sort_by(at => {
-    patterns.find_where(pattern => pattern[at]) else panic("some place names a complete dimension")
-  })
+  // A few places can cover a small dimension, so those are the likeliest to settle a search.
+  complete.sort_by(at => sizes[at])
 
   Coverage { sizes, places: distinct, patterns, complete }
 }
 
-// Returns whether the footnote covers all of `region`, splitting it along the dimensions in
-// `splits` until each part is inside one place. Those dimensions have two categories or more, so
-// there are at most 62 of them.
-fn Coverage.covers(self, region: Place, splits: [Size]) -> Bool {
+fn Coverage.covers(self, region: Place) -> Bool {
+  proved require @is_indexed(), fits(region, @sizes)
+  claim result == @has_all(region)
+
+  @covered_around(region, @complete) is not none
+}
+
+// Returns a place around `region` that the footnote covers, or none if it doesn't cover `region`.
+// It splits the region along the dimensions in `splits` until each part is inside one place. Those
+// dimensions have two categories or more, so there are at most 62 of them.
+fn Coverage.covered_around(self, region: Place, splits: [Size]) -> Place? {
   proved require @is_indexed(), fits(region, @sizes)
   proved require every at, named in region {
     named is not none or splits.has(at) or @has_unnamed(at)
   }
 
-  claim result == @has_all(region)
+  claim match result {
+    some(around) => is_within(region, around) and @has_all(around)
+    none => not @has_all(region)
+  }
 
-  if @patterns.any(pattern => @places.has(masked(region, pattern))) { return true }
+  if @patterns.first_where(pattern => @places.has(masked(region, pattern))) is some(pattern) {
+    return masked(region, pattern)
+  }
+
   next = splits.find_where(at => region[at] is none) else {
     proof if @has_all(region) { one_place_has_all(self, region) }
-    return false
+    return none
   }
 
   at = splits[next]
+  var around = whole_table(region.size)
   for category in 0..@sizes[at] {
+    invariant is_within(region, around)
     invariant every cell: [Size] {
-      if is_cell(cell, @sizes) and is_in(cell, region) and at < cell.size and cell[at] < category {
+      if is_cell(cell, @sizes) and is_in(cell, around) and at < cell.size and cell[at] < category {
         any place in @places { is_in(cell, place) }
       }
     }
 
-    if not @covers(with_category(region, at, category), splits[next + 1..]) { return false }
+    part = try @covered_around(with_category(region, at, category), splits[next + 1..])
+
+    // If this category didn't matter, the others are covered too. Without this, the search would
+    // go through every combination of the dimensions that have nothing to do with the answer.
+    if part[at] is none { return part }
+    around = narrowed(around, part, region)
   }
 
-  true
+  around
+}
+
+// Returns the place around `region` that has those of its categories which `a` or `b` needs.
+fn narrowed(a: Place, b: Place, region: Place) -> Place {
+  List.filled_by(region.size, at => if a[at] is none and b[at] is none { none } else { region[at] })
 }
 
 fn pattern_of(place: Place) -> List<Bool> {
