@@ -39,6 +39,19 @@ test "a footnote is lifted to the table without a search of the dimensions that 
   expect extract(footnoted(sizes, places), Request {}) == footnoted(sizes, [])
 }
 
+test "a footnote isn't slowed by the number of shapes that its places have" {
+  // Each place names seven of the 18 dimensions, and no two name the same seven.
+  sizes = List.filled(18, 3)
+  var places = List<Place>()
+  for shape in 0..1 << 18 {
+    named = List.filled_by(18, at => at).filter(at => ((shape >> at) & 1) == 1)
+    if named.size == 7 { places.push(named.map(at => (at, 0))) }
+  }
+
+  text = footnoted(sizes, places)
+  expect extract(text, Request {}) == text
+}
+
 // Returns `count` places, each with from `fewest` to `most` labels.
 fn random_places(sizes: [Int], count: Size, fewest: Int, most: Int, edit rng: Rng) -> List<Place> {
   List.filled_by(count, _ => {
