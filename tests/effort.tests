@@ -95,3 +95,10 @@ test "a footnote with places scattered over up to ten dimensions is written in t
   places = random_places(sizes, 1 + rng.below(1000), fewest, fewest + 3, edit rng)
   expect_written(sizes, places, edit rng)
 }
+
+test "so is one with thousands of places, on a table with up to twenty dimensions" {
+  var rng = random.new(u64(each(0..8)))  // Each takes a second or more.
+  sizes = List.filled_by(14 + rng.below(7), _ => 5 + rng.below(4))
+  places = random_places(sizes, 1 + rng.below(12_000), 7, 10, edit rng)
+  expect_written(sizes, places, edit rng)
+}
