@@ -1,7 +1,8 @@
 // Attaches a footnote at the broadest level where it applies, without changing what it covers.
 
 import ./grid { is_cell }
-import ./notes { Place, fits, is_in, is_in_any, whole_table }
+import ./lookup { Lookup }
+import ./notes { Place, fits, is_in, is_in_any, is_within, whole_table }
 
 part proofs/broaden
 
@@ -51,11 +52,6 @@ pub fn broaden(places: [Place], sizes: [Size]) -> List<Place> {
   broadest.keys()
 }
 
-spec fn is_within(narrow: [Size?], wide: [Size?]) -> Bool {
-  narrow.size == wide.size
-    and every at in 0..wide.size { wide[at] is none or wide[at] == narrow[at] }
-}
-
 // Naming a dimension's only category says nothing.
 fn without_only_categories(place: Place, sizes: [Size]) -> Place {
   proved require fits(place, sizes)
@@ -99,9 +95,8 @@ fn widen(place: Place, coverage: Coverage, edit answers: Map<Place, Bool>) -> Pl
 // An index of one footnote's places.
 type Coverage {
   sizes: List<Size>,
-  places: Set<Place>,
-  // Each different set of dimensions that some place names, with the smallest sets first.
-  patterns: List<List<Bool>>,
+  places: [Place],
+  lookup: Lookup,
   // The dimensions of which every category is named by some place. Only along these can several
   // places add up to a wider one.
   complete: List<Size>,
@@ -129,29 +124,26 @@ spec fn Coverage.needs_categories(self, place: [Size?], end: Int) -> Bool {
 
 fn Coverage.new(places: [Place], sizes: [Size]) -> Coverage {
   proved require every place in places { fits(place, sizes) }
-  claim result.sizes == sizes and result.places == Set.of(places)
+  claim result.sizes == sizes and result.places == places
   claim result.is_indexed()
 
-  patterns =
-    Set.of(places.map(pattern_of)).keys().sorted_by(pattern => pattern.count(is_named => is_named))
-
-  distinct = Set.of(places)
-  var complete = List<Size>()
+  var complete = List<Size>(), used = List<Size>()
   for at, size in sizes {
     invariant every done in 0..at {
-      complete.has(done) or unnamed(distinct.keys(), done, sizes[done]) is not none
+      complete.has(done) or unnamed(places, done, sizes[done]) is not none
     }
 
     named = Set.of(places.filter_map(place => place[at]))
-    proof if unnamed(distinct.keys(), at, size) is none { full_set_has_size(named.keys(), size) }
+    proof if unnamed(places, at, size) is none { full_set_has_size(named.keys(), size) }
 
     if named.size == size { complete.push(at) }
+    if named.size > 0 { used.push(at) }
   }
 
   // A few places can cover a small dimension, so those are the likeliest to settle a search.
   complete.sort_by(at => sizes[at])
 
-  Coverage { sizes, places: distinct, patterns, complete }
+  Coverage { sizes, places, lookup: Lookup(places, used), complete }
 }
 
 fn Coverage.covers(self, region: Place) -> Bool {
@@ -175,10 +167,7 @@ fn Coverage.covered_around(self, region: Place, splits: [Size]) -> Place? {
     none => not @has_all(region)
   }
 
-  if @patterns.first_where(pattern => @places.has(masked(region, pattern))) is some(pattern) {
-    return masked(region, pattern)
-  }
-
+  if @lookup.find_around(region, @places) is some(index) { return @places[index] }
   next = splits.find_where(at => region[at] is none) else {
     proof if @has_all(region) { one_place_has_all(self, region) }
     return none
@@ -208,22 +197,6 @@ fn Coverage.covered_around(self, region: Place, splits: [Size]) -> Place? {
 // Returns the place around `region` that has those of its categories which `a` or `b` needs.
 fn narrowed(a: Place, b: Place, region: Place) -> Place {
   List.filled_by(region.size, at => if a[at] is none and b[at] is none { none } else { region[at] })
-}
-
-fn pattern_of(place: Place) -> List<Bool> {
-  claim is_pattern_of(result, place)
-
-  place.map(category => category is not none)
-}
-
-// Returns the place around `region` that names only the dimensions in `pattern`.
-fn masked(region: Place, pattern: [Bool]) -> Place {
-  claim is_within(region, result)
-  claim every at, named in result {
-    named == if pattern[at] { region[at] } else { none }
-  }
-
-  List.filled_by(region.size, at => if pattern[at] { region[at] } else { none })
 }
 
 fn with_category(place: Place, at: Size, category: Size?) -> Place {

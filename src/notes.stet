@@ -31,6 +31,11 @@ pub spec fn is_in(cell: [Size], place: [Size?]) -> Bool {
     and every at in 0..cell.size { place[at] is none or place[at] == cell[at] }
 }
 
+pub spec fn is_within(narrow: [Size?], wide: [Size?]) -> Bool {
+  narrow.size == wide.size
+    and every at in 0..wide.size { wide[at] is none or wide[at] == narrow[at] }
+}
+
 pub spec fn is_in_any(cell: [Size], places: [Place]) -> Bool {
   any place in places { is_in(cell, place) }
 }

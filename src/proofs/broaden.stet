@@ -2,20 +2,15 @@
 
 part of broaden
 
-// Whether `patterns` and `complete` leave nothing out.
+// Whether `lookup` and `complete` leave nothing out.
 spec fn Coverage.is_indexed(self) -> Bool {
-  (every place in @places {
-    place.size == @sizes.size and any pattern in @patterns { is_pattern_of(pattern, place) }
-  }) and every at in 0..@sizes.size { @complete.has(at) or @has_unnamed(at) }
-}
-
-spec fn is_pattern_of(pattern: [Bool], place: [Size?]) -> Bool {
-  pattern.size == place.size and every at, named in place { pattern[at] == (named is not none) }
+  (every index, place in @places { place.size == @sizes.size and @lookup.leads_to(index, place) })
+    and every at in 0..@sizes.size { @complete.has(at) or @has_unnamed(at) }
 }
 
 // Whether the dimension `at` has a category that no place names.
 spec fn Coverage.has_unnamed(self, at: Int) -> Bool {
-  unnamed(@places.keys(), at, @sizes.get(at) else 0) is not none
+  unnamed(@places, at, @sizes.get(at) else 0) is not none
 }
 
 spec fn unnamed(places: [Place], at: Int, size: Size) -> Size? {
@@ -59,7 +54,7 @@ proof fn one_place_has_all(coverage: Coverage, region: [Size?]) {
   claim any place in coverage.places { is_within(region, place) }
 
   cell = range_list(0, region.size)
-    .map(at => region[at] else unnamed(coverage.places.keys(), at, coverage.sizes[at]) else Size(0))
+    .map(at => region[at] else unnamed(coverage.places, at, coverage.sizes[at]) else Size(0))
   prove is_cell(cell, coverage.sizes) and is_in(cell, region)
   prove every place in coverage.places {
     if is_in(cell, place) { is_within(region, place) }
