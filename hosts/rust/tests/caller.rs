@@ -1,3 +1,5 @@
+use std::ffi::OsStr;
+use std::os::unix::ffi::OsStrExt;
 use std::process::{Command, Output};
 use stet_cube::{
     describe, extract, stet, BadRequest, Choice, ExtractFailure, Fault, Request, Side,
@@ -10,9 +12,10 @@ fn keeping(dimension: &str, category: &str) -> Request {
     Request { selection: vec![choice], layout: None }
 }
 
-fn download(args: &str) -> Output {
+fn download(args: impl AsRef<[u8]>) -> Output {
     let file = concat!(env!("CARGO_MANIFEST_DIR"), "/../../examples/population.txt");
-    Command::new(env!("CARGO_BIN_EXE_download")).arg(file).args(args.split(' ')).output().unwrap()
+    let args = args.as_ref().split(|byte| *byte == b' ').map(OsStr::from_bytes);
+    Command::new(env!("CARGO_BIN_EXE_download")).arg(file).args(args).output().unwrap()
 }
 
 #[test]
@@ -78,4 +81,19 @@ fn the_command_says_why_it_refuses() {
     let output = download("--row Year");
     assert_eq!((output.status.code(), output.stdout.len()), (Some(1), 0));
     assert_eq!(String::from_utf8(output.stderr).unwrap(), "the layout leaves out \"Region\"\n");
+}
+
+#[test]
+fn the_command_refuses_a_label_in_latin_1() {
+    let output = download(b"--keep Region \xC5land");
+    assert_eq!((output.status.code(), output.stdout.len()), (Some(1), 0));
+    assert_eq!(String::from_utf8(output.stderr).unwrap(), "\"\\xC5land\" isn't UTF-8\n");
+}
+
+#[test]
+fn the_command_looks_for_a_file_whose_name_is_in_latin_1() {
+    let file = OsStr::from_bytes(b"\xC5land.txt");
+    let output = Command::new(env!("CARGO_BIN_EXE_download")).arg(file).output().unwrap();
+    assert_eq!(output.status.code(), Some(1));
+    assert!(String::from_utf8(output.stderr).unwrap().contains("land.txt: No such file"));
 }
