@@ -1,5 +1,5 @@
 //! Stands in for the download service: prints the requested part of a stored table.
-use std::{env, error::Error, fs, io::Write, process::ExitCode};
+use std::{env, error::Error, fs, io::Write, path::PathBuf, process::ExitCode};
 use stet_cube::{extract, Choice, Layout, Request};
 
 const USAGE: &str =
@@ -28,10 +28,13 @@ fn parse_request(mut args: impl Iterator<Item = String>) -> Option<Request> {
 }
 
 fn run() -> Result<(), Box<dyn Error>> {
-    let mut args = env::args().skip(1);
-    let path = args.next().ok_or(USAGE)?;
-    let request = parse_request(args).ok_or(USAGE)?;
-    let text = fs::read_to_string(&path).map_err(|error| format!("{path}: {error}"))?;
+    let mut args = env::args_os().skip(1);
+    let path = PathBuf::from(args.next().ok_or(USAGE)?);
+    let words = args
+        .map(|arg| arg.into_string().map_err(|arg| format!("{arg:?} isn't UTF-8")))
+        .collect::<Result<Vec<_>, _>>()?;
+    let request = parse_request(words.into_iter()).ok_or(USAGE)?;
+    let text = fs::read_to_string(&path).map_err(|error| format!("{}: {error}", path.display()))?;
     Ok(std::io::stdout().write_all(extract(&text, &request)?.as_bytes())?)
 }
 
