@@ -6,7 +6,7 @@ import ./notes { Place, is_within }
 // another.
 pub type Lookup = few(List<Size>) | split(at: Size, branches: Map<Size?, Lookup>)
 
-// This many places are quicker to try one by one than to divide.
+// Up to this many places are tried one by one, which saves a Map for each of them.
 const most_undivided = 4
 
 // Whether following the categories of `place` leads to `index`.
@@ -18,7 +18,8 @@ pub spec fn Lookup.leads_to(self, index: Int, place: [Size?]) -> Bool {
   }
 }
 
-// Any `dimensions` give the right answers. They are quickest with all that some place names.
+// Any `dimensions` give the right answers, but a search is quickest with all that some place names.
+// Each adds a level of recursion.
 pub fn Lookup.new(places: [Place], dimensions: [Size]) -> Lookup {
   proved require every place in places {
     every at in dimensions { at < place.size }
@@ -44,18 +45,11 @@ fn divided(indexes: [Size], places: [Place], dimensions: [Size]) -> Lookup {
   for category, group in groups {
     invariant every done, members in groups {
       _rest.has(done)
-        or (branches.get(done) is some(branch) and every index in members {
-          if index < places.size { branch.leads_to(index, places[index]) }
-        })
+        or (branches.get(done) is some(branch)
+          and every index in members { branch.leads_to(index, places[index]) })
     }
 
     branches[category] = divided(group, places, dimensions[1..])
-  }
-
-  prove every index in indexes {
-    if index < places.size and at < places[index].size {
-      groups.get(places[index][at]) is some(group) and group.has(index)
-    }
   }
 
   :split(at, branches)
