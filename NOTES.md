@@ -8,6 +8,14 @@
   both `1234c` and a bare `c`, and writes `c` for either.
 - **Who stops a confidential value from being worked out?** The library assumes that the office
   does. It doesn't know which categories are totals, and it doesn't look inside a footnote's text.
+- **May a footnote keep a line that its other lines make needless?** It does today. With two
+  categories in X, `on "Y"="0" "Z"="0"` stays beside `on "X"="0" "Y"="0"` and `on "X"="1" "Z"="0"`,
+  which cover all of its cells. Whether such a line is written can depend on the layout. The cells
+  covered are the same either way, and dropping it would take one more search for each line.
+- **What should happen to a footnote that takes too long to broaden?** Today the call keeps going,
+  since SPEC.md asks for the broadest level and no method is quick for every footnote. README.md has
+  the slow cases, and a selection can turn a quick footnote into one. The alternative is a limit on
+  the work, past which the call fails, or writes the footnote on the right cells but less broadly.
 
 ## Rules that must always hold
 1. A confidential value is never written, in a table or in an error message.

@@ -72,9 +72,14 @@ keeps them all. A layout names every dimension once, and `None` keeps the table'
 with a `BadTable`, which has a line number, or a `BadRequest`.
 
 Each call reads the whole text. Pivoting 5 million different values takes about 2 seconds, and about
-100 bytes of memory a value. A sparse table costs only what it lists. The exception is one footnote
-whose places overlap across many dimensions, where finding the broadest level can take time in
-proportion to the number of cells, listed or not.
+100 bytes of memory a value. A sparse table costs only what it lists. Each value and each `on` line
+takes time in proportion to the number of dimensions.
+
+A footnote with 20,000 lines scattered over ten dimensions takes about a second, but finding the
+broadest level has no limit, and two kinds of footnote are slow.
+- One that is on all but one of 10,000 regions, and in that one on 10,000 products, takes about 7
+  seconds. The time grows with the product of the two numbers.
+- One whose lines interlock across 30 or more small dimensions may not finish at all.
 
 ## The format
 A table has these parts, in this order. Each heading is one line. Labels are in double quotes, with
@@ -124,6 +129,8 @@ Three more rules are proved of the step that keeps each, and not of `extract`'s 
 - Of a heading, that definition sees only the first word and the labels. It doesn't see the signs
   between them, or where the values' lines break.
 - Nothing proved says that a call succeeds, ends or doesn't panic.
+- Nothing proved says which kind of error a table gets, or on which line. That these give away no
+  secret is only tested.
 - A secret could still be in a label or a footnote's text, or be worked out from totals. How long a
   call takes can depend on a secret's length.
 
@@ -140,6 +147,9 @@ up to five dimensions, or none, with quotes, signs and keywords in their labels.
 - That the headings are written with the right signs, and that the library reads its own text back.
 - That other secrets give the same text, or the same error on the same line.
 - Which form wins a tie.
+
+That footnotes with thousands of lines are written in time is tested on drawn tables of up to twenty
+dimensions (tests/effort.tests).
 
 Examples check where the dense form's lines break, the errors' wording and line numbers, the Rust
 caller, and tables with millions of cells (test/hosts.sh).
