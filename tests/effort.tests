@@ -90,7 +90,13 @@ fn expect_written(sizes: [Int], places: [Place], edit rng: Rng) {
 test "a footnote with places scattered over up to ten dimensions is written in time" (seed: u64) {
   var rng = random.new(seed)
   usual_sizes = [2, 2, 3, 5, 8, 12, 20, 50, 100, 300]
-  sizes = List.filled_by(4 + rng.below(7), _ => usual_sizes[rng.below(usual_sizes.size)])
+  var sizes = List<Int>(), cell_count = 1
+  for _ in 0..4 + rng.below(7) {
+    size = usual_sizes[rng.below(usual_sizes.size)]
+    cell_count = cell_count.checked_mul(size) else break  // A larger table is refused.
+    sizes.push(size)
+  }
+
   fewest = 1 + rng.below(4)
   places = random_places(sizes, 1 + rng.below(1000), fewest, fewest + 3, edit rng)
   expect_written(sizes, places, edit rng)
