@@ -64,6 +64,9 @@ pub fn Cell.parse(word: Str) -> Cell? {
   }
 }
 
+// What comes before the marks: a number, `..`, or nothing if the cell is confidential.
+pub fn Cell.figure(self) -> Str { @text.trim_end_chars(status_marks) }
+
 fn is_number(text: Str) -> Bool {
   claim result == is_decimal(text)
 
