@@ -7,9 +7,19 @@ pub data Choice { dimension: Text, categories: List<Text> }
 // has to be named once, even if only one of its categories is kept.
 pub data Layout { rows: List<Text>, columns: List<Text> }
 
-// A dimension that isn't in `selection` keeps all of its categories, and without a `layout` the
-// table keeps its own.
-pub data Request { selection: List<Choice> = [], layout: Layout? = none }
+// A new category, whose cells add up those of some stored categories.
+pub data Group { label: Text, categories: List<Text> }
+
+// The groups that become one dimension's categories, in order. They may overlap.
+pub data Grouping { dimension: Text, groups: List<Group> }
+
+// A dimension that is in neither `selection` nor `groupings` keeps all of its categories, and
+// without a `layout` the table keeps its own.
+pub data Request {
+  selection: List<Choice> = [],
+  layout: Layout? = none,
+  groupings: List<Grouping> = [],
+}
 
 // A request that doesn't fit the table.
 pub type BadRequest =
@@ -20,16 +30,31 @@ pub type BadRequest =
   | nothing_chosen(Text)
   | placed_twice(Text)
   | not_placed(Text)
+  | no_groups(Text)
+  | grouped_twice(Text)
+  | grouped_and_chosen(Text)
+  | empty_group(dimension: Text, group: Text)
+  | repeated_group(dimension: Text, group: Text)
+  | line_break_in_label(dimension: Text, group: Text)
+  | category_twice_in_group(dimension: Text, group: Text, category: Text)
 
 // Whether all the text in a refusal comes from the request, or is one of `names`.
 pub spec fn BadRequest.quotes_only(self, request: Request, names: [[u8]]) -> Bool {
   match self {
-    :unknown_category(name, label) | :category_chosen_twice(name, label) =>
-      request.has(name) and request.has(label)
+    :category_twice_in_group(name, group, label) =>
+      request.has(name) and request.has(group) and request.has(label)
+    :unknown_category(name, label)
+      | :category_chosen_twice(name, label)
+      | :empty_group(name, label)
+      | :repeated_group(name, label)
+      | :line_break_in_label(name, label) => request.has(name) and request.has(label)
     :unknown_dimension(name)
       | :dimension_chosen_twice(name)
       | :nothing_chosen(name)
-      | :placed_twice(name) => request.has(name)
+      | :placed_twice(name)
+      | :no_groups(name)
+      | :grouped_twice(name)
+      | :grouped_and_chosen(name) => request.has(name)
     :not_placed(name) => names.has(name)
   }
 }
@@ -37,6 +62,11 @@ pub spec fn BadRequest.quotes_only(self, request: Request, names: [[u8]]) -> Boo
 spec fn Request.has(self, text: Text) -> Bool {
   (any choice in @selection { choice.dimension == text or choice.categories.has(text) })
     or (@layout is some(layout) and (layout.rows + layout.columns).has(text))
+    or any grouping in @groupings { grouping.has(text) }
+}
+
+spec fn Grouping.has(self, text: Text) -> Bool {
+  @dimension == text or any group in @groups { group.label == text or group.categories.has(text) }
 }
 
 pub BadRequest is Shown {
@@ -49,6 +79,15 @@ pub BadRequest is Shown {
       :nothing_chosen(name) => "the selection of \"{name}\" is empty"
       :placed_twice(name) => "the layout names \"{name}\" twice"
       :not_placed(name) => "the layout leaves out \"{name}\""
+      :no_groups(name) => "the list of groups for \"{name}\" is empty"
+      :grouped_twice(name) => "\"{name}\" is grouped twice"
+      :grouped_and_chosen(name) => "\"{name}\" is both grouped and chosen from"
+      :empty_group(name, group) => "the group \"{group}\" of \"{name}\" is empty"
+      :repeated_group(name, group) => "\"{name}\" has two groups named \"{group}\""
+      :line_break_in_label(name, group) =>
+        "the group \"{group}\" of \"{name}\" has a line break in its label"
+      :category_twice_in_group(name, group, label) =>
+        "the group \"{group}\" of \"{name}\" has \"{label}\" twice"
     }
   }
 }

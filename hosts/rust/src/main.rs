@@ -24,7 +24,8 @@ fn parse_request(mut args: impl Iterator<Item = String>) -> Option<Request> {
         }
     }
     let has_layout = !rows.is_empty() || !columns.is_empty();
-    Some(Request { selection, layout: has_layout.then_some(Layout { rows, columns }) })
+    let layout = has_layout.then_some(Layout { rows, columns });
+    Some(Request { selection, layout, groupings: vec![] })
 }
 
 fn run() -> Result<(), Box<dyn Error>> {

@@ -9,7 +9,7 @@ const POPULATION: &str = include_str!("../../../examples/population.txt");
 
 fn keeping(dimension: &str, category: &str) -> Request {
     let choice = Choice { dimension: dimension.into(), categories: vec![category.into()] };
-    Request { selection: vec![choice], layout: None }
+    Request { selection: vec![choice], ..Request::default() }
 }
 
 fn download(args: impl AsRef<[u8]>) -> Output {

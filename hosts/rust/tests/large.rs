@@ -15,7 +15,7 @@ fn headings(sizes: &[usize]) -> String {
 /// Reverses the order of the dimensions, and returns the result.
 fn transpose(what: &str, text: &str, dimensions: usize) -> String {
     let rows = (0..dimensions).rev().map(|dimension| format!("D{dimension}")).collect();
-    let request = Request { selection: vec![], layout: Some(Layout { rows, columns: vec![] }) };
+    let request = Request { layout: Some(Layout { rows, columns: vec![] }), ..Request::default() };
     let start = Instant::now();
     let written = extract(text, &request).unwrap();
     println!("{what}: {} MB in {:.2?}", text.len() / 1_000_000, start.elapsed());
