@@ -102,3 +102,12 @@ pub fn GroupedAxis.groups_with(self, category: Size) -> [Size] { @groups_of[@blo
 pub fn grouped_sizes(axes: [GroupedAxis]) -> List<Size> {
   axes.map(axis => Size(axis.members.size))
 }
+
+// Returns the indexes of the axes whose groups overlap, with those that shrink the table most
+// first. There are at most 62, since each has two groups or more.
+pub fn overlap_order(axes: [GroupedAxis]) -> List<Size> {
+  List
+    .filled_by(axes.size, at => Size(at))
+    .filter(at => axes[at].has_overlap)
+    .sorted_by(at => F64(axes[at].members.size) / F64(axes[at].groups_of.size))
+}

@@ -57,3 +57,7 @@ pub fn Values.visit_all(self, visit: fn(Int, Cell)) {
   proof gap_has_fill(self, @entries.size)
   for position in next..@count { visit(position, @fill) }
 }
+
+// Leaves out each entry that is the same as the fill. Whether a file lists one could depend on a
+// secret, as with `5c` in a table of `0c`.
+pub fn Values.listed(self) -> List<Entry> { @entries.filter(entry => entry.cell != @fill) }
