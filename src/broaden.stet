@@ -2,7 +2,7 @@
 
 import ./grid { is_cell }
 import ./lookup { Lookup }
-import ./notes { Place, fits, is_in, is_in_any, is_within, whole_table }
+import ./notes { Place, fits, is_in, is_in_any, is_within, whole_table, with_category }
 
 part proofs/broaden
 
@@ -197,10 +197,4 @@ fn Coverage.covered_around(self, region: Place, splits: [Size]) -> Place? {
 // Returns the place around `region` that has those of its categories which `a` or `b` needs.
 fn narrowed(a: Place, b: Place, region: Place) -> Place {
   List.filled_by(region.size, at => if a[at] is none and b[at] is none { none } else { region[at] })
-}
-
-fn with_category(place: Place, at: Size, category: Size?) -> Place {
-  var changed = copy place
-  changed[at] = category
-  changed
 }

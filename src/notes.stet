@@ -13,6 +13,12 @@ pub data Note { text: Text, places: List<Place> }
 
 pub fn whole_table(dimension_count: Size) -> Place { List<Size?>.filled(dimension_count, none) }
 
+pub fn with_category(place: Place, at: Size, category: Size?) -> Place {
+  var changed = copy place
+  changed[at] = category
+  changed
+}
+
 // Whether `place` is one in a table whose dimensions have these sizes.
 pub spec fn fits(place: [Size?], sizes: [Size]) -> Bool {
   place.size == sizes.size and every at, named in place {
