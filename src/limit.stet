@@ -1,0 +1,95 @@
+// The rule in README.md for a grouped answer that is too large to write.
+//
+// An answer can only outgrow the stored table by repeating things, and the repeats can be counted
+// without making them. Only published text is measured, so a refusal can't depend on a secret.
+
+import ./grid
+import ./group_notes { to_blocks }
+import ./groups { GroupedAxis, grouped_sizes }
+import ./headings { Dimension }
+import ./notes { Note }
+import ./tables { Table }
+import ./unlisted { Unlisted }
+import ./values { Values }
+
+const most_repeated_bytes = 1_000_000_000
+
+// Even a short cell or line takes memory and time.
+const least_length = 50
+
+pub fn is_too_large(source: Table, axes: [GroupedAxis]) -> Bool {
+  cell_count = checked_count(grouped_sizes(axes)) else return true
+  repeated_bytes(source, axes, cell_count) > most_repeated_bytes
+}
+
+fn repeated_bytes(source: Table, axes: [GroupedAxis], cell_count: Int) -> i128 {
+  label_lengths = axes.map(axis => longest_label(axis.dimension))
+  var bytes = value_bytes(source.values, source.headings.sizes(), axes, cell_count)
+  for note in source.notes { bytes += note_bytes(note, axes, label_lengths) }
+  bytes
+}
+
+// Returns none if the cells are too many for the format to number.
+fn checked_count(sizes: [Size]) -> Int? {
+  var count = 1
+  for size in sizes { count = try count.checked_mul(size) }
+  count
+}
+
+fn value_bytes(values: Values, old_sizes: [Size], axes: [GroupedAxis], cell_count: Int) -> i128 {
+  proved require values.count == grid.product(old_sizes)
+
+  fill_length = max(values.fill.text.size, least_length)
+  var repeats_by_length = Map<Int, i128>(), coordinates = List.filled(old_sizes.size, Size(0))
+  repeats_by_length[fill_length] = Unlisted(values.fill, axes).exception_count()
+  for entry in values.listed() {
+    grid.locate(entry.position, old_sizes, edit coordinates)
+    var copies = 1
+    for axis in axes { copies *= axis.groups_with(coordinates[axis.source]).size }
+    length = max(entry.cell.text.size, least_length)
+    if fill_length > length {
+      repeats_by_length.get_or_insert(fill_length, 0) += copies  // Even the first is that long.
+    } else if copies > 1 {
+      repeats_by_length.get_or_insert(length, 0) += copies - 1
+    }
+  }
+
+  // Repeats in one cell are added up, so only as many count as there are cells, the longest first.
+  var bytes: i128 = 0, room = i128(cell_count)
+  for entry in repeats_by_length.entry_list().sorted_by(entry => -entry.key) {
+    counted = min(entry.value, room)
+    bytes += counted * entry.key
+    room -= counted
+  }
+
+  bytes
+}
+
+// The most that an `on` line takes to name a dimension and one of its categories.
+fn longest_label(dimension: Dimension) -> Int {
+  longest = dimension.categories.map(label => label.size).max() else panic("no categories")
+  ` ""=""`.size + dimension.name.size + longest
+}
+
+fn note_bytes(note: Note, axes: [GroupedAxis], label_lengths: [Int]) -> i128 {
+  var repeats_by_named = Map<List<Size>, i128>()
+  for stored in note.places {
+    place = to_blocks(stored, axes) else continue
+    var named = List<Size>(), copies = 1
+    for at, axis in axes {
+      block = place[at] else continue
+      named.push(at)
+      if axis.has_overlap { copies *= axis.groups_of[block].size }
+    }
+
+    if copies > 1 { repeats_by_named.get_or_insert(named, 0) += copies - 1 }
+  }
+
+  var bytes: i128 = 0
+  for named, repeats in repeats_by_named {
+    room = grid.cell_count(named.map(at => Size(axes[at].members.size)))
+    bytes += min(repeats, i128(room)) * max(named.sum(at => label_lengths[at]), least_length)
+  }
+
+  bytes
+}
