@@ -1,13 +1,15 @@
-// Reads and writes statistical tables as text, and slices and pivots them.
+// Reads and writes statistical tables as text, and slices, pivots and groups them.
 
 import ./src/document { document }
 import ./src/faults { BadTable }
+import ./src/groups { plan_groups }
 import ./src/headings { Headings }
 import ./src/pivot { rearrange }
 import ./src/plan { make_plan }
 import ./src/promises
 import ./src/reader { read_table }
 import ./src/request { BadRequest, Request }
+import ./src/totals { write_totals }
 import ./src/writer { write_table }
 
 // Checks a whole table, and returns its title and dimensions, from which to make a request.
@@ -20,10 +22,12 @@ export fn describe(text: Str) -> Headings fails BadTable {
   source.headings
 }
 
-// Reads a table, and writes the cells that `request` selects in the layout that it asks for.
+// Reads a table, and writes the cells that `request` selects or groups, in the layout that it asks
+// for.
 export fn extract(text: Str, request: Request) -> Text fails BadTable | BadRequest {
   spec stored = document(text)
   spec written = document(result)
+  spec is_ungrouped = request.groupings.is_empty()
 
   // In both texts the values fit the dimensions, and aren't cut short.
   claim if succeeds { stored.is_whole() and written.is_whole() }
@@ -33,20 +37,24 @@ export fn extract(text: Str, request: Request) -> Text fails BadTable | BadReque
   claim if succeeds { promises.has_layout(stored, written, request) }
   claim if succeeds { promises.has_selection(stored, written, request) }
 
-  // Each of its cells has the labels of a stored cell, and that cell's word and footnotes. Of a
-  // confidential word it has just the marks.
-  claim if succeeds { promises.invents_no_cell(stored, written) }
-  claim if succeeds { promises.keeps_values(stored, written) }
-  claim if succeeds { promises.keeps_footnotes(stored, written) }
+  // Without groups, each of its cells has the labels of a stored cell, and that cell's word and
+  // footnotes. Of a confidential word it has just the marks.
+  claim if succeeds and is_ungrouped { promises.invents_no_cell(stored, written) }
+  claim if succeeds and is_ungrouped { promises.keeps_values(stored, written) }
+  claim if succeeds and is_ungrouped { promises.keeps_footnotes(stored, written) }
 
   // No confidential figure is written, even as a fill that no cell has. Of the stored text, a
   // refusal quotes only labels.
-  claim if succeeds { promises.writes_no_secret(stored, written) }
+  claim if succeeds and is_ungrouped { promises.writes_no_secret(stored, written) }
   claim if fails BadTable(bad) { bad.fault.quotes_only(stored.all_labels()) }
   claim if fails BadRequest(bad) { bad.quotes_only(request, stored.all_labels()) }
 
   source = read_table(text)
   axes = make_plan(source.headings, request)
+  if not request.groupings.is_empty() {
+    return write_totals(source, plan_groups(source.headings, axes, request))
+  }
+
   target = rearrange(source, axes)
   out = write_table(target)
   proof {

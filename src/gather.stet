@@ -91,6 +91,7 @@ fn spread(tallies: Map<Int, Tally>, overlaps: [Overlap], position: Int, visit: f
       for (blocks, tally) in in_block { merged.get_or_insert(blocks, Tally.empty()).add(tally) }
     }
 
+    // allow(may-not-terminate): each call has one overlap fewer, and there are at most 62.
     spread(merged, overlaps[1..], position + group * overlap.stride, visit)
   }
 }

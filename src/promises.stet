@@ -28,15 +28,23 @@ pub spec fn has_layout(stored: Document, written: Document, request: Request) ->
     }
 }
 
-// The categories are those that were chosen, in that order, or else all of them.
+// The categories are those that were chosen or the groups' labels, in that order, or else all of
+// them.
 pub spec fn has_selection(stored: Document, written: Document, request: Request) -> Bool {
   (every choice in request.selection {
     any now in written.dimensions() {
       now.name() == choice.dimension and now.categories() == choice.categories
     }
   })
+    and (every grouping in request.groupings {
+      any now in written.dimensions() {
+        now.name() == grouping.dimension
+          and now.categories() == grouping.groups.map(group => group.label)
+      }
+    })
     and every now in written.dimensions() {
       (any choice in request.selection { choice.dimension == now.name() })
+        or (any grouping in request.groupings { grouping.dimension == now.name() })
         or any was in stored.dimensions() { was.labels == now.labels }
     }
 }

@@ -21,7 +21,7 @@ pub data Request {
   groupings: List<Grouping> = [],
 }
 
-// A request that doesn't fit the table.
+// A request that doesn't fit the table, or asks for too much.
 pub type BadRequest =
   | unknown_dimension(Text)
   | unknown_category(dimension: Text, category: Text)
@@ -37,6 +37,7 @@ pub type BadRequest =
   | repeated_group(dimension: Text, group: Text)
   | line_break_in_label(dimension: Text, group: Text)
   | category_twice_in_group(dimension: Text, group: Text, category: Text)
+  | too_large
 
 // Whether all the text in a refusal comes from the request, or is one of `names`.
 pub spec fn BadRequest.quotes_only(self, request: Request, names: [[u8]]) -> Bool {
@@ -56,6 +57,7 @@ pub spec fn BadRequest.quotes_only(self, request: Request, names: [[u8]]) -> Boo
       | :grouped_twice(name)
       | :grouped_and_chosen(name) => request.has(name)
     :not_placed(name) => names.has(name)
+    :too_large => true
   }
 }
 
@@ -88,6 +90,7 @@ pub BadRequest is Shown {
         "the group \"{group}\" of \"{name}\" has a line break in its label"
       :category_twice_in_group(name, group, label) =>
         "the group \"{group}\" of \"{name}\" has \"{label}\" twice"
+      :too_large => "the answer would be too large to write"
     }
   }
 }
