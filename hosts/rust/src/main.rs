@@ -1,12 +1,21 @@
 //! Stands in for the download service: prints the requested part of a stored table.
 use std::{env, error::Error, fs, io::Write, path::PathBuf, process::ExitCode};
-use stet_cube::{extract, Choice, Layout, Request};
+use stet_cube::{extract, Choice, Group, Grouping, Layout, Request};
 
-const USAGE: &str =
-    "usage: download FILE [--keep DIMENSION CATEGORY]... [--row DIMENSION]... [--column DIMENSION]...";
+const USAGE: &str = "usage: download FILE [--keep DIMENSION CATEGORY]... \
+    [--group DIMENSION LABEL CATEGORY]... [--row DIMENSION]... [--column DIMENSION]...";
+
+/// Groups and their categories keep the order in which they are first named.
+fn add_to_group(groups: &mut Vec<Group>, label: String, category: String) {
+    match groups.iter_mut().find(|group| group.label == label) {
+        Some(group) => group.categories.push(category),
+        None => groups.push(Group { label, categories: vec![category] }),
+    }
+}
 
 fn parse_request(mut args: impl Iterator<Item = String>) -> Option<Request> {
     let mut selection: Vec<Choice> = Vec::new();
+    let mut groupings: Vec<Grouping> = Vec::new();
     let (mut rows, mut columns) = (Vec::new(), Vec::new());
     while let Some(flag) = args.next() {
         let dimension = args.next()?;
@@ -20,12 +29,19 @@ fn parse_request(mut args: impl Iterator<Item = String>) -> Option<Request> {
                     None => selection.push(Choice { dimension, categories: vec![category] }),
                 }
             }
+            "--group" => {
+                if groupings.iter().all(|grouping| grouping.dimension != dimension) {
+                    groupings.push(Grouping { dimension: dimension.clone(), groups: vec![] });
+                }
+                let grouping = groupings.iter_mut().find(|one| one.dimension == dimension)?;
+                add_to_group(&mut grouping.groups, args.next()?, args.next()?);
+            }
             _ => return None,
         }
     }
     let has_layout = !rows.is_empty() || !columns.is_empty();
     let layout = has_layout.then_some(Layout { rows, columns });
-    Some(Request { selection, layout, groupings: vec![] })
+    Some(Request { selection, layout, groupings })
 }
 
 fn run() -> Result<(), Box<dyn Error>> {

@@ -77,6 +77,34 @@ end
 }
 
 #[test]
+fn the_command_prints_a_total_beside_its_part() {
+    let output = download("--group Region All North --group Region South South --group Age Any 0-64 --group Region All South --group Age Any 65+ --keep Year 2020");
+    assert!(output.status.success());
+    assert_eq!(
+        String::from_utf8(output.stdout).unwrap(),
+        r#"table "Population by region, age and year, in thousands"
+row "Region": "All" "South"
+row "Age": "Any"
+column "Year": "2020"
+note "Census count."
+dense
+513.0
+412
+end
+"#
+    );
+}
+
+#[test]
+fn the_command_names_the_group_that_it_refuses() {
+    let output = download("--group Region All North --group Region All North");
+    assert_eq!((output.status.code(), output.stdout.len()), (Some(1), 0));
+    let message = String::from_utf8(output.stderr).unwrap();
+    assert_eq!(message, "the group \"All\" of \"Region\" has \"North\" twice\n");
+    assert!(download("--group Region All").stderr.starts_with(b"usage:"));
+}
+
+#[test]
 fn the_command_says_why_it_refuses() {
     let output = download("--row Year");
     assert_eq!((output.status.code(), output.stdout.len()), (Some(1), 0));
