@@ -85,10 +85,17 @@ fn spread(tallies: Map<Int, Tally>, overlaps: [Overlap], position: Int, visit: f
     for group in overlap.groups_of[block] { by_group.get_or_insert(group, []).push(in_block) }
   }
 
+  var merged = Map<Int, Tally>()
   for group, in_group in by_group {
-    var merged = Map<Int, Tally>()
+    merged.clear()
     for in_block in in_group {
-      for (blocks, tally) in in_block { merged.get_or_insert(blocks, Tally.empty()).add(tally) }
+      for (blocks, tally) in in_block {
+        if edit merged.get(blocks) is some(total) {
+          total.add(tally)
+        } else {
+          merged[blocks] = tally
+        }
+      }
     }
 
     // allow(may-not-terminate): each call has one overlap fewer, and there are at most 62.

@@ -6,10 +6,14 @@
 const column_digits = 18
 const column_base = 1_000_000_000_000_000_000
 
-// Both lists start at the point. A cell has fewer than 2^63 parts, so a column fits in an i128.
-pub type Sum { whole: List<i128>, fraction: List<i128>, pub readonly decimals: Size }
+pub type Sum { whole: Columns, fraction: Columns, decimals: Size }
 
-pub fn Sum.zero() -> Sum { Sum { whole: [], fraction: [], decimals: 0 } }
+// The columns on one side of the point, going away from it. Nearly every figure needs only the
+// first, so that one isn't in the list. A cell has fewer than 2^63 parts, so a column fits in an
+// i128.
+type Columns { first: i128 = 0, rest: List<i128> = [] }
+
+pub fn Sum.zero() -> Sum { Sum { whole: Columns {}, fraction: Columns {}, decimals: 0 } }
 
 // Reads a number that `Cell.parse` has accepted, such as `-12.50`.
 pub fn Sum.of(figure: [u8]) -> Sum {
@@ -18,15 +22,23 @@ pub fn Sum.of(figure: [u8]) -> Sum {
   (whole, after_point) = unsigned.cut('.')
   fraction = after_point else []
   Sum {
-    whole: List.filled_by(whole.size.ceil_div(column_digits), at => {
-      end = whole.size - at * column_digits
-      i128(sign) * number_in(whole[max(end - column_digits, 0)..end])
+    whole: Columns.of(whole.size, start => {
+      end = whole.size - start
+      sign * number_in(whole[max(end - column_digits, 0)..end])
     }),
-    fraction: fraction.chunks(column_digits).map(digits => {
-      i128(sign) * number_in(digits) * 10.pow(column_digits - digits.size)
+    fraction: Columns.of(fraction.size, start => {
+      digits = fraction[start..].first_items(column_digits)
+      sign * number_in(digits) * 10.pow(column_digits - digits.size)
     }),
     decimals: fraction.size,
   }
+}
+
+// `column` is given the number of digits between the point and a column.
+fn Columns.of(digit_count: Size, column: fn(Int) -> Int) -> Columns {
+  var columns = Columns { first: if digit_count > 0 { column(0) } else { 0 } }
+  for start in column_digits..digit_count by column_digits { columns.rest.push(column(start)) }
+  columns
 }
 
 fn number_in(digits: [u8]) -> Int {
@@ -35,14 +47,17 @@ fn number_in(digits: [u8]) -> Int {
 
 // Adds `other` a number of times.
 pub fn Sum.add(edit self, other: Sum, times: Int) {
-  add_columns(edit @whole, other.whole, times)
-  add_columns(edit @fraction, other.fraction, times)
+  @whole.add(other.whole, times)
+  @fraction.add(other.fraction, times)
   @decimals = max(@decimals, other.decimals)
 }
 
-fn add_columns(edit columns: List<i128>, added: [i128], times: Int) {
-  columns.grow_to(added.size, 0)
-  for at, column in added { columns[at] += column * times }
+fn Columns.add(edit self, other: Columns, times: Int) {
+  @first += other.first * times
+  for at, column in other.rest {
+    if at == @rest.size { @rest.push(0) }
+    @rest[at] += column * times
+  }
 }
 
 // Writes the sum with no plus sign or needless leading zero, and zero with no minus sign.
@@ -55,8 +70,10 @@ pub fn Sum.figure(self) -> Text {
 // none if that number is negative.
 fn Sum.carried(self, sign: Int) -> List<Int>? {
   var columns = List<Int>(), carry: i128 = 0
-  for column in reverse @fraction { carry = push_column(edit columns, carry + column * sign) }
-  for column in @whole { carry = push_column(edit columns, carry + column * sign) }
+  for column in reverse @fraction.rest { carry = push_column(edit columns, carry + column * sign) }
+  carry = push_column(edit columns, carry + @fraction.first * sign)
+  carry = push_column(edit columns, carry + @whole.first * sign)
+  for column in @whole.rest { carry = push_column(edit columns, carry + column * sign) }
   if carry < 0 { return none }
   while carry > 0 { carry = push_column(edit columns, carry) }
   columns
@@ -69,7 +86,8 @@ fn push_column(edit columns: List<Int>, amount: i128) -> i128 {
 }
 
 fn Sum.spelled(self, columns: [Int]) -> Text {
-  (fraction, whole) = (columns[..@fraction.size], columns[@fraction.size..])
+  point = 1 + @fraction.rest.size
+  (fraction, whole) = (columns[..point], columns[point..])
   var text = ""
   if whole.find_last_where(column => column != 0) is some(top) {
     text.add_int(whole[top])

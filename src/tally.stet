@@ -1,6 +1,5 @@
 // Gathers the parts of a grouped cell, and says what is written for them.
 
-import arrays
 import ./cell { Cell }
 import ./sum { Sum }
 
@@ -10,21 +9,23 @@ const alphabet = "bcefpru"
 pub type Tally {
   pub readonly parts: Int,
   last_word: Str,  // A part that is alone is written as it is.
-  marks: [Bool; 7],
-  sum: Sum?,  // This is none if a part has no figure.
+  marks: u8,       // A bit for each letter of `alphabet`.
+  sum: Sum?,       // This is none if a part has no figure.
 }
 
-pub fn Tally.empty() -> Tally {
-  Tally { parts: 0, last_word: "", marks: [false; 7], sum: Sum.zero() }
-}
+pub fn Tally.empty() -> Tally { Tally { parts: 0, last_word: "", marks: 0, sum: Sum.zero() } }
 
 pub fn Tally.of(cell: Cell) -> Tally {
   figure = cell.figure()
-  marks = cell.text[figure.size..]
+  var marks: u8 = 0
+  for at, letter in alphabet.bytes {
+    if cell.text[figure.size..].has(letter) { marks |= 1 << at }
+  }
+
   Tally {
     parts: 1,
     last_word: cell.text,
-    marks: arrays.filled_by(at => marks.has(alphabet[at])),
+    marks,
     sum: if figure is "" | ".." { none } else { Sum.of(figure) },
   }
 }
@@ -37,7 +38,7 @@ pub fn Tally.add(edit self, other: Tally, times: Int = 1) {
   if times == 0 { return }
   @parts += other.parts * times
   @last_word = other.last_word
-  for at, is_marked in other.marks { @marks[at] = @marks[at] or is_marked }
+  @marks |= other.marks
   if other.sum is some(added) {
     if edit @sum is some(sum) { sum.add(added, times) }
   } else {
@@ -48,8 +49,8 @@ pub fn Tally.add(edit self, other: Tally, times: Int = 1) {
 pub fn Tally.word(self) -> Text {
   if @parts == 1 { return @last_word }
   var marks = ""
-  for at, is_marked in @marks {
-    if is_marked { marks.push(alphabet[at]) }
+  for at, letter in alphabet.bytes {
+    if (@marks & (1 << at)) != 0 { marks.push(letter) }
   }
 
   if marks.has('c') { marks } else { (@sum?.figure() else "..") + marks }
