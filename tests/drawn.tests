@@ -2,7 +2,7 @@
 
 import random { Rng }
 import /src/headings { Dimension, Headings }
-import /src/request { Choice, Layout, Request }
+import /src/request { Choice, Group, Grouping, Layout, Request }
 import ./plain { Labels, PlainTable, all_cells }
 
 // Titles, names, categories and footnotes all come from here, so they are often the same as one
@@ -103,6 +103,34 @@ fn random_words(count: Size, edit rng: Rng) -> List<Text> {
   })
 }
 
+// Returns a table whose cells are nearly all numbers, so that most of its totals have a figure.
+pub fn random_figures(edit rng: Rng) -> PlainTable {
+  var plain = random_table(edit rng)
+  common = if rng.below(3) == 0 { one_of(samples, edit rng) } else { random_figure(edit rng) }
+  rarity = 1 + rng.below(20)
+  for edit word in plain.words {
+    if rng.below(rarity) > 0 {
+      word = common
+    } else if rng.below(10) > 0 {
+      word = random_figure(edit rng) + one_of(["", "", "", "p", "rb", "ufe", "pp"], edit rng)
+    }
+  }
+
+  plain
+}
+
+// Runs of nines and zeros make long carries. No figure has a 7, so none looks like a secret.
+pub fn random_figure(edit rng: Rng) -> Text {
+  fraction = if rng.below(2) == 0 { "" } else { "." + random_digits(edit rng) }
+  one_of(["", "", "-", "+"], edit rng) + random_digits(edit rng) + fraction
+}
+
+fn random_digits(edit rng: Rng) -> Text {
+  pool = one_of(["0", "9", "01", "09", "012345689"], edit rng)
+  size = 1 + rng.below(if rng.below(2) == 0 { 3 } else { 60 })
+  List.filled_by(size, _ => "{Char(pool[rng.below(pool.size)])}").join("")
+}
+
 pub fn random_request(headings: Headings, edit rng: Rng) -> Request {
   var selection = headings.dimensions.filter(_ => rng.below(3) > 0).map(dimension => Choice {
     dimension: dimension.name,
@@ -138,7 +166,57 @@ pub fn spoiled(take request: Request, edit rng: Rng) -> Request {
     }
   }
 
-  Request { selection, layout }
+  Request { selection, layout, groupings: request.groupings }
+}
+
+// Returns a request that groups most of the dimensions, and may choose from the others.
+pub fn random_grouping(headings: Headings, edit rng: Rng) -> Request {
+  var request = random_request(headings, edit rng)
+  for dimension in headings.dimensions.filter(_ => rng.below(3) > 0) {
+    request.selection.retain(choice => choice.dimension != dimension.name)
+    request.groupings.push(Grouping {
+      dimension: dimension.name,
+      groups: random_groups(dimension.categories, edit rng),
+    })
+  }
+
+  rng.shuffle(edit request.groupings)
+  request
+}
+
+// Half the time, no category is in two groups.
+fn random_groups(categories: [Text], edit rng: Rng) -> List<Group> {
+  may_overlap = rng.below(2) == 0
+  var left = copy categories, groups = List<Group>()
+  for label in some_of(awkward_labels, 1 + rng.below(min(categories.size + 1, 4)), edit rng) {
+    if left.is_empty() { break }
+    members = some_of(left, 1 + rng.below(left.size), edit rng)
+    if not may_overlap { left.retain(category => not members.has(category)) }
+    groups.push(Group { label, categories: members })
+  }
+
+  groups
+}
+
+// Returns a request with one slip in its groups, which may happen to leave it sound.
+pub fn with_spoiled_groups(take request: Request, edit rng: Rng) -> Request {
+  var changed = request
+  edit grouping = changed.groupings.last() else return changed
+  at = rng.below(grouping.groups.size)
+  match rng.below(8) {
+    0 => grouping.dimension = one_of(awkward_labels, edit rng)
+    1 => grouping.groups.truncate(at)
+    2 => grouping.groups[at].label = grouping.groups[0].label
+    3 => grouping.groups[at].label.add(one_of(["\n", "\r", "\r\n"], edit rng))
+    4 => changed.groupings.push(copy grouping)
+    5 => changed.selection.push(Choice {
+      dimension: grouping.dimension,
+      categories: grouping.groups[at].categories,
+    })
+    else => spoil(edit grouping.groups[at].categories, edit rng)
+  }
+
+  changed
 }
 
 // Drops a label, repeats one of these or of `others`, or adds one that may be unknown.

@@ -4,8 +4,12 @@ import random { Rng }
 import /cube { describe, extract }
 import /src/faults { BadTable }
 import /src/request { BadRequest, Request }
-import ./drawn { damaged, random_request, random_table, secret, spelled, spoiled, strays }
-import ./plain { PlainTable, facts_of, is_within, objections, plain_extract, read_plain }
+import /src/sum { Sum }
+import ./drawn {
+  damaged, random_figure, random_figures, random_grouping, random_request, random_table, secret,
+  spelled, spoiled, strays, with_spoiled_groups,
+}
+import ./plain { PlainTable, exact_sum, facts_of, is_within, objections, plain_extract, read_plain }
 
 fn expect_extract(written: Str, stored: PlainTable, request: Request) {
   published = read_plain(written) else panic("not a sound table: {written}")
@@ -64,14 +68,66 @@ test "a request is refused exactly if it doesn't fit the table, and for a true r
   text = spelled(stored, edit rng)
   for _ in 0..10 {
     request = spoiled(random_request(stored.headings, edit rng), edit rng)
-    reasons = objections(stored.headings, request)
-    written = extract(text, request) catch BadRequest(reason) {
-      expect reasons.has(reason)
-      continue
+    expect_answer_or_objection(text, stored, request)
+  }
+}
+
+fn expect_answer_or_objection(text: Str, stored: PlainTable, request: Request) {
+  reasons = objections(stored.headings, request)
+  written = extract(text, request) catch BadRequest(reason) {
+    expect reasons.has(reason)
+    return
+  }
+
+  expect reasons == []
+  expect_extract(written, stored, request)
+}
+
+test "every grouped cell has its parts' sum, marks and footnotes" (seed: u64) {
+  var rng = random.new(seed)
+  stored = if rng.below(3) == 0 { random_table(edit rng) } else { random_figures(edit rng) }
+  request = random_grouping(stored.headings, edit rng)
+  written = extract(spelled(stored, edit rng), request)
+  expect_extract(written, stored, request)
+
+  // It's the same if the confidential cells hold other things, however the text is then spelled.
+  secrets = ["", "0", "..", "-5.125", "9".repeat(70)]
+  words = stored.words.map(word => {
+    marks = word.trim_start_chars(ascii_set("+-.0123456789"))
+    if word.has('c') { secrets[rng.below(secrets.size)] + marks } else { word }
+  })
+
+  expect extract(spelled(PlainTable { ..stored, words }, edit rng), request) == written
+}
+
+test "groups are refused exactly if they don't fit the table, and for a true reason" (seed: u64) {
+  var rng = random.new(seed)
+  stored = random_table(edit rng)
+  text = spelled(stored, edit rng)
+  for round in 0..10 {
+    sound = random_grouping(stored.headings, edit rng)
+    request = if round < 8 {
+      with_spoiled_groups(sound, edit rng)
+    } else {
+      spoiled(sound, edit rng)
     }
 
-    expect reasons == []
-    expect_extract(written, stored, request)
+    expect_answer_or_objection(text, stored, request)
+  }
+}
+
+test "a sum of figures of any length is the one that big integers give" (seed: u64) {
+  var rng = random.new(seed)
+  for _ in 0..20 {
+    var sum = Sum.zero(), figures = List<Text>()
+    for _ in 0..1 + rng.below(4) {
+      figure = random_figure(edit rng)
+      times = 1 + rng.below(3)
+      sum.add(Sum.of(figure), times)
+      figures.grow_by(times, figure)
+    }
+
+    expect sum.figure() == exact_sum(figures)
   }
 }
 

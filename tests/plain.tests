@@ -1,8 +1,9 @@
 // A plain model of the format and of `extract`, written from README.md and NOTES.md. It calls
 // nothing of the library's.
 
+import big { Integer }
 import /src/headings { Dimension, Headings, Side }
-import /src/request { BadRequest, Request }
+import /src/request { BadRequest, Grouping, Request }
 
 // Pairs of a dimension's name and a category, in sorted order.
 pub type Labels = List<(Text, Text)>
@@ -57,6 +58,8 @@ pub fn objections(headings: Headings, request: Request) -> List<BadRequest> {
     }
   }
 
+  for grouping in request.groupings { found.append(group_objections(headings, request, grouping)) }
+
   layout = request.layout else return found
   names = headings.dimensions.map(dimension => dimension.name)
   placed = layout.rows + layout.columns
@@ -64,6 +67,35 @@ pub fn objections(headings: Headings, request: Request) -> List<BadRequest> {
     if not names.has(name) { found.push(:unknown_dimension(name)) }
     if not placed.has(name) { found.push(:not_placed(name)) }
     if placed.count(other => other == name) > 1 { found.push(:placed_twice(name)) }
+  }
+
+  found
+}
+
+fn group_objections(headings: Headings, request: Request, grouping: Grouping) -> List<BadRequest> {
+  var found = List<BadRequest>()
+  name = grouping.dimension
+  known = headings.dimensions.first_where(one => one.name == name)
+  if known is none { found.push(:unknown_dimension(name)) }
+  if grouping.groups.is_empty() { found.push(:no_groups(name)) }
+  if request.groupings.count(one => one.dimension == name) > 1 { found.push(:grouped_twice(name)) }
+  if request.selection.any(one => one.dimension == name) { found.push(:grouped_and_chosen(name)) }
+  for group in grouping.groups {
+    if group.categories.is_empty() { found.push(:empty_group(name, group.label)) }
+    if group.label.contains("\n") { found.push(:line_break_in_label(name, group.label)) }
+    if grouping.groups.count(other => other.label == group.label) > 1 {
+      found.push(:repeated_group(name, group.label))
+    }
+
+    for label in group.categories {
+      if known is some(dimension) and not dimension.categories.has(label) {
+        found.push(:unknown_category(name, label))
+      }
+
+      if group.categories.count(other => other == label) > 1 {
+        found.push(:category_twice_in_group(name, group.label, label))
+      }
+    }
   }
 
   found
@@ -77,6 +109,12 @@ pub fn plain_extract(plain: PlainTable, request: Request) -> (Headings, Map<Labe
     dimensions[at].categories = choice.categories
   }
 
+  for grouping in request.groupings {
+    at = dimensions.find_where(one => one.name == grouping.dimension)
+      else panic("no such dimension")
+    dimensions[at].categories = grouping.groups.map(group => group.label)
+  }
+
   if request.layout is some(layout) {
     dimensions = (layout.rows + layout.columns).map(name => {
       dimension = dimensions.first_where(one => one.name == name) else panic("no such dimension")
@@ -87,11 +125,52 @@ pub fn plain_extract(plain: PlainTable, request: Request) -> (Headings, Map<Labe
   headings = Headings { title: plain.headings.title, dimensions }
   stored = facts_of(plain)
   cells = Map.of(all_cells(headings), labels => {
-    facts = stored.get(labels) else panic("no such cell")
-    (labels, Facts { ..facts, word: without_secret(facts.word) })
+    parts = parts_of(labels, request).map(part => stored.get(part) else panic("no such cell"))
+    notes = Set.of(parts.flat_map(part => part.notes)).keys().sorted()
+    (labels, Facts { word: combined(parts.map(part => part.word)), notes })
   })
 
   (headings, cells)
+}
+
+// Returns the labels of each stored cell under a new one.
+fn parts_of(cell: Labels, request: Request) -> List<Labels> {
+  var parts: List<Labels> = [[]]
+  for (name, label) in cell {
+    var under: List<Text> = [label]
+    if request.groupings.first_where(one => one.dimension == name) is some(grouping) {
+      under = grouping.groups.filter(one => one.label == label).flat_map(one => one.categories)
+    }
+
+    parts = parts.flat_map(start => under.map(category => start + [(name, category)]))
+  }
+
+  parts
+}
+
+fn combined(words: [Text]) -> Text {
+  if words.size == 1 { return without_secret(words[0]) }
+  letters = words.join("").char_list().filter(char => char is 'a'..='z')
+  marks = Set.of(letters.map(letter => "{letter}")).keys().sorted().join("")
+  if marks.contains("c") { return marks }
+  if words.any(word => word.starts_with("..")) { return ".." + marks }
+  exact_sum(words.map(word => "{word.trim_end_chars(ascii_set("befpru"))}")) + marks
+}
+
+// Pads every figure to the same number of decimals, and adds them as whole numbers.
+pub fn exact_sum(figures: [Text]) -> Text {
+  decimals = figures.map(figure => (figure.cut('.').1 else "").size).max() else 0
+  var total = Integer.from_int(0)
+  for figure in figures {
+    (whole, fraction) = figure.cut('.')
+    digits = whole + (fraction else "").pad_end(decimals, '0')
+    total = total.add(Integer.parse_decimal(digits) else panic("not a number"))
+  }
+
+  digits = total.abs().decimal().pad_start(decimals + 1, '0')
+  point = digits.size - decimals
+  sign = if total.sign() < 0 { "-" } else { "" }
+  sign + digits[..point] + (if decimals > 0 { "." } else { "" }) + digits[point..]
 }
 
 fn without_secret(word: Str) -> Text {
