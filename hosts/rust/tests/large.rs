@@ -1,6 +1,6 @@
 //! Tables of the size that an office keeps. Run with `--nocapture` to see the times.
-use std::{fmt::Write, time::Instant};
-use stet_cube::{extract, Layout, Request};
+use std::{fmt::Write, ops::Range, time::Instant};
+use stet_cube::{extract, Group, Grouping, Layout, Request};
 
 fn headings(sizes: &[usize]) -> String {
     let mut text = String::from("table \"Large\"\n");
@@ -54,4 +54,79 @@ fn a_footnote_on_half_a_million_cells() {
     let written = transpose("footnotes", &(text + "sparse 0 end"), 3);
     let places: String = (0..100).step_by(2).map(|c| format!("  on \"D2\"=\"{c}\"\n")).collect();
     assert!(written.ends_with(&format!("note \"Small sample\"\n{places}sparse 0\nend\n")));
+}
+
+/// Groups the first dimensions by ranges of their categories. Returns the values or the refusal.
+fn group(what: &str, text: &str, dimensions: &[Vec<Range<usize>>]) -> Result<String, String> {
+    let to_group = |(label, range): (usize, &Range<usize>)| Group {
+        label: label.to_string(),
+        categories: range.clone().map(|category| category.to_string()).collect(),
+    };
+    let groupings = dimensions.iter().enumerate().map(|(dimension, ranges)| Grouping {
+        dimension: format!("D{dimension}"),
+        groups: ranges.iter().enumerate().map(to_group).collect(),
+    });
+    let request = Request { groupings: groupings.collect(), ..Request::default() };
+    let start = Instant::now();
+    let written = extract(text, &request).map_err(|error| error.to_string());
+    println!("{what}: {:.2?}", start.elapsed());
+    written.map(|text| text.rsplit_once("\"\n").unwrap().1.to_string())
+}
+
+fn bands(size: usize, width: usize) -> Vec<Range<usize>> {
+    (0..size).step_by(width).map(|start| start..start + width).collect()
+}
+
+/// Expects the totals of a table of three dimensions whose cells hold their own positions.
+fn expect_totals(what: &str, sizes: [usize; 3], groups: [Vec<Range<usize>>; 3]) {
+    let mut text = headings(&sizes) + "dense\n";
+    (0..sizes.iter().product()).for_each(|position: usize| write!(text, "{position} ").unwrap());
+    let written = group(what, &(text + "end"), &groups).unwrap();
+    let mut values = written.strip_prefix("dense\n").unwrap().lines();
+    let twice_mean = |range: &Range<usize>| range.start + range.end - 1;
+    for a in &groups[0] {
+        for b in &groups[1] {
+            for c in &groups[2] {
+                let twice = (twice_mean(a) * sizes[1] + twice_mean(b)) * sizes[2] + twice_mean(c);
+                assert_eq!(
+                    values.next().unwrap().parse(),
+                    Ok(twice * a.len() * b.len() * c.len() / 2)
+                );
+            }
+        }
+    }
+    assert_eq!(values.next(), Some("end"));
+}
+
+#[test]
+fn three_million_values_with_totals_and_bands_beside_them() {
+    let levels = |size| [bands(size, size), bands(size, 10), bands(size, 1)].concat();
+    expect_totals("levels", [300, 100, 100], [levels(300), levels(100), levels(100)]);
+}
+
+#[test]
+fn overlaps_in_three_dimensions_are_not_multiplied() {
+    let nested: Vec<_> = (1..=60).map(|end| 0..end).collect();
+    expect_totals("nested", [60; 3], [nested.clone(), nested.clone(), nested]);
+}
+
+#[test]
+fn ten_million_cells_from_a_small_table() {
+    let pairs = |count| (0..count).map(|at| at % 9..at % 9 + 2).collect();
+    expect_totals("ten million", [10; 3], [pairs(250), pairs(200), pairs(200)]);
+}
+
+#[test]
+fn a_million_values_among_a_trillion_cells_are_grouped_or_refused() {
+    let mut text = headings(&[1_000_000, 1_000_000]) + "sparse 1\n";
+    (0..1_000_000u64).for_each(|row| writeln!(text, "{}=2", row * 1_000_000 + 7).unwrap());
+    text += "end";
+    let entries: String = (0..500_000u64).map(|row| format!("{}=6\n", row * 500_000 + 3)).collect();
+    let pairs = bands(1_000_000, 2);
+    assert!(
+        group("pairs", &text, &[pairs.clone(), pairs]) == Ok(format!("sparse 4\n{entries}end\n"))
+    );
+
+    let refusal = group("refused", &text, &[bands(1_000_000, 1), vec![0..8; 100]]).unwrap_err();
+    assert_eq!(refusal, "the answer would be too large to write");
 }
