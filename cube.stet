@@ -43,16 +43,38 @@ export fn extract(text: Str, request: Request) -> Text fails BadTable | BadReque
   claim if succeeds and is_ungrouped { promises.keeps_values(stored, written) }
   claim if succeeds and is_ungrouped { promises.keeps_footnotes(stored, written) }
 
+  // With groups, each of its cells has the footnotes that its parts have between them.
+  claim if succeeds and not is_ungrouped {
+    promises.has_footnotes_of_parts(stored, written, request)
+  }
+
   // No confidential figure is written, even as a fill that no cell has. Of the stored text, a
   // refusal quotes only labels.
   claim if succeeds and is_ungrouped { promises.writes_no_secret(stored, written) }
+  claim if succeeds { promises.hides_confidential(written) }
   claim if fails BadTable(bad) { bad.fault.quotes_only(stored.all_labels()) }
   claim if fails BadRequest(bad) { bad.quotes_only(request, stored.all_labels()) }
 
   source = read_table(text)
   axes = make_plan(source.headings, request)
   if not request.groupings.is_empty() {
-    return write_totals(source, plan_groups(source.headings, axes, request))
+    grouped = plan_groups(source.headings, axes, request)
+    proof promises.groups_can_be_written(source.headings, request, axes, grouped)
+    totals = write_totals(source, grouped)
+    proof {
+      promises.grouping_is_met(stored, source.headings, request, axes, grouped, document(totals))
+      promises.footnotes_are_found(
+        stored,
+        source.headings,
+        source.notes,
+        request,
+        axes,
+        grouped,
+        document(totals),
+      )
+    }
+
+    return totals
   }
 
   target = rearrange(source, axes)

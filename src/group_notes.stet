@@ -1,35 +1,116 @@
 // Puts each footnote on the grouped cells of which it covered a part.
 
-import ./broaden { broaden }
-import ./groups { GroupedAxis, grouped_sizes, overlap_order }
-import ./notes { Note, Place, with_category }
+import ./broaden { broaden, is_broadest }
+import ./document { Heading, has_footnote }
+import ./grid { is_cell }
+import ./groups { GroupedAxis, are_groups_with, axes_fit, grouped_sizes, overlap_order }
+import ./headings { Headings }
+import ./notes { Note, Place, fits, has_note, is_in, is_in_any, notes_fit, with_category }
 
-pub fn group_notes(notes: [Note], axes: [GroupedAxis]) -> List<Note> {
-  sizes = grouped_sizes(axes)
-  overlaps = overlap_order(axes)
+part proofs/group_notes
+
+// Whether the heading lines of a text give each new cell just the footnotes that touch it.
+pub spec fn are_written(
+  notes: [Note],
+  axes: [GroupedAxis],
+  headings: Headings,
+  lines: [Heading],
+) -> Bool {
+  every cell: [Size], text: Text {
+    if is_cell(cell, grouped_sizes(axes)) {
+      has_footnote(headings.labels(cell), text, lines) == is_touched(cell, text, notes, axes)
+    }
+  }
+}
+
+pub spec fn is_touched(cell: [Size], text: Text, notes: [Note], axes: [GroupedAxis]) -> Bool {
+  any note in notes { note.text == text and touch(note.places, cell, axes) }
+}
+
+pub spec fn touch(places: [Place], cell: [Size], axes: [GroupedAxis]) -> Bool {
+  any place in places { touches(place, cell, axes) }
+}
+
+// Whether each category that a stored place names is in the group that a new cell has for it.
+pub spec fn touches(place: [Size?], cell: [Size], axes: [GroupedAxis]) -> Bool {
+  every at, axis in axes {
+    if place.get(axis.source) is some(some(category)) {
+      cell.get(at) is some(group)
+        and axis.members.get(group) is some(members)
+        and members.has(category)
+    }
+  }
+}
+
+pub fn group_notes(notes: [Note], old_sizes: [Size], axes: [GroupedAxis]) -> List<Note> {
+  proved require axes_fit(axes, old_sizes), notes_fit(notes, old_sizes)
+  claim every cell: [Size], text: Text {
+    if is_cell(cell, grouped_sizes(axes)) {
+      has_note(cell, text, result) == is_touched(cell, text, notes, axes)
+    }
+  }
+
+  claim notes_fit(result, grouped_sizes(axes))
+  claim if notes.all_distinct(note => note.text) { result.all_distinct(note => note.text) }
+  claim every note in result { is_broadest(note.places, grouped_sizes(axes)) }
+  claim every note in result {
+    any old_note in notes { old_note.text == note.text }
+  }
+
   var grouped = List<Note>()
   for note in notes {
-    in_blocks = Set.of(note.places.filter_map(place => to_blocks(place, axes))).keys()
-    places = spread(in_blocks, axes, overlaps)
-    if not places.is_empty() {
-      grouped.push(Note { text: note.text, places: broaden(places, sizes) })
-    }
+    places = group_places(note.places, old_sizes, axes)
+    if not places.is_empty() { grouped.push(Note { text: note.text, places }) }
   }
 
   grouped
 }
 
+fn group_places(places: [Place], old_sizes: [Size], axes: [GroupedAxis]) -> List<Place> {
+  proved require axes_fit(axes, old_sizes), every place in places { fits(place, old_sizes) }
+  claim every place in result { fits(place, grouped_sizes(axes)) }
+  claim is_broadest(result, grouped_sizes(axes))
+  claim every cell: [Size] {
+    if is_cell(cell, grouped_sizes(axes)) { is_in_any(cell, result) == touch(places, cell, axes) }
+  }
+
+  overlaps = overlap_order(axes)
+  in_blocks = Set.of(places.filter_map(place => to_blocks(place, old_sizes, axes))).keys()
+  prove every place in in_blocks { fits_blocks(place, axes, overlaps) }
+  prove every cell: [Size] {
+    if is_cell(cell, grouped_sizes(axes)) {
+      reach(in_blocks, cell, axes, overlaps) == touch(places, cell, axes)
+    }
+  }
+
+  broaden(spread(in_blocks, axes, overlaps), grouped_sizes(axes))
+}
+
 // Returns the place in the new table, but with a block for each axis whose groups overlap. Returns
 // none if the place is left out.
-pub fn to_blocks(place: Place, axes: [GroupedAxis]) -> Place? {
+pub fn to_blocks(place: Place, old_sizes: [Size], axes: [GroupedAxis]) -> Place? {
+  require place.size == old_sizes.size
+  proved require axes_fit(axes, old_sizes), fits(place, old_sizes)
+  spec overlaps = overlap_order(axes)
+  claim if result is some(moved) { fits_blocks(moved, axes, overlaps) }
+  claim every cell: [Size] {
+    if is_cell(cell, grouped_sizes(axes)) {
+      touches(place, cell, axes) == (result is some(moved) and reaches(moved, cell, axes, overlaps))
+    }
+  }
+
   var moved = Place()
-  for axis in axes {
+  for done, axis in axes {
+    invariant moved.size == done
+      and every at in 0..done { stands_for(moved[at], place[axes[at].source], axes[at]) }
+
     category = place[axis.source] else {
       moved.push(none)
       continue
     }
 
     groups = axis.groups_with(category)
+    proof category_has_groups(axis, category)
     first = try groups.first()
     if groups.size == axis.members.size {
       moved.push(none)
@@ -44,27 +125,98 @@ pub fn to_blocks(place: Place, axes: [GroupedAxis]) -> Place? {
 // Turns the blocks of `overlaps` into groups. As in gather.stet, that's done for one group of one
 // axis at a time, and places that become the same are merged before the next axis multiplies them.
 fn spread(places: [Place], axes: [GroupedAxis], overlaps: [Size]) -> List<Place> {
-  at = overlaps.first() else return places
-  by_block = places.group_by(place => place[at])
-  var by_group = Map<Size?, List<[Place]>>()
-  for named, in_block in by_block {
-    match named {
-      some(block) => for group in axes[at].groups_of[block] {
-        by_group.get_or_insert(group, []).push(in_block)
-      }
-      none => by_group.get_or_insert(none, []).push(in_block)
+  proved require overlaps.all_distinct(at => at), every at in overlaps { at < axes.size }
+  proved require every axis in axes { axis.is_indexed() }
+  proved require every place in places { fits_blocks(place, axes, overlaps) }
+  claim every place in result { fits(place, grouped_sizes(axes)) }
+  claim every cell: [Size] {
+    if is_cell(cell, grouped_sizes(axes)) {
+      is_in_any(cell, result) == reach(places, cell, axes, overlaps)
     }
   }
 
+  at = overlaps.first() else return places
+  by_block = places.group_by(place => place[at])
+  by_group = blocks_by_group(by_block.keys(), axes[at])
   var found = List<Place>()
-  for group, in_group in by_group {
-    var merged = Set<Place>()
-    for in_block in in_group {
-      for place in in_block { _ = merged.add(with_category(place, at, group)) }
+  for group, blocks in by_group {
+    invariant every place in found { fits(place, grouped_sizes(axes)) }
+    invariant every cell: [Size] {
+      if is_cell(cell, grouped_sizes(axes)) {
+        is_in_any(cell, found) == any done, _ in by_group {
+          not _rest.has(done) and reach_through(places, done, cell, axes, overlaps)
+        }
+      }
     }
 
-    found.append(spread(merged.keys(), axes, overlaps[1..]))
+    merged = merge(blocks, by_block, at, group)
+    prove are_merged(merged, places, at, group, axes[at])
+    proof merging_keeps_cells(merged, places, group, axes, overlaps)
+    found.append(spread(merged, axes, overlaps[1..]))
+  }
+
+  prove every cell: [Size] {
+    if is_cell(cell, grouped_sizes(axes)) {
+      reach(places, cell, axes, overlaps)
+        == (reach_through(places, none, cell, axes, overlaps)
+          or reach_through(places, cell[at], cell, axes, overlaps))
+    }
   }
 
   found
+}
+
+// Returns the places of some blocks, with `group` for the axis `at`, and none of them twice.
+fn merge(
+  blocks: [Size?],
+  by_block: Map<Size?, List<Place>>,
+  at: Size,
+  group: Size?,
+) -> List<Place> {
+  claim has_moved(result, blocks, by_block, at, group)
+
+  var merged = Set<Place>()
+  for done, block in blocks {
+    invariant has_moved(merged.keys(), blocks[..done], by_block, at, group)
+
+    spec before = merged
+    for count, place in by_block[block] {
+      invariant every one: Place {
+        merged.has(one)
+          == (before.has(one)
+            or any earlier in by_block[block][..count] { is_changed(one, earlier, at, group) })
+      }
+
+      _ = merged.add(with_category(place, at, group))
+    }
+  }
+
+  merged.keys()
+}
+
+// Here none, which is the whole dimension, counts as both a block and its group.
+fn blocks_by_group(blocks: [Size?], axis: GroupedAxis) -> Map<Size?, List<Size?>> {
+  claim are_listed(result, blocks, axis)
+
+  var by_group = Map<Size?, List<Size?>>()
+  for done, block in blocks {
+    invariant are_listed(by_group, blocks[..done], axis)
+
+    groups: List<Size?> = match block {
+      some(index) => axis.groups_of[index].map(group => some(group))
+      none => [none]
+    }
+
+    spec before = by_group
+    for count, group in groups {
+      invariant every key: Size?, other: Size? {
+        lists(by_group, key, other)
+          == (lists(before, key, other) or (other == block and groups[..count].has(key)))
+      }
+
+      by_group.get_or_insert(group, []).push(block)
+    }
+  }
+
+  by_group
 }

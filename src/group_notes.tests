@@ -10,7 +10,7 @@ fn regrouped(places: Str, rows: Str, columns: Str) -> Text {
   }
 
   text = numbered([4, 4], lines + "sparse 0")
-  notes = group_notes(read_table(text).notes, axes_for(text, [rows, columns]))
+  notes = group_notes(read_table(text).notes, [4, 4], axes_for(text, [rows, columns]))
   note = notes.first() else return "left out"
   note.places
     .map(place => place.map(named => "{named?.text() else "*"}").join(""))

@@ -1,8 +1,8 @@
 // Checks a request's groups against a table's headings, and turns their labels into indexes.
 
-import ./headings { Dimension, Headings }
-import ./plan { Axis }
-import ./request { BadRequest, Grouping, Request }
+import ./headings { Dimension, Headings, are_sound }
+import ./plan { Axis, is_inverse, is_plan }
+import ./request { BadRequest, Group, Grouping, Request }
 
 // One dimension of a grouped table, whose index in the stored table is `source`. If it isn't
 // grouped, each category that is kept counts as a group of one.
@@ -18,39 +18,193 @@ pub data GroupedAxis {
   has_overlap: Bool,
 }
 
+// Whether the blocks lead from each stored category to just the groups that it's in.
+pub spec fn GroupedAxis.is_indexed(self) -> Bool {
+  opaque
+  (every categories in @members {
+    categories.size > 0 and every category in categories { category < @block_of.size }
+  })
+    and every category, block in @block_of {
+      block < @groups_of.size
+        and (@has_overlap or @groups_of[block].size <= 1)
+        and are_groups_with(@groups_of[block], category, @members)
+    }
+}
+
+pub spec fn are_groups_with(groups: [Size], category: Int, members: [List<Size>]) -> Bool {
+  groups.all_distinct(group => group)
+    and (every group in groups { group < members.size })
+    and every group, categories in members {
+      groups.has(group) == any member in categories { member == category }
+    }
+}
+
+pub spec fn axes_fit(axes: [GroupedAxis], old_sizes: [Size]) -> Bool {
+  every axis in axes {
+    axis.is_indexed() and old_sizes.get(axis.source) == axis.block_of.size
+  }
+}
+
+// Whether `grouped` has the dimensions of the plan `axes`, with the groups that were asked for.
+pub spec fn is_grouped_by(
+  grouped: [GroupedAxis],
+  headings: Headings,
+  axes: [Axis],
+  request: Request,
+) -> Bool {
+  are_planned(grouped, headings, axes, request.groupings) and are_groupable(request, headings)
+}
+
+pub spec fn are_planned(
+  grouped: [GroupedAxis],
+  headings: Headings,
+  axes: [Axis],
+  groupings: [Grouping],
+) -> Bool {
+  grouped.size == axes.size and every at, axis in axes {
+    headings.dimensions.get(axis.source) is some(stored)
+      and grouped[at].is_made_from(stored, axis)
+      and grouped[at].follows(stored, axis, groupings)
+  }
+}
+
+pub spec fn are_groupable(request: Request, headings: Headings) -> Bool {
+  every grouping in request.groupings {
+    (any stored in headings.dimensions { stored.name == grouping.dimension })
+      and every choice in request.selection { choice.dimension != grouping.dimension }
+  }
+}
+
+pub spec fn GroupedAxis.is_made_from(self, stored: Dimension, axis: Axis) -> Bool {
+  @source == axis.source
+    and @dimension.name == stored.name
+    and @dimension.side == axis.side
+    and @dimension.categories.size == @members.size
+    and are_sound(@dimension.categories)
+    and @block_of.size == stored.categories.size
+    and @is_indexed()
+}
+
+pub spec fn GroupedAxis.follows(
+  self,
+  stored: Dimension,
+  axis: Axis,
+  groupings: [Grouping],
+) -> Bool {
+  (every grouping in groupings {
+    if grouping.dimension == stored.name { @has_groups(stored, grouping.groups) }
+  })
+    and ((any grouping in groupings { grouping.dimension == stored.name })
+      or @keeps(stored, axis.kept))
+}
+
+pub spec fn GroupedAxis.has_groups(self, stored: Dimension, groups: [Group]) -> Bool {
+  @dimension.categories == groups.map(group => group.label)
+    and are_members(@members, stored, groups)
+}
+
+pub spec fn are_members(members: [List<Size>], stored: Dimension, groups: [Group]) -> Bool {
+  members.size == groups.size and every at, group in groups {
+    are_indexes_of(members[at], group.categories, stored) and members[at].size > 0
+  }
+}
+
+pub spec fn are_indexes_of(indexes: [Size], labels: [Text], stored: Dimension) -> Bool {
+  indexes.size == labels.size
+    and indexes.all_distinct(index => index)
+    and every at, index in indexes { stored.categories.get(index) == labels[at] }
+}
+
+pub spec fn GroupedAxis.keeps(self, stored: Dimension, kept: [Size]) -> Bool {
+  @members.size == kept.size
+    and @dimension.categories.size == kept.size
+    and every at, category in kept {
+      @members[at] == [category] and stored.categories.get(category) == @dimension.categories[at]
+    }
+}
+
 // Returns the grouped table's dimensions. `axes` is the plan for the rest of the request.
 pub fn plan_groups(headings: Headings, axes: [Axis], request: Request) -> List<GroupedAxis> {
-  indexes = headings.dimension_indexes()
-  chosen = Set.of(request.selection.map(choice => choice.dimension))
-  var groupings = Map<Size, Size>()
-  for at, grouping in request.groupings {
-    name = grouping.dimension
-    source = indexes.get(name) else fail BadRequest.unknown_dimension(name)
-    if groupings.has(source) { fail BadRequest.grouped_twice(name) }
-    if chosen.has(name) { fail BadRequest.grouped_and_chosen(name) }
-    groupings[source] = at
-  }
+  proved require headings.is_sound(), is_plan(axes, headings.sizes())
+  claim if succeeds { is_grouped_by(result, headings, axes, request) }
+  claim if succeeds { axes_fit(result, headings.sizes()) }
+  claim if fails bad { bad.quotes_only(request, []) }
 
-  axes.map(axis => {
+  groupings = find_groupings(headings, request)
+  var planned = List<GroupedAxis>()
+  for done, axis in axes {
+    invariant are_planned(planned, headings, axes[..done], request.groupings)
+
     stored = headings.dimensions[axis.source]
-    match groupings.get(axis.source) {
+    next = match groupings.get(axis.source) {
       some(at) => grouped(stored, axis, request.groupings[at])
       none => ungrouped(stored, axis)
     }
+
+    prove next.follows(stored, axis, request.groupings)
+    planned.push(next)
+  }
+
+  planned
+}
+
+// Maps the index of each dimension that is grouped to that of its grouping.
+fn find_groupings(headings: Headings, request: Request) -> Map<Size, Size> {
+  claim if succeeds { are_found(result, headings, request.groupings) }
+  claim if succeeds { are_groupable(request, headings) }
+  claim if fails bad { bad.quotes_only(request, []) }
+
+  indexes = headings.dimension_indexes()
+  chosen = Set.of(request.selection.map(choice => choice.dimension))
+  var found = Map<Size, Size>()
+  for at, grouping in request.groupings {
+    invariant are_found(found, headings, request.groupings[..at])
+    invariant every done in request.groupings[..at] { not chosen.has(done.dimension) }
+
+    name = grouping.dimension
+    source = indexes.get(name) else fail BadRequest.unknown_dimension(name)
+    if found.has(source) { fail BadRequest.grouped_twice(name) }
+    if chosen.has(name) { fail BadRequest.grouped_and_chosen(name) }
+    found[source] = at
+  }
+
+  found
+}
+
+spec fn are_found(found: Map<Size, Size>, headings: Headings, groupings: [Grouping]) -> Bool {
+  (every source, at in found {
+    at < groupings.size and headings.dimensions.get(source)?.name == groupings[at].dimension
   })
+    and every at in 0..groupings.size {
+      any _, index in found { index == at }
+    }
 }
 
 fn grouped(stored: Dimension, axis: Axis, grouping: Grouping) -> GroupedAxis {
+  claim if succeeds {
+    result.is_made_from(stored, axis) and result.has_groups(stored, grouping.groups)
+  }
+
+  claim if fails bad { bad.quotes_only(Request { groupings: [grouping] }, []) }
+
   labels = grouping.groups.map(group => group.label)
   GroupedAxis(stored, axis, labels, find_members(stored, grouping))
 }
 
 fn ungrouped(stored: Dimension, axis: Axis) -> GroupedAxis {
+  proved require are_sound(stored.categories),
+    axis.new_index.size == stored.categories.size,
+    is_inverse(axis.kept, axis.new_index)
+  claim result.is_made_from(stored, axis) and result.keeps(stored, axis.kept)
+
   labels = axis.kept.map(category => stored.categories[category])
   GroupedAxis(stored, axis, labels, axis.kept.map(category => List.filled(1, category)))
 }
 
 fn find_members(stored: Dimension, grouping: Grouping) -> List<List<Size>> {
+  claim if succeeds { are_members(result, stored, grouping.groups) }
+  claim if succeeds { are_sound(grouping.groups.map(group => group.label)) }
+
   name = grouping.dimension
   if grouping.groups.is_empty() { fail BadRequest.no_groups(name) }
   indexes = stored.category_indexes()
@@ -79,25 +233,75 @@ fn GroupedAxis.new(
   take labels: List<Text>,
   take members: List<List<Size>>,
 ) -> GroupedAxis {
-  var memberships = List.filled(stored.categories.size, List<Size>())
-  for group, categories in members {
-    for category in categories { memberships[category].push(group) }
+  proved require every categories in members {
+    categories.size > 0
+      and categories.all_distinct(category => category)
+      and every category in categories { category < stored.categories.size }
   }
 
-  var blocks = Map<List<Size>, Size>(), block_of = List<Size>()
-  for groups in memberships { block_of.push(blocks.get_or_insert(groups, blocks.size)) }
+  claim result.is_indexed() and result.block_of.size == stored.categories.size
+  claim result.source == axis.source and result.members == members
+  claim result.dimension == Dimension { name: stored.name, side: axis.side, categories: labels }
+
+  memberships = groups_by_category(members, stored.categories.size)
+  var blocks = Map<List<Size>, Size>(), block_of = List<Size>(), groups_of = List<List<Size>>()
+  for done, groups in memberships {
+    invariant block_of.size == done
+    invariant every known, block in blocks { groups_of.get(block) == known }
+    invariant every category, block in block_of { groups_of.get(block) == memberships[category] }
+
+    block = blocks.get_or_insert(groups, groups_of.size)
+    if block == groups_of.size { groups_of.push(groups) }
+    block_of.push(block)
+  }
+
   GroupedAxis {
     source: axis.source,
     dimension: Dimension { name: stored.name, side: axis.side, categories: labels },
     members,
     block_of,
-    groups_of: blocks.keys(),
+    groups_of,
     has_overlap: memberships.any(groups => groups.size > 1),
   }
 }
 
+fn groups_by_category(members: [List<Size>], size: Size) -> List<List<Size>> {
+  proved require every categories in members { categories.all_distinct(category => category) }
+  claim result.size == size
+  claim every category, groups in result { are_groups_with(groups, category, members) }
+
+  var found = List.filled(size, List<Size>())
+  for group, categories in members {
+    invariant found.size == size
+    invariant every category, groups in found {
+      are_groups_with(groups, category, members[..group])
+    }
+
+    spec before = found
+    for done, category in categories {
+      invariant found.size == size
+      invariant every at, groups in found {
+        groups
+          == if any member in categories[..done] { member == at } {
+            before[at] + [group]
+          } else {
+            before[at]
+          }
+      }
+
+      found[category].push(group)
+    }
+  }
+
+  found
+}
+
 // The groups that a stored category is in.
 pub fn GroupedAxis.groups_with(self, category: Size) -> [Size] { @groups_of[@block_of[category]] }
+
+pub fn grouped_headings(title: Str, axes: [GroupedAxis]) -> Headings {
+  Headings { title, dimensions: axes.map(axis => axis.dimension) }
+}
 
 pub fn grouped_sizes(axes: [GroupedAxis]) -> List<Size> {
   axes.map(axis => Size(axis.members.size))
@@ -106,6 +310,9 @@ pub fn grouped_sizes(axes: [GroupedAxis]) -> List<Size> {
 // Returns the indexes of the axes whose groups overlap, with those that shrink the table most
 // first. There are at most 62, since each has two groups or more.
 pub fn overlap_order(axes: [GroupedAxis]) -> List<Size> {
+  claim result.all_distinct(at => at) and every at in result { at < axes.size }
+  claim every at, axis in axes { result.has(at) == axis.has_overlap }
+
   List
     .filled_by(axes.size, at => Size(at))
     .filter(at => axes[at].has_overlap)

@@ -5,9 +5,9 @@
 
 import ./grid
 import ./group_notes { to_blocks }
-import ./groups { GroupedAxis, grouped_sizes }
+import ./groups { GroupedAxis, axes_fit, grouped_sizes }
 import ./headings { Dimension }
-import ./notes { Note }
+import ./notes { Note, fits, notes_fit }
 import ./tables { Table }
 import ./unlisted { Unlisted }
 import ./values { Values }
@@ -18,14 +18,21 @@ const most_repeated_bytes = 1_000_000_000
 const least_length = 50
 
 pub fn is_too_large(source: Table, axes: [GroupedAxis]) -> Bool {
+  proved require axes_fit(axes, source.headings.sizes()),
+    notes_fit(source.notes, source.headings.sizes())
+
   cell_count = checked_count(grouped_sizes(axes)) else return true
   repeated_bytes(source, axes, cell_count) > most_repeated_bytes
 }
 
 fn repeated_bytes(source: Table, axes: [GroupedAxis], cell_count: Int) -> i128 {
+  proved require axes_fit(axes, source.headings.sizes()),
+    notes_fit(source.notes, source.headings.sizes())
+
   label_lengths = axes.map(axis => longest_label(axis.dimension))
-  var bytes = value_bytes(source.values, source.headings.sizes(), axes, cell_count)
-  for note in source.notes { bytes += note_bytes(note, axes, label_lengths) }
+  old_sizes = source.headings.sizes()
+  var bytes = value_bytes(source.values, old_sizes, axes, cell_count)
+  for note in source.notes { bytes += note_bytes(note, old_sizes, axes, label_lengths) }
   bytes
 }
 
@@ -71,10 +78,12 @@ fn longest_label(dimension: Dimension) -> Int {
   ` ""=""`.size + dimension.name.size + longest
 }
 
-fn note_bytes(note: Note, axes: [GroupedAxis], label_lengths: [Int]) -> i128 {
+fn note_bytes(note: Note, old_sizes: [Size], axes: [GroupedAxis], label_lengths: [Int]) -> i128 {
+  proved require axes_fit(axes, old_sizes), every place in note.places { fits(place, old_sizes) }
+
   var repeats_by_named = Map<List<Size>, i128>()
   for stored in note.places {
-    place = to_blocks(stored, axes) else continue
+    place = to_blocks(stored, old_sizes, axes) else continue
     var named = List<Size>(), copies = 1
     for at, axis in axes {
       block = place[at] else continue

@@ -2,16 +2,19 @@
 // says, and `written` is what the result says.
 
 import ./cell { published }
-import ./document { Document, Heading, has_all }
+import ./document { Document, Heading, Label, has_all }
 import ./faults { has_no_digit }
 import ./grid { is_cell, product, run_index }
-import ./headings { Headings }
+import ./group_notes { are_written, is_touched, touches }
+import ./groups { GroupedAxis, axes_fit, grouped_headings, grouped_sizes, is_grouped_by }
+import ./headings { Dimension, Headings, are_sound }
+import ./notes { Note, fits, has_note, is_in, notes_are_in, notes_fit }
 import ./pivot { is_moved, moves_to }
 import ./plan { Axis, is_plan, is_plan_for }
-import ./request { Request }
+import ./request { Grouping, Request }
 import ./run { values_in }
 
-part proofs/promises
+part proofs/promises, proofs/parts
 
 // Each dimension comes once, where the layout puts it, or else where it was.
 pub spec fn has_layout(stored: Document, written: Document, request: Request) -> Bool {
@@ -89,6 +92,45 @@ pub spec fn keeps_footnotes(stored: Document, written: Document) -> Bool {
   every before: [Size], after: [Size], text: Text {
     if is_same_cell(stored, before, written, after) {
       written.has_note(after, text) == stored.has_note(before, text)
+    }
+  }
+}
+
+// A word that is marked as confidential has no digit.
+pub spec fn hides_confidential(written: Document) -> Bool {
+  every word in values_in(written.values) { has_no_digit(word) or not word.has('c') }
+}
+
+// Whether the stored cell `before` is under the written cell `after`.
+pub spec fn is_part(
+  stored: Document,
+  before: [Size],
+  written: Document,
+  after: [Size],
+  request: Request,
+) -> Bool {
+  stored.has_cell(before) and every now in written.labels(after) {
+    any was in stored.labels(before) {
+      was.name == now.name and is_under(was.category, now, request.groupings)
+    }
+  }
+}
+
+pub spec fn is_under(category: [u8], label: Label, groupings: [Grouping]) -> Bool {
+  match groupings.first_where(grouping => grouping.dimension == label.name) {
+    some(grouping) => any group in grouping.groups {
+      group.label == label.category and any member in group.categories { member == category }
+    }
+    none => category == label.category
+  }
+}
+
+pub spec fn has_footnotes_of_parts(stored: Document, written: Document, request: Request) -> Bool {
+  every after: [Size], text: Text {
+    if written.has_cell(after) {
+      written.has_note(after, text) == any before: [Size] {
+        is_part(stored, before, written, after, request) and stored.has_note(before, text)
+      }
     }
   }
 }

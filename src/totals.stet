@@ -1,13 +1,16 @@
 // Adds up a table's categories into groups, and writes the new table.
 
 import ./cell { Cell }
+import ./document { document }
+import ./faults { has_no_digit }
 import ./gather { gather }
 import ./grid
-import ./group_notes { group_notes }
-import ./groups { GroupedAxis, grouped_sizes }
-import ./headings { Headings }
+import ./group_notes { are_written, group_notes }
+import ./groups { GroupedAxis, axes_fit, grouped_headings, grouped_sizes }
 import ./limit { is_too_large }
+import ./notes { notes_fit }
 import ./request { BadRequest }
+import ./run { is_complete, values_in }
 import ./tables { Table }
 import ./tally { Tally }
 import ./unlisted { Unlisted }
@@ -15,12 +18,28 @@ import ./values { Entry, Values }
 import ./writer { write_table }
 
 pub fn write_totals(source: Table, axes: [GroupedAxis]) -> Text {
+  spec headings = grouped_headings(source.headings.title, axes)
+  spec written = document(result)
+  proved require headings.is_sound(), every note in source.notes { not note.text.bytes.has('\n') }
+  proved require headings.sizes() == grouped_sizes(axes)
+  proved require axes_fit(axes, source.headings.sizes()),
+    notes_fit(source.notes, source.headings.sizes())
+  claim if succeeds {
+    headings.are_in(written) and is_complete(written.values, grid.product(headings.sizes()))
+  }
+
+  claim if succeeds {
+    every word in values_in(written.values) { has_no_digit(word) or not word.has('c') }
+  }
+
+  claim if succeeds { are_written(source.notes, axes, headings, written.headings) }
+  claim if fails bad { bad is :too_large }
+
   if is_too_large(source, axes) { fail BadRequest.too_large }
   totals = add_up(source.values, source.headings.sizes(), axes)
-  dimensions = axes.map(axis => axis.dimension)
   write_table(Table {
-    headings: Headings { title: source.headings.title, dimensions },
-    notes: group_notes(source.notes, axes),
+    headings: grouped_headings(source.headings.title, axes),
+    notes: group_notes(source.notes, source.headings.sizes(), axes),
     values: totals.values(grid.cell_count(grouped_sizes(axes))),
   })
 }
@@ -34,19 +53,15 @@ type Span { position: Int, start: Size, end: Size }
 fn add_up(values: Values, old_sizes: [Size], axes: [GroupedAxis]) -> Totals {
   proved require values.count == grid.product(old_sizes)
 
-  sizes = grouped_sizes(axes)
   fill = Tally.of(values.fill)
   unlisted = Unlisted(values.fill, axes)
   var totals = Totals { fill: unlisted.fill, words: "", spans: [] }
-  var coordinates = List.filled(sizes.size, Size(0))
   gather(values, old_sizes, axes, (position, listed) => {
-    grid.locate(position, sizes, edit coordinates)
-    totals.push(position, completed(listed, fill, part_count(coordinates, axes)))
+    totals.push(position, completed(listed, fill, part_count(position, axes)))
   })
 
-  for position in unlisted.exception_positions(sizes) {
-    grid.locate(position, sizes, edit coordinates)
-    totals.push(position, completed(Tally.empty(), fill, part_count(coordinates, axes)))
+  for position in unlisted.exception_positions(grouped_sizes(axes)) {
+    totals.push(position, completed(Tally.empty(), fill, part_count(position, axes)))
   }
 
   // An exception may have a listed part after all. The sort is stable, so that word is kept.
@@ -55,9 +70,13 @@ fn add_up(values: Values, old_sizes: [Size], axes: [GroupedAxis]) -> Totals {
   totals
 }
 
-fn part_count(coordinates: [Size], axes: [GroupedAxis]) -> Int {
-  var count = 1
-  for at, axis in axes { count *= axis.members[coordinates[at]].size }
+fn part_count(position: Int, axes: [GroupedAxis]) -> Int {
+  var count = 1, rest = position
+  for axis in reverse axes {
+    count *= axis.members[rest % axis.members.size].size
+    rest /= axis.members.size
+  }
+
   count
 }
 

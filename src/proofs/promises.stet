@@ -107,7 +107,10 @@ pub proof fn request_is_met(
   target: Headings,
   written: Document,
 ) {
-  require source.are_in(stored), target.are_in(written), target.is_sound()
+  require source.are_in(stored),
+    target.are_in(written),
+    target.is_sound(),
+    request.groupings.is_empty()
   require is_plan(axes, source.sizes()),
     is_plan_for(axes, source, request),
     is_moved(source, axes, target)
