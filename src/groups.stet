@@ -141,7 +141,6 @@ pub fn plan_groups(headings: Headings, axes: [Axis], request: Request) -> List<G
       none => ungrouped(stored, axis)
     }
 
-    prove next.follows(stored, axis, request.groupings)
     planned.push(next)
   }
 
@@ -158,9 +157,6 @@ fn find_groupings(headings: Headings, request: Request) -> Map<Size, Size> {
   chosen = Set.of(request.selection.map(choice => choice.dimension))
   var found = Map<Size, Size>()
   for at, grouping in request.groupings {
-    invariant are_found(found, headings, request.groupings[..at])
-    invariant every done in request.groupings[..at] { not chosen.has(done.dimension) }
-
     name = grouping.dimension
     source = indexes.get(name) else fail BadRequest.unknown_dimension(name)
     if found.has(source) { fail BadRequest.grouped_twice(name) }
@@ -248,6 +244,8 @@ fn GroupedAxis.new(
   for done, groups in memberships {
     invariant block_of.size == done
     invariant every known, block in blocks { groups_of.get(block) == known }
+
+    // Each category so far has a block with just its own groups.
     invariant every category, block in block_of { groups_of.get(block) == memberships[category] }
 
     block = blocks.get_or_insert(groups, groups_of.size)
@@ -272,14 +270,13 @@ fn groups_by_category(members: [List<Size>], size: Size) -> List<List<Size>> {
 
   var found = List.filled(size, List<Size>())
   for group, categories in members {
-    invariant found.size == size
+    // Each category lists those of the earlier groups that it's in.
     invariant every category, groups in found {
       are_groups_with(groups, category, members[..group])
     }
 
     spec before = found
     for done, category in categories {
-      invariant found.size == size
       invariant every at, groups in found {
         groups
           == if any member in categories[..done] { member == at } {

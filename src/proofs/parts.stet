@@ -164,7 +164,6 @@ proof fn touched_means_part(
         is some(note)
       and note.places.first_where(place => touches(place, after, grouped)) is some(place) {
     place_has_part(place, after, grouped, old_sizes)
-    prove has_note(part_in(place, after, grouped), text, notes)
   }
 }
 
