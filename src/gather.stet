@@ -66,8 +66,8 @@ fn blocks_of(coordinates: [Size], axes: [GroupedAxis], overlaps: [Overlap]) -> I
   blocks
 }
 
-// Each group of the first overlap is finished before the next is begun, so that there are never
-// more tallies for an overlap than there were for the one before it.
+// `tallies` is keyed by blocks, as a Part is. Each group of the first overlap is finished before
+// the next is begun, so an overlap never holds more tallies than the one before it.
 fn spread(tallies: Map<Int, Tally>, overlaps: [Overlap], position: Int, visit: fn(Int, Tally)) {
   overlap = overlaps.first() else {
     for _, tally in tallies { visit(position, tally) }  // There is just one by now.
