@@ -5,6 +5,9 @@
   group repeats the label, so a label of 1 MB and a footnote of 100,000 lines make 100 GB. Where no
   groups overlap, the ticket lets any answer from a dense table through, so that one isn't refused.
   Until this is settled, the service should limit the size of a request.
+- **Should a request be refused for the time that it takes?** The ticket only refuses large answers,
+  so one with a small answer and very many overlapping groups keeps going, in bounded memory.
+  README.md has the times. The service may want a deadline on each call.
 
 ## Rules that must always hold
 1. A confidential value is never written, in a table or in an error message.

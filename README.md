@@ -1,7 +1,7 @@
 # Statistical Cube Exchange
 A library, written in Stet and called from Rust, that reads a many-dimensional statistical table as
-text, slices and pivots it, and writes it back. Status marks and footnotes follow their cells, and
-confidential values stay behind.
+text, slices and pivots it, adds up its categories into groups, and writes it back. Status marks and
+footnotes follow their cells, and confidential values stay behind.
 
 ## Try it
     stet build --lib rust cube.stet -o dist/rust    # To ship, use `release` in place of `build`.
@@ -61,6 +61,7 @@ fn main() -> Result<(), Box<dyn std::error::Error>> {
             rows: vec!["Age".into()],
             columns: vec!["Year".into(), "Region".into()],
         }),
+        groupings: vec![],
     };
     print!("{}", extract(&text, &request)?);
     Ok(())
@@ -80,6 +81,89 @@ broadest level has no limit, and two kinds of footnote are slow.
 - One that is on all but one of 10,000 regions, and in that one on 10,000 products, takes about 7
   seconds. The time grows with the product of the two numbers.
 - One whose lines interlock across 30 or more small dimensions may not finish at all.
+
+## Groups
+Each `--group DIMENSION LABEL CATEGORY` puts one stored category in a group.
+
+    cargo run -q --manifest-path hosts/rust/Cargo.toml -- examples/population.txt \
+      --group Region All North --group Region All South --group Region South South \
+      --keep Year 2020 --keep Year 2022
+
+```
+table "Population by region, age and year, in thousands"
+row "Region": "All" "South"
+row "Age": "0-64" "65+"
+column "Year": "2020" "2022"
+note "Boundary changed."
+  on "Region"="All" "Year"="2022"
+note "Census count."
+  on "Year"="2020"
+dense
+302.0 306p
+211 cp
+201 203p
+211 213p
+end
+```
+
+The service asks for the same groups like this.
+
+```rust
+use stet_cube::{Group, Grouping, Request};
+
+let groups = vec![
+    Group { label: "All".into(), categories: vec!["North".into(), "South".into()] },
+    Group { label: "South".into(), categories: vec!["South".into()] },
+];
+let request = Request {
+    groupings: vec![Grouping { dimension: "Region".into(), groups }],
+    ..Request::default()
+};
+```
+
+The groups become the dimension's categories, in that order, and a category in no group is left out.
+Groups may overlap, and may reuse a stored label. A request may group any number of dimensions, but
+can't also choose from those. The service decides which tables make sense to add up.
+
+A new cell's parts are all the stored cells under it, including those that a sparse table doesn't
+list. It has each footnote that any part had. A cell with one part is written just as that part is.
+One with several has each of their marks once, in alphabetical order, after:
+- nothing, if any part is confidential,
+- or else `..`, if any part is missing,
+- or else the exact sum, with as many decimals as the part that has most. It has no plus sign or
+  needless leading zero, and zero has no minus sign.
+
+A `BadRequest` names the dimension, and the group or category if one is at fault. It's given for an
+unknown dimension or category; a dimension with no groups, grouped twice, or also chosen from; an
+empty group; two groups with one label; a category twice in a group; or a line feed in a label.
+
+### Answers that are too large
+**A request is refused as `TooLarge` if its groups would repeat more than 1 GB of the table, with
+each repeat counted as at least 50 bytes.** That's worked out before anything is added up.
+- A cell other than the fill, or an `on` line, is repeated once for each new cell or line that it
+  goes into after the first. A line is measured with its dimensions' longest labels.
+- A sparse table's fill is repeated in each cell where groups of unequal sizes may make it differ
+  from the rest, which never happens with `0` or `..`. A fill of over 50 bytes is also repeated in
+  each sum of shorter cells.
+- Repeats that land together become one. So no more of them count than the new table has cells, or
+  than a footnote could have lines on those dimensions. The longest count first.
+
+So an answer of 10 million cells is let through, unless its values are over 50 bytes long or its
+footnotes repeat over 500 MB. Where no groups overlap, so is any answer from a dense table, or from
+a sparse one filled with `0` or `..`. An answer with more cells than the format can number, which is
+2^63 - 1, is always `TooLarge`.
+
+### What groups cost
+Adding up 5 million values into bands takes about a second. With a total beside its parts in each of
+three dimensions, it takes 5 seconds and 1.3 GB. A sparse table costs what it lists and what is
+written. At the limit, 20 million cells take 5 seconds or more and 1 to 2 GB, and 20 million `on`
+lines of three labels take 20 seconds and 8 GB.
+
+The limit is on size and not on time, and the time grows with the number of groups that a category
+is in. With 100 nested age groups, those 5 million values take 10 seconds. With 1,000 nested groups
+in both dimensions, a million take 30 seconds. Dozens of unrelated, overlapping groups in every
+dimension of a large sparse table can take far longer. A footnote that is slow to broaden keeps
+going, as it does without groups.
 
 ## The format
 A table has these parts, in this order. Each heading is one line. Labels are in double quotes, with
@@ -103,24 +187,34 @@ and `u` unreliable. A cell with a `c` is written as its marks alone, and may be 
 These are claims on `extract` in cube.stet, about the text that goes in and the text that comes out.
 They hold for every call that returns an answer.
 - Both texts have one value for each of their cells, and then `end`.
-- The new table has the old one's title, and the dimensions and categories that were asked for, in
-  that order.
+- The new table has the old one's title, and the dimensions, categories and groups that were asked
+  for, in that order.
+- No value that is marked `c` has a digit.
+
+Without groups:
 - Each of its cells has the labels of a stored cell, and that cell's value and marks, byte for byte,
   in either form. So zero and missing stay what they were. A confidential cell has exactly its marks
   and nothing else.
 - Each of its cells has the footnotes that it had before, and no others.
 - Every figure among its values, including a sparse form's fill, was stored without a `c`.
 
+With groups, each new cell has exactly the footnotes that its parts have between them. That it has
+the right figure and marks, even with just one part, is only tested.
+
 `describe` is proved to return the text's own title and dimensions, and only if the values fit them.
 If either call refuses, the text in its error is a label from the table's headings or footnotes, a
 label from the request, or a message with no digit in it. So it's never a value.
 
-Three more rules are proved of the step that keeps each, and not of `extract`'s text.
+Five more rules are proved of the step that keeps each, and not of `extract`'s text.
 - A word is taken as a cell exactly if the format allows it (`Cell.parse`).
 - Each footnote is attached once. None of its places could do without a label, or is inside another
-  (`rearrange`).
+  (`rearrange` and `group_notes`).
 - The values take no more bytes than in the dense form, or in the sparse form with any fill
   (`write_values`).
+- The table that is read keeps only the marks of a confidential cell (`read_table`). Groups are
+  added up and measured from that table, and never see the text.
+- Putting parts together keeps just the marks that they have between them. Several parts are written
+  as those marks alone if one is `c`, or else as `..` and those marks if one is missing (`Tally`).
 
 ### Where the proofs stop
 - What a text says is defined in src/document.stet and src/run.stet, and by `is_value` and
@@ -136,8 +230,8 @@ Three more rules are proved of the step that keeps each, and not of `extract`'s 
 
 ## What's checked on every call
 That a table's cells are held in order and are as many as its dimensions call for, that a footnote
-which is written has a place, and the indexes and sums that the compiler didn't prove safe. The call
-panics if one of these is wrong.
+which is written has a place, that each total is spelled as a cell, and the indexes and sums that
+the compiler didn't prove safe. The call panics if one of these is wrong.
 
 ## What's only tested
 A plain model with its own reader (tests/) checks all the rules from end to end. It draws tables of
@@ -145,11 +239,13 @@ up to five dimensions, or none, with quotes, signs and keywords in their labels.
 - That sound tables and requests are accepted, and that damaged text and bad requests are refused
   exactly when the model refuses them.
 - That the headings are written with the right signs, and that the library reads its own text back.
-- That other secrets give the same text, or the same error on the same line.
+- That other secrets give the same text, with groups or without, or the same error on the same line.
+- That a grouped cell is made of exactly its parts, each counted once, and that its figure is their
+  exact sum. The model lists every part, and adds them as big integers.
 - Which form wins a tie.
 
 That footnotes with thousands of lines are written in time is tested on drawn tables of up to twenty
 dimensions (tests/effort.tests).
 
-Examples check where the dense form's lines break, the errors' wording and line numbers, the Rust
-caller, and tables with millions of cells (test/hosts.sh).
+Examples check where the dense form's lines break, the errors' wording and line numbers, the rule
+for an answer that is too large, the Rust caller, and tables with millions of cells (test/hosts.sh).
