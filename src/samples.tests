@@ -35,6 +35,10 @@ fn categories_in(range: Str) -> List<Text> {
   (from, to) = range.cut('-')
   first = from.to_int() else panic("not a number")
   last = (to else from).to_int() else panic("not a number")
+
+  // `stet test --thorough` tries these helpers on altered text, where a huge range would fill
+  // memory.
+  if last >= 1000 { panic("no sample has more than 1,000 categories") }
   List.filled_by(last - first + 1, offset => "{first + offset}")
 }
 
