@@ -1,13 +1,10 @@
 # Notes
 
 ## Open questions
-- **Should a group's label have a limit on its length?** It has none. Each `on` line that names the
-  group repeats the label, so a label of 1 MB and a footnote of 100,000 lines make 100 GB. Where no
-  groups overlap, the ticket lets any answer from a dense table through, so that one isn't refused.
-  Until this is settled, the service should limit the size of a request.
-- **Should a request be refused for the time that it takes?** The ticket only refuses large answers,
-  so one with a small answer and very many overlapping groups keeps going, in bounded memory.
-  README.md has the times. The service may want a deadline on each call.
+- **Is it right that a confidential cell always keeps its category?** The ticket says that `0` and
+  `..` count as nothing "whatever their status marks", which would take in `0c` and `..c`. But if
+  those went and `47c` stayed, the answer would show which secrets are zero (rule 9). If all three
+  went, a figure would be left out (rule 11) and a secret taken for nothing (rule 2). So all stay.
 
 ## Rules that must always hold
 1. A confidential value is never written, in a table or in an error message.
@@ -23,17 +20,24 @@
    part is missing or confidential.
 9. No answer or refusal depends on what a confidential cell holds.
 10. A grouped cell has exactly the marks and footnotes that its parts have between them.
+11. A category that has a figure other than zero, or a confidential cell, is never left out as
+    empty. Only the answer's cells count, after choosing and adding up.
+12. Leaving out empty categories gives the answer of a request for just those that remain. So their
+    cells have the same values, marks and footnotes as they would have had otherwise.
 
 ## Other rules
 - Names and labels match byte for byte. A dimension needs at least one category, and no name or
   category may be repeated, in a table, a choice or a group. An empty choice is refused.
 - A dimension stays in the table even if it's left with one category or one group. Only groups are
   summed.
-- A group's label may be anything that a stored label may, so only a line feed is refused. It may be
-  empty, or have a carriage return.
+- A group's label may have up to 1,000 bytes, and no line feed. It may be empty, or have a carriage
+  return. A stored label may be longer.
 - A group's categories are always stored ones, even where another group has the same label.
 - A request without groups is never too large. One with groups is checked for its other faults
-  first.
+  first, and is measured before its empty categories are left out.
+- No request is refused for the time that it takes.
+- A footnote or a status mark other than `c` doesn't keep a category from being empty. Nor does a
+  figure in a group's part, if the group's own cell comes to zero or is missing.
 - A table may have up to 2^63 - 1 cells, so that positions can be numbered. With no dimensions it
   has one.
 - An unknown status mark is refused, since it might be someone else's mark for a secret. So are
