@@ -72,6 +72,9 @@ Categories come out in the order that you choose them, and a dimension that you 
 keeps them all. A layout names every dimension once, and `None` keeps the table's own. A call fails
 with a `BadTable`, which has a line number, or a `BadRequest`.
 
+**The service has to limit the size of a request.** The library sets no limit on time, and a request
+with very many overlapping groups can keep a call going for minutes.
+
 Each call reads the whole text. Pivoting 5 million different values takes about 2 seconds, and about
 100 bytes of memory a value. A sparse table costs only what it lists. Each value and each `on` line
 takes time in proportion to the number of dimensions.
@@ -135,7 +138,8 @@ One with several has each of their marks once, in alphabetical order, after:
 
 A `BadRequest` names the dimension, and the group or category if one is at fault. It's given for an
 unknown dimension or category; a dimension with no groups, grouped twice, or also chosen from; an
-empty group; two groups with one label; a category twice in a group; or a line feed in a label.
+empty group; two groups with one label; a category twice in a group; or a line feed in a label. A
+label of more than 1,000 bytes is refused too, and then only the dimension is named.
 
 ### Answers that are too large
 **A request is refused as `TooLarge` if its groups would repeat more than 1 GB of the table, with

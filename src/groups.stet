@@ -2,7 +2,7 @@
 
 import ./headings { Dimension, Headings, are_sound }
 import ./plan { Axis, is_inverse, is_plan }
-import ./request { BadRequest, Group, Grouping, Request }
+import ./request { BadRequest, Group, Grouping, Request, most_label_bytes }
 
 part group_terms
 
@@ -94,6 +94,7 @@ fn find_members(stored: Dimension, grouping: Grouping) -> List<List<Size>> {
   indexes = stored.category_indexes()
   var labels = Set<Text>(), members = List<List<Size>>()
   for group in grouping.groups {
+    if group.label.size > most_label_bytes { fail BadRequest.label_too_long(name) }
     if group.label.has('\n') { fail BadRequest.line_break_in_label(name, group.label) }
     if not labels.add(group.label) { fail BadRequest.repeated_group(name, group.label) }
     if group.categories.is_empty() { fail BadRequest.empty_group(name, group.label) }

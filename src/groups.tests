@@ -67,6 +67,13 @@ test "a label can't have a line feed" {
     == "the group \"A\nB\" of \"Region\" has a line break in its label"
 }
 
+test "a label may have 1,000 bytes, however many letters that is" {
+  longest = each("x".repeat(1000), "é".repeat(500), `"`.repeat(1000))
+  expect region_refusal([group(longest, ["West"])]) == "accepted"
+  expect region_refusal([group("A", ["North"]), group(longest + "x", ["West"])])
+    == `a group of "Region" has a label of more than 1,000 bytes`
+}
+
 test "a dimension has to be known, grouped once, and not chosen from" {
   expect refusal(grouping("Sex", [group("A", ["F"])])) == `the table has no dimension "Sex"`
 

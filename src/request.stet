@@ -7,6 +7,9 @@ pub data Choice { dimension: Text, categories: List<Text> }
 // has to be named once, even if only one of its categories is kept.
 pub data Layout { rows: List<Text>, columns: List<Text> }
 
+// Each `on` line that names a group repeats its label, so a long one could make a huge answer.
+pub const most_label_bytes = 1000
+
 // A new category, whose cells add up those of some stored categories.
 pub data Group { label: Text, categories: List<Text> }
 
@@ -36,6 +39,7 @@ pub type BadRequest =
   | empty_group(dimension: Text, group: Text)
   | repeated_group(dimension: Text, group: Text)
   | line_break_in_label(dimension: Text, group: Text)
+  | label_too_long(Text)
   | category_twice_in_group(dimension: Text, group: Text, category: Text)
   | too_large
 
@@ -54,6 +58,7 @@ pub spec fn BadRequest.quotes_only(self, request: Request, names: [[u8]]) -> Boo
       | :nothing_chosen(name)
       | :placed_twice(name)
       | :no_groups(name)
+      | :label_too_long(name)
       | :grouped_twice(name)
       | :grouped_and_chosen(name) => request.has(name)
     :not_placed(name) => names.has(name)
@@ -88,6 +93,8 @@ pub BadRequest is Shown {
       :repeated_group(name, group) => "\"{name}\" has two groups named \"{group}\""
       :line_break_in_label(name, group) =>
         "the group \"{group}\" of \"{name}\" has a line break in its label"
+      :label_too_long(name) =>
+        "a group of \"{name}\" has a label of more than {most_label_bytes.with_commas()} bytes"
       :category_twice_in_group(name, group, label) =>
         "the group \"{group}\" of \"{name}\" has \"{label}\" twice"
       :too_large => "the answer would be too large to write"

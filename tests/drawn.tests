@@ -203,7 +203,7 @@ pub fn with_spoiled_groups(take request: Request, edit rng: Rng) -> Request {
   var changed = request
   edit grouping = changed.groupings.last() else return changed
   at = rng.below(grouping.groups.size)
-  match rng.below(8) {
+  match rng.below(9) {
     0 => grouping.dimension = one_of(awkward_labels, edit rng)
     1 => grouping.groups.truncate(at)
     2 => grouping.groups[at].label = grouping.groups[0].label
@@ -213,6 +213,7 @@ pub fn with_spoiled_groups(take request: Request, edit rng: Rng) -> Request {
       dimension: grouping.dimension,
       categories: grouping.groups[at].categories,
     })
+    6 => grouping.groups[at].label.add("x".repeat(998 + rng.below(3)))
     else => spoil(edit grouping.groups[at].categories, edit rng)
   }
 

@@ -82,6 +82,7 @@ fn group_objections(headings: Headings, request: Request, grouping: Grouping) ->
   if request.selection.any(one => one.dimension == name) { found.push(:grouped_and_chosen(name)) }
   for group in grouping.groups {
     if group.categories.is_empty() { found.push(:empty_group(name, group.label)) }
+    if group.label.size > 1000 { found.push(:label_too_long(name)) }
     if group.label.contains("\n") { found.push(:line_break_in_label(name, group.label)) }
     if grouping.groups.count(other => other.label == group.label) > 1 {
       found.push(:repeated_group(name, group.label))
