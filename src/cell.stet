@@ -67,6 +67,10 @@ pub fn Cell.parse(word: Str) -> Cell? {
 // What comes before the marks: a number, `..`, or nothing if the cell is confidential.
 pub fn Cell.figure(self) -> Str { @text.trim_end_chars(status_marks) }
 
+// Whether the cell is zero or missing. A confidential one is never empty, since it may hold a
+// figure, and the answer mustn't show whether it does.
+pub fn Cell.is_empty(self) -> Bool { not @text.bytes.any(byte => byte is '1'..='9' | 'c') }
+
 fn is_number(text: Str) -> Bool {
   claim result == is_decimal(text)
 

@@ -24,3 +24,13 @@ test "anything else is refused" {
 test "a confidential mark that is misspelled or misplaced isn't taken for a public value" {
   expect written(each("12C", "12x", "c12", "1c2", "12c3c")) is none
 }
+
+test "zero and missing are empty, however they're spelled or marked" {
+  figure = each("0", "+000", "-0.00", "..")
+  expect Cell.parse(figure + each("", "p", "befpru"))?.is_empty() == true
+}
+
+test "any other figure isn't empty, and nor is a confidential cell, whatever it holds" {
+  word = each("1", "-0.001e", "900", "0.{"0".repeat(400)}5", "c", "0c", "..c", "47pc")
+  expect Cell.parse(word)?.is_empty() == false
+}
