@@ -2,6 +2,7 @@
 
 import ./cell { Cell }
 import ./document { document }
+import ./emptiness { Emptiness }
 import ./faults { has_no_digit }
 import ./gather { gather }
 import ./grid
@@ -42,6 +43,25 @@ pub fn write_totals(source: Table, axes: [GroupedAxis]) -> Text {
     notes: group_notes(source.notes, source.headings.sizes(), axes),
     values: totals.values(grid.cell_count(grouped_sizes(axes))),
   })
+}
+
+// Tells which of the cells that `write_totals` would write are empty. One with no listed part is a
+// multiple of the fill, so it's empty just if the fill is, and needn't be worked out.
+pub fn find_empty_totals(source: Table, axes: [GroupedAxis]) -> Emptiness {
+  proved require axes_fit(axes, source.headings.sizes()),
+    notes_fit(source.notes, source.headings.sizes())
+  claim if fails bad { bad is :too_large }
+
+  if is_too_large(source, axes) { fail BadRequest.too_large }
+  fill = Tally.of(source.values.fill)
+  is_fill_empty = source.values.fill.is_empty()
+  var exceptions = List<Int>()
+  gather(source.values, source.headings.sizes(), axes, (position, listed) => {
+    word = completed(listed, fill, part_count(position, axes))
+    if cell_of(word).is_empty() != is_fill_empty { exceptions.push(position) }
+  })
+
+  Emptiness { is_fill_empty, exceptions }
 }
 
 // A Cell borrows its text, so this owns the new cells' words. `spans` is in order of position.
