@@ -4,11 +4,13 @@ import ./src/document { document }
 import ./src/faults { BadTable }
 import ./src/groups { plan_groups }
 import ./src/headings { Headings }
+import ./src/narrow { without_empty }
 import ./src/pivot { rearrange }
 import ./src/plan { make_plan }
 import ./src/promises
 import ./src/reader { read_table }
 import ./src/request { BadRequest, Request }
+import ./src/tables { Table }
 import ./src/totals { write_totals }
 import ./src/writer { write_table }
 
@@ -23,7 +25,7 @@ export fn describe(text: Str) -> Headings fails BadTable {
 }
 
 // Reads a table, and writes the cells that `request` selects or groups, in the layout that it asks
-// for.
+// for, and without the empty categories of the dimensions that it names for that.
 export fn extract(text: Str, request: Request) -> Text fails BadTable | BadRequest {
   spec stored = document(text)
   spec written = document(result)
@@ -56,33 +58,17 @@ export fn extract(text: Str, request: Request) -> Text fails BadTable | BadReque
   claim if fails BadRequest(bad) { bad.quotes_only(request, stored.all_labels()) }
 
   source = read_table(text)
+  if request.leave_out_empty.is_empty() { return write_answer(source, request) }
+  narrower = without_empty(source, request)
+  write_answer(source, narrower) catch _ { panic("a part of a sound request was refused") }
+}
+
+// Writes every category and group that `request` asks for.
+fn write_answer(source: Table, request: Request) -> Text {
   axes = make_plan(source.headings, request)
   if not request.groupings.is_empty() {
-    grouped = plan_groups(source.headings, axes, request)
-    proof promises.groups_can_be_written(source.headings, request, axes, grouped)
-    totals = write_totals(source, grouped)
-    proof {
-      promises.grouping_is_met(stored, source.headings, request, axes, grouped, document(totals))
-      promises.footnotes_are_found(
-        stored,
-        source.headings,
-        source.notes,
-        request,
-        axes,
-        grouped,
-        document(totals),
-      )
-    }
-
-    return totals
+    return write_totals(source, plan_groups(source.headings, axes, request))
   }
 
-  target = rearrange(source, axes)
-  out = write_table(target)
-  proof {
-    promises.request_is_met(stored, source.headings, request, axes, target.headings, document(out))
-    promises.cells_are_found(stored, source.headings, axes, target.headings, document(out))
-  }
-
-  out
+  write_table(rearrange(source, axes))
 }

@@ -91,7 +91,7 @@ pub fn rearrange(source: Table, axes: [Axis]) -> Table {
 
 fn new_sizes(axes: [Axis]) -> List<Size> { axes.map(axis => Size(axis.kept.size)) }
 
-fn move_headings(headings: Headings, axes: [Axis]) -> Headings {
+pub fn move_headings(headings: Headings, axes: [Axis]) -> Headings {
   dimensions = axes.map(axis => {
     from_dimension = headings.dimensions[axis.source]
     categories = axis.kept.map(index => from_dimension.categories[index])
@@ -102,7 +102,7 @@ fn move_headings(headings: Headings, axes: [Axis]) -> Headings {
 }
 
 // Only the entries are moved, so the time doesn't depend on how many cells hold the fill.
-fn move_values(values: Values, old_sizes: [Size], axes: [Axis]) -> Values {
+pub fn move_values(values: Values, old_sizes: [Size], axes: [Axis]) -> Values {
   proved require is_plan(axes, old_sizes), values.count == product(old_sizes)
   claim result.comes_from(values)
   claim every before: [Size], after: [Size] {

@@ -32,24 +32,32 @@ pub spec fn has_layout(stored: Document, written: Document, request: Request) ->
 }
 
 // The categories are those that were chosen or the groups' labels, in that order, or else all of
-// them.
+// them. Only a dimension whose empty categories are left out may lack some.
 pub spec fn has_selection(stored: Document, written: Document, request: Request) -> Bool {
   (every choice in request.selection {
     any now in written.dimensions() {
-      now.name() == choice.dimension and now.categories() == choice.categories
+      now.name() == choice.dimension and has_categories(now, choice.categories, request)
     }
   })
     and (every grouping in request.groupings {
       any now in written.dimensions() {
         now.name() == grouping.dimension
-          and now.categories() == grouping.groups.map(group => group.label)
+          and has_categories(now, grouping.groups.map(group => group.label), request)
       }
     })
     and every now in written.dimensions() {
       (any choice in request.selection { choice.dimension == now.name() })
         or (any grouping in request.groupings { grouping.dimension == now.name() })
-        or any was in stored.dimensions() { was.labels == now.labels }
+        or any was in stored.dimensions() {
+          was.name() == now.name() and has_categories(now, was.categories(), request)
+        }
     }
+}
+
+spec fn has_categories(now: Heading, asked: [[u8]], request: Request) -> Bool {
+  now.categories() == asked
+    or ((any name in request.leave_out_empty { name == now.name() })
+      and now.categories() == asked.filter(label => now.categories().has(label)))
 }
 
 // Whether the stored cell `before` and the written cell `after` have the same labels.

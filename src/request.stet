@@ -17,11 +17,13 @@ pub data Group { label: Text, categories: List<Text> }
 pub data Grouping { dimension: Text, groups: List<Group> }
 
 // A dimension that is in neither `selection` nor `groupings` keeps all of its categories, and
-// without a `layout` the table keeps its own.
+// without a `layout` the table keeps its own. The dimensions that are named in `leave_out_empty`
+// then lose each category or group whose cells are all zero or missing.
 pub data Request {
   selection: List<Choice> = [],
   layout: Layout? = none,
   groupings: List<Grouping> = [],
+  leave_out_empty: List<Text> = [],
 }
 
 // A request that doesn't fit the table, or asks for too much.
@@ -41,6 +43,7 @@ pub type BadRequest =
   | line_break_in_label(dimension: Text, group: Text)
   | label_too_long(Text)
   | category_twice_in_group(dimension: Text, group: Text, category: Text)
+  | leave_out_empty_twice(Text)
   | too_large
 
 // Whether all the text in a refusal comes from the request, or is one of `names`.
@@ -60,7 +63,8 @@ pub spec fn BadRequest.quotes_only(self, request: Request, names: [[u8]]) -> Boo
       | :no_groups(name)
       | :label_too_long(name)
       | :grouped_twice(name)
-      | :grouped_and_chosen(name) => request.has(name)
+      | :grouped_and_chosen(name)
+      | :leave_out_empty_twice(name) => request.has(name)
     :not_placed(name) => names.has(name)
     :too_large => true
   }
@@ -69,6 +73,7 @@ pub spec fn BadRequest.quotes_only(self, request: Request, names: [[u8]]) -> Boo
 spec fn Request.has(self, text: Text) -> Bool {
   (any choice in @selection { choice.dimension == text or choice.categories.has(text) })
     or (@layout is some(layout) and (layout.rows + layout.columns).has(text))
+    or @leave_out_empty.has(text)
     or any grouping in @groupings { grouping.has(text) }
 }
 
@@ -97,6 +102,7 @@ pub BadRequest is Shown {
         "a group of \"{name}\" has a label of more than {most_label_bytes.with_commas()} bytes"
       :category_twice_in_group(name, group, label) =>
         "the group \"{group}\" of \"{name}\" has \"{label}\" twice"
+      :leave_out_empty_twice(name) => "the empty categories of \"{name}\" are left out twice"
       :too_large => "the answer would be too large to write"
     }
   }

@@ -3,7 +3,8 @@ use std::{env, error::Error, fs, io::Write, path::PathBuf, process::ExitCode};
 use stet_cube::{extract, Choice, Group, Grouping, Layout, Request};
 
 const USAGE: &str = "usage: download FILE [--keep DIMENSION CATEGORY]... \
-    [--group DIMENSION LABEL CATEGORY]... [--row DIMENSION]... [--column DIMENSION]...";
+    [--group DIMENSION LABEL CATEGORY]... [--leave-out-empty DIMENSION]... \
+    [--row DIMENSION]... [--column DIMENSION]...";
 
 /// Groups and their categories keep the order in which they are first named.
 fn add_to_group(groups: &mut Vec<Group>, label: String, category: String) {
@@ -17,11 +18,13 @@ fn parse_request(mut args: impl Iterator<Item = String>) -> Option<Request> {
     let mut selection: Vec<Choice> = Vec::new();
     let mut groupings: Vec<Grouping> = Vec::new();
     let (mut rows, mut columns) = (Vec::new(), Vec::new());
+    let mut leave_out_empty = Vec::new();
     while let Some(flag) = args.next() {
         let dimension = args.next()?;
         match flag.as_str() {
             "--row" => rows.push(dimension),
             "--column" => columns.push(dimension),
+            "--leave-out-empty" => leave_out_empty.push(dimension),
             "--keep" => {
                 let category = args.next()?;
                 match selection.iter_mut().find(|choice| choice.dimension == dimension) {
@@ -41,7 +44,7 @@ fn parse_request(mut args: impl Iterator<Item = String>) -> Option<Request> {
     }
     let has_layout = !rows.is_empty() || !columns.is_empty();
     let layout = has_layout.then_some(Layout { rows, columns });
-    Some(Request { selection, layout, groupings })
+    Some(Request { selection, layout, groupings, leave_out_empty })
 }
 
 fn run() -> Result<(), Box<dyn Error>> {

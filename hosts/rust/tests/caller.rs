@@ -13,7 +13,11 @@ fn keeping(dimension: &str, category: &str) -> Request {
 }
 
 fn download(args: impl AsRef<[u8]>) -> Output {
-    let file = concat!(env!("CARGO_MANIFEST_DIR"), "/../../examples/population.txt");
+    download_from("population", args)
+}
+
+fn download_from(example: &str, args: impl AsRef<[u8]>) -> Output {
+    let file = format!("{}/../../examples/{example}.txt", env!("CARGO_MANIFEST_DIR"));
     let args = args.as_ref().split(|byte| *byte == b' ').map(OsStr::from_bytes);
     Command::new(env!("CARGO_BIN_EXE_download")).arg(file).args(args).output().unwrap()
 }
@@ -102,6 +106,42 @@ fn the_command_names_the_group_that_it_refuses() {
     let message = String::from_utf8(output.stderr).unwrap();
     assert_eq!(message, "the group \"All\" of \"Region\" has \"North\" twice\n");
     assert!(download("--group Region All").stderr.starts_with(b"usage:"));
+}
+
+#[test]
+fn the_command_leaves_out_empty_categories() {
+    let output = download_from("exports", "--leave-out-empty Product --leave-out-empty Partner");
+    assert!(output.status.success());
+    assert_eq!(
+        String::from_utf8(output.stdout).unwrap(),
+        r#"table "Exports"
+row "Product": "Fish" "Ore" "Silk"
+column "Partner": "A" "C"
+note "By sea."
+  on "Product"="Fish"
+dense
+12 7.5p
+0 -0.001
++000 0.001
+end
+"#
+    );
+}
+
+#[test]
+fn the_command_names_a_dimension_whose_empty_categories_it_cannot_leave_out() {
+    for (names, message) in [
+        ("Year", "the table has no dimension \"Year\"\n"),
+        (
+            "Product --leave-out-empty Product",
+            "the empty categories of \"Product\" are left out twice\n",
+        ),
+    ] {
+        let output = download_from("exports", format!("--leave-out-empty {names}"));
+        assert_eq!((output.status.code(), output.stdout.len()), (Some(1), 0));
+        assert_eq!(String::from_utf8(output.stderr).unwrap(), message);
+    }
+    assert!(download("--leave-out-empty").stderr.starts_with(b"usage:"));
 }
 
 #[test]

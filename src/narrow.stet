@@ -1,0 +1,94 @@
+// Turns a request that leaves out empty categories into one for just those that remain.
+//
+// The answer is then made from the stored table like any other. Cutting down a finished answer
+// would cost more than what's written, and could attach its footnotes in other ways.
+
+import ./emptiness { Emptiness }
+import ./groups { grouped_headings, plan_groups }
+import ./headings { Dimension, Headings }
+import ./pivot { move_headings, move_values }
+import ./plan { make_plan }
+import ./request { BadRequest, Choice, Grouping, Request }
+import ./tables { Table }
+import ./totals { find_empty_totals }
+
+// For a dimension's name, the labels of the categories or groups that it loses.
+type LeftOut = Map<Text, Set<Text>>
+
+pub fn without_empty(source: Table, request: Request) -> Request {
+  axes = make_plan(source.headings, request)
+  names = checked_names(source.headings, request)
+  left_out = if request.groupings.is_empty() {
+    values = move_values(source.values, source.headings.sizes(), axes)
+    find_left_out(move_headings(source.headings, axes), Emptiness.of(values), names)
+  } else {
+    grouped = plan_groups(source.headings, axes, request)
+    emptiness = find_empty_totals(source, grouped)
+    find_left_out(grouped_headings(source.headings.title, grouped), emptiness, names)
+  }
+
+  narrowed(request, source.headings, left_out)
+}
+
+fn checked_names(headings: Headings, request: Request) -> Set<Text> {
+  indexes = headings.dimension_indexes()
+  var names = Set<Text>()
+  for name in request.leave_out_empty {
+    if not indexes.has(name) { fail BadRequest.unknown_dimension(name) }
+    if not names.add(name) { fail BadRequest.leave_out_empty_twice(name) }
+  }
+
+  names
+}
+
+// `answer` and `emptiness` are of the table that would be written if nothing were left out.
+fn find_left_out(answer: Headings, emptiness: Emptiness, names: Set<Text>) -> LeftOut {
+  var left_out = LeftOut()
+  for at, are_empty in emptiness.by_category(answer.sizes()) {
+    dimension = answer.dimensions[at]
+
+    // A dimension needs a category, so it keeps them all if every cell is empty.
+    if names.has(dimension.name) and are_empty.has(false) {
+      left_out[dimension.name] = labels_where(dimension, are_empty)
+    }
+  }
+
+  left_out
+}
+
+fn labels_where(dimension: Dimension, flags: [Bool]) -> Set<Text> {
+  var labels = Set<Text>()
+  for at, label in dimension.categories {
+    if flags[at] { _ = labels.add(label) }
+  }
+
+  labels
+}
+
+fn narrowed(request: Request, stored: Headings, left_out: LeftOut) -> Request {
+  // A dimension that is neither chosen from nor grouped starts with all of its categories.
+  mentioned = Set.of(
+    request.selection.map(choice => choice.dimension)
+      + request.groupings.map(grouping => grouping.dimension)
+  )
+
+  whole = stored.dimensions
+    .filter(dimension => left_out.has(dimension.name) and not mentioned.has(dimension.name))
+    .map(dimension => Choice { dimension: dimension.name, categories: dimension.categories })
+
+  Request {
+    selection: (request.selection + whole).map(choice => narrowed_choice(choice, left_out)),
+    layout: request.layout,
+    groupings: request.groupings.map(grouping => narrowed_grouping(grouping, left_out)),
+  }
+}
+
+fn narrowed_choice(choice: Choice, left_out: LeftOut) -> Choice {
+  labels = left_out.get(choice.dimension) else return choice
+  Choice { ..choice, categories: choice.categories.filter(label => not labels.has(label)) }
+}
+
+fn narrowed_grouping(grouping: Grouping, left_out: LeftOut) -> Grouping {
+  labels = left_out.get(grouping.dimension) else return grouping
+  Grouping { ..grouping, groups: grouping.groups.filter(group => not labels.has(group.label)) }
+}

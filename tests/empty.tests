@@ -1,0 +1,147 @@
+// Examples of leaving out empty categories, from the text that goes in to the text that comes out.
+
+import /cube { extract }
+import /src/request { BadRequest, Choice, Group, Grouping, Request }
+import /src/samples { grouping, numbered }
+
+const exports: Str = embed "../examples/exports.txt"
+
+fn of_partners(categories: [Text]) -> Request {
+  Request { selection: [Choice { dimension: "Partner", categories }] }
+}
+
+fn group(label: Str, categories: [Text]) -> Group { Group { label, categories } }
+
+fn of_products(groups: [Group]) -> Request {
+  Request { groupings: [Grouping { dimension: "Product", groups }] }
+}
+
+// Returns what is written after the title, on one line.
+fn without_empty(text: Str, names: [Text], request: Request = Request {}) -> Text {
+  extract(text, Request { ..request, leave_out_empty: names }).lines()[1..].join(" ")
+}
+
+test "an empty category goes with its footnote, and a dimension that isn't named stays whole" {
+  expect extract(exports, Request { leave_out_empty: ["Product"] }) == """
+    table "Exports"
+    row "Product": "Fish" "Ore" "Silk"
+    column "Partner": "A" "B" "C"
+    note "By sea."
+      on "Product"="Fish" "Partner"="A"
+      on "Product"="Fish" "Partner"="C"
+    dense
+    12 0 7.5p
+    0 0 -0.001
+    +000 0p 0.001
+    end
+
+    """
+}
+
+test "two dimensions lose their empty categories, and a footnote is broadened over the rest" {
+  expect extract(exports, Request { leave_out_empty: ["Product", "Partner"] }) == """
+    table "Exports"
+    row "Product": "Fish" "Ore" "Silk"
+    column "Partner": "A" "C"
+    note "By sea."
+      on "Product"="Fish"
+    dense
+    12 7.5p
+    0 -0.001
+    +000 0.001
+    end
+
+    """
+}
+
+test "only the chosen cells count" {
+  expect extract(exports, Request { ..of_partners(["B", "A"]), leave_out_empty: ["Product"] })
+    == """
+      table "Exports"
+      row "Product": "Fish"
+      column "Partner": "B" "A"
+      note "By sea."
+        on "Partner"="A"
+      dense
+      0 12
+      end
+
+      """
+}
+
+test "a group that adds up to zero goes" {
+  groups = [group("Dry", ["Ore", "Silk"]), group("Wet", ["Fish", "Wine"]), group("Silk", ["Silk"])]
+  expect extract(exports, Request { ..of_products(groups), leave_out_empty: ["Product"] }) == """
+    table "Exports"
+    row "Product": "Wet" "Silk"
+    column "Partner": "A" "B" "C"
+    note "New code."
+      on "Product"="Wet"
+    note "By sea."
+      on "Product"="Wet" "Partner"="A"
+      on "Product"="Wet" "Partner"="C"
+    dense
+    12 .. 7.50ep
+    +000 0p 0.001
+    end
+
+    """
+}
+
+test "nothing goes if every cell is empty" {
+  expect without_empty(exports, ["Product", "Partner"], of_partners(["B"]))
+    == `row "Product": "Fish" "Wine" "Ore" "Silk" column "Partner": "B" `
+      + `note "New code."   on "Product"="Wine" dense 0 .. 0 0p end`
+}
+
+fn trillion_cells(rest: Str) -> Text { numbered(List.filled(4, 1000), rest) }
+
+test "a sparse table loses its empty categories without a visit to its cells" {
+  expect without_empty(trillion_cells("sparse 0 0=5 1=7 999999999999=9"), ["0", "1", "2", "3"])
+    == `row "0": "0" "999" row "1": "0" "999" row "2": "0" "999" row "3": "0" "1" "999" `
+      + "sparse 0 0=5 1=7 23=9 end"
+}
+
+test "unlisted cells count like any others" {
+  headings = "table \"T\"\nrow \"R\": \"a\" \"b\"\ncolumn \"C\": \"x\" \"y\"\n"
+  expect without_empty(headings + "sparse 1 0=0 1=.. end", ["R", "C"])
+    == `row "R": "b" column "C": "x" "y" sparse 1 end`
+  expect without_empty(headings + "sparse 1 0=0 end", ["R", "C"])
+    == `row "R": "a" "b" column "C": "x" "y" sparse 1 0=0 end`
+}
+
+test "a confidential cell keeps its category, whatever it holds" {
+  secret = each("c", "0c", "..c", "47c")
+  text = each(numbered([3], "dense 0 {secret} 5"), numbered([3], "sparse {secret} 0=0 2=5"))
+  request = each(Request {}, grouping(["0 0,1 2"]))
+  expect without_empty(text, ["0"], request) == `row "0": "1" "2" dense c 5 end`
+}
+
+test "a request is too large even if little of its answer would remain" {
+  text = trillion_cells("sparse +0 0=5")
+  request = grouping(["", "", "", "0 1-999"])
+  expect extract(text, request) fails BadRequest.too_large
+  expect without_empty(text, ["0", "1", "2", "3"], request) fails BadRequest.too_large
+
+  // Its other faults come first.
+  expect without_empty(text, ["4"], request) fails BadRequest.unknown_dimension("4")
+}
+
+test "a dimension that is unknown or named twice is a bad request, and so is a long label" {
+  expect without_empty(exports, ["Year"]) fails BadRequest.unknown_dimension("Year")
+  expect without_empty(exports, [
+    "Product", "Partner", "Product",
+  ]) fails BadRequest.leave_out_empty_twice("Product")
+  expect extract(exports, of_products([
+    group("x".repeat(1001), ["Fish"]),
+  ])) fails BadRequest.label_too_long("Product")
+  expect extract(exports, of_products([group("x".repeat(1000), ["Fish"])]))
+    .contains("row \"Product\": \"{"x".repeat(1000)}\"\n")
+}
+
+test "a stored label may still be longer than a group's" {
+  long = "x".repeat(1001)
+  text = "table \"T\"\nrow \"R\": \"a\" \"{long}\"\nrow \"1\": \"0\"\ndense 0 5 end"
+  expect without_empty(text, ["R"], each(Request {}, grouping(["", "0"])))
+    == "row \"R\": \"{long}\" row \"1\": \"0\" dense 5 end"
+}
