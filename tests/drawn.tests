@@ -119,6 +119,24 @@ pub fn random_figures(edit rng: Rng) -> PlainTable {
   plain
 }
 
+// Returns a table with categories that are empty or nearly so, and with figures that cancel out.
+pub fn random_hollow_table(edit rng: Rng) -> PlainTable {
+  var plain = random_table(edit rng)
+  hollow = plain.headings.dimensions
+    .flat_map(dimension => dimension.categories.map(category => (dimension.name, category)))
+    .filter(_ => rng.below(3) == 0)
+  nothings =
+    some_of(["0", "0", "+000", "-0.00", "0p", "0rb", "..", "..e"], 1 + rng.below(3), edit rng)
+  somethings =
+    some_of(["1", "-1", "-1.0e", "2", "0.001", "0c", "{secret}c"], 1 + rng.below(3), edit rng)
+  plain.words = all_cells(plain.headings).map(cell => {
+    is_hollow = cell.any(label => hollow.has(label)) != (rng.below(40) == 0)
+    one_of(if is_hollow { nothings } else { somethings }, edit rng)
+  })
+
+  plain
+}
+
 // Runs of nines and zeros make long carries. No figure has a 7, so none looks like a secret.
 pub fn random_figure(edit rng: Rng) -> Text {
   fraction = if rng.below(2) == 0 { "" } else { "." + random_digits(edit rng) }
@@ -166,7 +184,7 @@ pub fn spoiled(take request: Request, edit rng: Rng) -> Request {
     }
   }
 
-  Request { selection, layout, groupings: request.groupings }
+  Request { ..request, selection, layout }
 }
 
 // Returns a request that groups most of the dimensions, and may choose from the others.
@@ -181,6 +199,19 @@ pub fn random_grouping(headings: Headings, edit rng: Rng) -> Request {
   }
 
   rng.shuffle(edit request.groupings)
+  request
+}
+
+// Returns a request that leaves out the empty categories of most dimensions, and may have groups.
+pub fn random_leaving_out(headings: Headings, edit rng: Rng) -> Request {
+  var request = if rng.below(2) == 0 {
+    random_request(headings, edit rng)
+  } else {
+    random_grouping(headings, edit rng)
+  }
+
+  request.leave_out_empty = headings.dimensions.map(one => one.name).filter(_ => rng.below(4) > 0)
+  rng.shuffle(edit request.leave_out_empty)
   request
 }
 
@@ -221,7 +252,7 @@ pub fn with_spoiled_groups(take request: Request, edit rng: Rng) -> Request {
 }
 
 // Drops a label, repeats one of these or of `others`, or adds one that may be unknown.
-fn spoil(edit labels: List<Text>, edit rng: Rng, others: [Text] = []) {
+pub fn spoil(edit labels: List<Text>, edit rng: Rng, others: [Text] = []) {
   added = if rng.below(2) == 0 { rng.choice(labels + others) } else { rng.choice(awkward_labels) }
   if rng.below(3) > 0 and added is some(label) {
     labels.insert(rng.below(labels.size + 1), label)

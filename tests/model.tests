@@ -3,11 +3,11 @@
 import random { Rng }
 import /cube { describe, extract }
 import /src/faults { BadTable }
-import /src/request { BadRequest, Request }
+import /src/request { BadRequest, Choice, Request }
 import /src/sum { Sum }
 import ./drawn {
-  damaged, random_figure, random_figures, random_grouping, random_request, random_table, secret,
-  spelled, spoiled, strays, with_spoiled_groups,
+  damaged, random_figure, random_figures, random_grouping, random_hollow_table, random_leaving_out,
+  random_request, random_table, secret, spelled, spoil, spoiled, strays, with_spoiled_groups,
 }
 import ./plain { PlainTable, exact_sum, facts_of, is_within, objections, plain_extract, read_plain }
 
@@ -89,8 +89,16 @@ test "every grouped cell has its parts' sum, marks and footnotes" (seed: u64) {
   request = random_grouping(stored.headings, edit rng)
   written = extract(spelled(stored, edit rng), request)
   expect_extract(written, stored, request)
+  expect_same_for_other_secrets(written, stored, request, edit rng)
+}
 
-  // It's the same if the confidential cells hold other things, however the text is then spelled.
+// It's the same if the confidential cells hold other things, however the text is then spelled.
+fn expect_same_for_other_secrets(
+  written: Str,
+  stored: PlainTable,
+  request: Request,
+  edit rng: Rng,
+) {
   secrets = ["", "0", "..", "-5.125", "9".repeat(70)]
   words = stored.words.map(word => {
     marks = word.trim_start_chars(ascii_set("+-.0123456789"))
@@ -110,6 +118,49 @@ test "groups are refused exactly if they don't fit the table, and for a true rea
       with_spoiled_groups(sound, edit rng)
     } else {
       spoiled(sound, edit rng)
+    }
+
+    expect_answer_or_objection(text, stored, request)
+  }
+}
+
+test "just the empty categories are left out, as if the others had been asked for" (seed: u64) {
+  var rng = random.new(seed)
+  stored = if rng.below(5) == 0 { random_table(edit rng) } else { random_hollow_table(edit rng) }
+  text = spelled(stored, edit rng)
+  for _ in 0..3 {
+    request = random_leaving_out(stored.headings, edit rng)
+    written = extract(text, request)
+    expect_extract(written, stored, request)
+    expect_same_for_other_secrets(written, stored, request, edit rng)
+    expect extract(text, asking_only_for(written, request)) == written
+  }
+}
+
+// Returns a request that names each category and group of an answer, and leaves nothing out.
+fn asking_only_for(written: Str, request: Request) -> Request {
+  var plain = Request { layout: request.layout, groupings: request.groupings }
+  for dimension in describe(written).dimensions {
+    if edit plain.groupings.first_where(one => one.dimension == dimension.name) is some(grouping) {
+      grouping.groups.retain(group => dimension.categories.has(group.label))
+    } else {
+      plain.selection.push(Choice { dimension: dimension.name, categories: dimension.categories })
+    }
+  }
+
+  plain
+}
+
+test "leaving out is refused exactly if the request is bad, even in an empty part" (seed: u64) {
+  var rng = random.new(seed)
+  stored = random_hollow_table(edit rng)
+  text = spelled(stored, edit rng)
+  for _ in 0..10 {
+    var request = random_leaving_out(stored.headings, edit rng)
+    match rng.below(3) {
+      0 => request = spoiled(request, edit rng)
+      1 => request = with_spoiled_groups(request, edit rng)
+      else => spoil(edit request.leave_out_empty, edit rng)
     }
 
     expect_answer_or_objection(text, stored, request)

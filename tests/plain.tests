@@ -60,8 +60,15 @@ pub fn objections(headings: Headings, request: Request) -> List<BadRequest> {
 
   for grouping in request.groupings { found.append(group_objections(headings, request, grouping)) }
 
-  layout = request.layout else return found
   names = headings.dimensions.map(dimension => dimension.name)
+  for name in request.leave_out_empty {
+    if not names.has(name) { found.push(:unknown_dimension(name)) }
+    if request.leave_out_empty.count(other => other == name) > 1 {
+      found.push(:leave_out_empty_twice(name))
+    }
+  }
+
+  layout = request.layout else return found
   placed = layout.rows + layout.columns
   for name in names + placed {
     if not names.has(name) { found.push(:unknown_dimension(name)) }
@@ -131,7 +138,32 @@ pub fn plain_extract(plain: PlainTable, request: Request) -> (Headings, Map<Labe
     (labels, Facts { word: combined(parts.map(part => part.word)), notes })
   })
 
-  (headings, cells)
+  without_empty(headings, cells, request.leave_out_empty)
+}
+
+fn without_empty(
+  take headings: Headings,
+  take cells: Map<Labels, Facts>,
+  names: [Text],
+) -> (Headings, Map<Labels, Facts>) {
+  filled = cells.keys().filter(labels => not is_nothing(cells[labels].word))
+  if filled.is_empty() { return (headings, cells) }
+  var remaining = headings
+  for edit dimension in remaining.dimensions {
+    name = dimension.name
+    if names.has(name) {
+      dimension.categories.retain(category => filled.any(labels => labels.has((name, category))))
+    }
+  }
+
+  (remaining, Map.of(all_cells(remaining), labels => (labels, cells[labels])))
+}
+
+// A confidential word is something, as NOTES.md has it.
+fn is_nothing(word: Str) -> Bool {
+  if word.has('c') { return false }
+  figure = word.trim_end_chars(ascii_set("befpru"))
+  figure == ".." or Integer.parse_decimal(figure.replace(".", ""))?.sign() == 0
 }
 
 // Returns the labels of each stored cell under a new one.
