@@ -56,8 +56,8 @@ fn a_footnote_on_half_a_million_cells() {
     assert!(written.ends_with(&format!("note \"Small sample\"\n{places}sparse 0\nend\n")));
 }
 
-/// Groups the first dimensions by ranges of their categories. Returns the values or the refusal.
-fn group(what: &str, text: &str, dimensions: &[Vec<Range<usize>>]) -> Result<String, String> {
+/// Groups the first dimensions by ranges of their categories.
+fn grouping(dimensions: &[Vec<Range<usize>>]) -> Request {
     let to_group = |(label, range): (usize, &Range<usize>)| Group {
         label: label.to_string(),
         categories: range.clone().map(|category| category.to_string()).collect(),
@@ -66,9 +66,17 @@ fn group(what: &str, text: &str, dimensions: &[Vec<Range<usize>>]) -> Result<Str
         dimension: format!("D{dimension}"),
         groups: ranges.iter().enumerate().map(to_group).collect(),
     });
-    let request = Request { groupings: groupings.collect(), ..Request::default() };
+    Request { groupings: groupings.collect(), ..Request::default() }
+}
+
+fn group(what: &str, text: &str, dimensions: &[Vec<Range<usize>>]) -> Result<String, String> {
+    values(what, text, &grouping(dimensions))
+}
+
+/// Returns the values or the refusal.
+fn values(what: &str, text: &str, request: &Request) -> Result<String, String> {
     let start = Instant::now();
-    let written = extract(text, &request).map_err(|error| error.to_string());
+    let written = extract(text, request).map_err(|error| error.to_string());
     println!("{what}: {:.2?}", start.elapsed());
     written.map(|text| text.rsplit_once("\"\n").unwrap().1.to_string())
 }
@@ -129,4 +137,50 @@ fn a_million_values_among_a_trillion_cells_are_grouped_or_refused() {
 
     let refusal = group("refused", &text, &[bands(1_000_000, 1), vec![0..8; 100]]).unwrap_err();
     assert_eq!(refusal, "the answer would be too large to write");
+}
+
+/// Leaves out the empty categories of the first `count` dimensions, and returns the values.
+fn without_empty(what: &str, text: &str, count: usize, request: Request) -> String {
+    let leave_out_empty = (0..count).map(|dimension| format!("D{dimension}")).collect();
+    values(what, text, &Request { leave_out_empty, ..request }).unwrap()
+}
+
+#[test]
+fn three_values_among_a_trillion_cells_are_found_within_a_second() {
+    let text = headings(&[1000; 4]) + "sparse 0 0=5 1=7 999999999999=9 end";
+    let start = Instant::now();
+    let written = without_empty("three values", &text, 4, Request::default());
+    assert!(start.elapsed().as_secs() < 1);
+    assert_eq!(written, "sparse 0\n0=5\n1=7\n23=9\nend\n");
+}
+
+#[test]
+fn five_million_values_lose_every_other_category() {
+    let is_kept = |position: &usize| position / 10_000 % 2 == 1 && position % 2 == 0;
+    let mut text = headings(&[500, 100, 100]) + "dense\n";
+    for position in 0..5_000_000 {
+        write!(text, "{} ", if is_kept(&position) { position } else { 0 }).unwrap();
+    }
+    let kept: String = (0..5_000_000).filter(is_kept).map(|value| format!("{value}\n")).collect();
+    let written = without_empty("half empty", &(text + "end"), 3, Request::default());
+    assert!(written == format!("dense\n{kept}end\n"));
+}
+
+#[test]
+fn a_million_listed_zeros_empty_one_category_of_a_table_of_ones() {
+    let mut text = headings(&[1_000_000, 1_000_000]) + "sparse 1\n";
+    (0..1_000_000u64).for_each(|row| writeln!(text, "{}=0", row * 1_000_000 + 7).unwrap());
+    let written = without_empty("ones", &(text + "end"), 2, Request::default());
+    assert_eq!(written, "sparse 1\nend\n");
+}
+
+#[test]
+fn twelve_million_respelled_zeros_are_left_out_without_being_made() {
+    // Groups of two spell this fill as `0`, and groups of one keep its sign.
+    let text = headings(&[6000, 10_000]) + "sparse +0 0=5 end";
+    let mixed = [bands(8000, 2), (8000..10_000).map(|at| at..at + 1).collect()].concat();
+    let request = grouping(&[bands(6000, 1), mixed]);
+    let start = Instant::now();
+    assert_eq!(without_empty("respelled", &text, 2, request), "dense\n5\nend\n");
+    assert!(start.elapsed().as_secs() < 1);
 }
