@@ -1,18 +1,13 @@
 // Reads and writes statistical tables as text, and slices, pivots and groups them.
 
+import ./src/answer { write_answer }
 import ./src/document { document }
 import ./src/faults { BadTable }
-import ./src/groups { plan_groups }
 import ./src/headings { Headings }
-import ./src/narrow { without_empty }
-import ./src/pivot { rearrange }
-import ./src/plan { make_plan }
+import ./src/narrow { find_left_out, narrowed }
 import ./src/promises
 import ./src/reader { read_table }
 import ./src/request { BadRequest, Request }
-import ./src/tables { Table }
-import ./src/totals { write_totals }
-import ./src/writer { write_table }
 
 // Checks a whole table, and returns its title and dimensions, from which to make a request.
 export fn describe(text: Str) -> Headings fails BadTable {
@@ -58,17 +53,21 @@ export fn extract(text: Str, request: Request) -> Text fails BadTable | BadReque
   claim if fails BadRequest(bad) { bad.quotes_only(request, stored.all_labels()) }
 
   source = read_table(text)
-  if request.leave_out_empty.is_empty() { return write_answer(source, request) }
-  narrower = without_empty(source, request)
-  write_answer(source, narrower) catch _ { panic("a part of a sound request was refused") }
-}
+  if request.leave_out_empty.is_empty() { return write_answer(source, request, proof_only(stored)) }
 
-// Writes every category and group that `request` asks for.
-fn write_answer(source: Table, request: Request) -> Text {
-  axes = make_plan(source.headings, request)
-  if not request.groupings.is_empty() {
-    return write_totals(source, plan_groups(source.headings, axes, request))
+  left_out = find_left_out(source, request)
+  narrower = narrowed(request, source.headings, left_out)
+  out = write_answer(source, narrower, proof_only(stored)) catch _ {
+    panic("a part of a sound request was refused")
   }
 
-  write_table(rearrange(source, axes))
+  proof promises.narrowing_is_met(
+    stored,
+    source.headings,
+    request,
+    left_out,
+    narrower,
+    document(out),
+  )
+  out
 }

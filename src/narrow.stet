@@ -6,31 +6,45 @@
 import ./emptiness { Emptiness }
 import ./groups { grouped_headings, plan_groups }
 import ./headings { Dimension, Headings }
+import ./notes { notes_fit }
 import ./pivot { move_headings, move_values }
 import ./plan { make_plan }
 import ./request { BadRequest, Choice, Grouping, Request }
 import ./tables { Table }
 import ./totals { find_empty_totals }
 
-// For a dimension's name, the labels of the categories or groups that it loses.
-type LeftOut = Map<Text, Set<Text>>
+part narrow_terms
 
-pub fn without_empty(source: Table, request: Request) -> Request {
-  axes = make_plan(source.headings, request)
-  names = checked_names(source.headings, request)
-  left_out = if request.groupings.is_empty() {
-    values = move_values(source.values, source.headings.sizes(), axes)
-    find_left_out(move_headings(source.headings, axes), Emptiness.of(values), names)
-  } else {
-    grouped = plan_groups(source.headings, axes, request)
-    emptiness = find_empty_totals(source, grouped)
-    find_left_out(grouped_headings(source.headings.title, grouped), emptiness, names)
+// For a dimension's name, the labels of the categories or groups that it loses.
+pub type LeftOut = Map<Text, Set<Text>>
+
+pub fn find_left_out(source: Table, request: Request) -> LeftOut {
+  proved require source.headings.is_sound(), notes_fit(source.notes, source.headings.sizes())
+  claim if succeeds {
+    every name, _ in result { request.leave_out_empty.has(name) }
   }
 
-  narrowed(request, source.headings, left_out)
+  claim if fails bad {
+    bad.quotes_only(request, source.headings.dimensions.map(one => one.name))
+  }
+
+  axes = make_plan(source.headings, request)
+  names = checked_names(source.headings, request)
+  if not request.groupings.is_empty() {
+    grouped = plan_groups(source.headings, axes, request)
+    emptiness = find_empty_totals(source, grouped)
+    return empty_labels(grouped_headings(source.headings.title, grouped), emptiness, names)
+  }
+
+  values = move_values(source.values, source.headings.sizes(), axes)
+  empty_labels(move_headings(source.headings, axes), Emptiness.of(values), names)
 }
 
 fn checked_names(headings: Headings, request: Request) -> Set<Text> {
+  claim if succeeds {
+    every name in result { request.leave_out_empty.has(name) }
+  }
+
   indexes = headings.dimension_indexes()
   var names = Set<Text>()
   for name in request.leave_out_empty {
@@ -42,7 +56,9 @@ fn checked_names(headings: Headings, request: Request) -> Set<Text> {
 }
 
 // `answer` and `emptiness` are of the table that would be written if nothing were left out.
-fn find_left_out(answer: Headings, emptiness: Emptiness, names: Set<Text>) -> LeftOut {
+fn empty_labels(answer: Headings, emptiness: Emptiness, names: Set<Text>) -> LeftOut {
+  claim every name, _ in result { names.has(name) }
+
   var left_out = LeftOut()
   for at, are_empty in emptiness.by_category(answer.sizes()) {
     dimension = answer.dimensions[at]
@@ -65,7 +81,9 @@ fn labels_where(dimension: Dimension, flags: [Bool]) -> Set<Text> {
   labels
 }
 
-fn narrowed(request: Request, stored: Headings, left_out: LeftOut) -> Request {
+pub fn narrowed(request: Request, stored: Headings, left_out: LeftOut) -> Request {
+  claim is_narrowed(result, request, stored, left_out)
+
   // A dimension that is neither chosen from nor grouped starts with all of its categories.
   mentioned = Set.of(
     request.selection.map(choice => choice.dimension)
@@ -84,11 +102,15 @@ fn narrowed(request: Request, stored: Headings, left_out: LeftOut) -> Request {
 }
 
 fn narrowed_choice(choice: Choice, left_out: LeftOut) -> Choice {
+  claim is_rest_of(result, choice.dimension, choice.categories, left_out)
+
   labels = left_out.get(choice.dimension) else return choice
   Choice { ..choice, categories: choice.categories.filter(label => not labels.has(label)) }
 }
 
 fn narrowed_grouping(grouping: Grouping, left_out: LeftOut) -> Grouping {
+  claim has_rest_of(result, grouping, left_out)
+
   labels = left_out.get(grouping.dimension) else return grouping
   Grouping { ..grouping, groups: grouping.groups.filter(group => not labels.has(group.label)) }
 }

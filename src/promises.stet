@@ -8,13 +8,14 @@ import ./grid { is_cell, product, run_index }
 import ./group_notes { are_written, is_touched, touches }
 import ./groups { GroupedAxis, axes_fit, grouped_headings, grouped_sizes, is_grouped_by }
 import ./headings { Dimension, Headings, are_sound }
+import ./narrow { LeftOut, has_rest_of, is_left_out, is_narrowed, is_rest_of }
 import ./notes { Note, fits, has_note, is_in, notes_are_in, notes_fit }
 import ./pivot { is_moved, moves_to }
 import ./plan { Axis, is_plan, is_plan_for }
-import ./request { Grouping, Request }
+import ./request { Group, Grouping, Request }
 import ./run { values_in }
 
-part proofs/promises, proofs/parts
+part proofs/promises, proofs/parts, proofs/narrowing
 
 // Each dimension comes once, where the layout puts it, or else where it was.
 pub spec fn has_layout(stored: Document, written: Document, request: Request) -> Bool {

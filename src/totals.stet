@@ -61,7 +61,7 @@ pub fn find_empty_totals(source: Table, axes: [GroupedAxis]) -> Emptiness {
     if cell_of(word).is_empty() != is_fill_empty { exceptions.push(position) }
   })
 
-  Emptiness { is_fill_empty, exceptions }
+  Emptiness { count: grid.cell_count(grouped_sizes(axes)), is_fill_empty, exceptions }
 }
 
 // A Cell borrows its text, so this owns the new cells' words. `spans` is in order of position.
