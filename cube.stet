@@ -40,6 +40,10 @@ export fn extract(text: Str, request: Request) -> Text fails BadTable | BadReque
   claim if succeeds and is_ungrouped { promises.keeps_values(stored, written) }
   claim if succeeds and is_ungrouped { promises.keeps_footnotes(stored, written) }
 
+  // Nor does it lack a category of any chosen cell that is confidential, or has a figure other than
+  // zero.
+  claim if succeeds and is_ungrouped { promises.loses_only_empty(stored, written, request) }
+
   // With groups, each of its cells has the footnotes that its parts have between them.
   claim if succeeds and not is_ungrouped {
     promises.has_footnotes_of_parts(stored, written, request)
@@ -53,7 +57,11 @@ export fn extract(text: Str, request: Request) -> Text fails BadTable | BadReque
   claim if fails BadRequest(bad) { bad.quotes_only(request, stored.all_labels()) }
 
   source = read_table(text)
-  if request.leave_out_empty.is_empty() { return write_answer(source, request, proof_only(stored)) }
+  if request.leave_out_empty.is_empty() {
+    out = write_answer(source, request, proof_only(stored))
+    proof promises.chosen_are_written(stored, request, document(out))
+    return out
+  }
 
   left_out = find_left_out(source, request)
   narrower = narrowed(request, source.headings, left_out)
@@ -61,13 +69,10 @@ export fn extract(text: Str, request: Request) -> Text fails BadTable | BadReque
     panic("a part of a sound request was refused")
   }
 
-  proof promises.narrowing_is_met(
-    stored,
-    source.headings,
-    request,
-    left_out,
-    narrower,
-    document(out),
-  )
+  proof {
+    promises.narrowing_is_met(stored, source.headings, request, left_out, narrower, document(out))
+    promises.only_empty_are_lost(stored, source, request, left_out, narrower, document(out))
+  }
+
   out
 }

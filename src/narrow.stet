@@ -4,16 +4,18 @@
 // would cost more than what's written, and could attach its footnotes in other ways.
 
 import ./emptiness { Emptiness }
+import ./grid { is_cell, run_index }
 import ./groups { grouped_headings, plan_groups }
 import ./headings { Dimension, Headings }
 import ./notes { notes_fit }
-import ./pivot { move_headings, move_values }
-import ./plan { make_plan }
+import ./pivot { is_moved, move_headings, move_values, moves_to }
+import ./plan { Axis, is_as_chosen, is_plan, is_plan_for, make_plan }
 import ./request { BadRequest, Choice, Grouping, Request }
 import ./tables { Table }
 import ./totals { find_empty_totals }
+import ./values { Values }
 
-part narrow_terms
+part narrow_terms, proofs/narrow
 
 // For a dimension's name, the labels of the categories or groups that it loses.
 pub type LeftOut = Map<Text, Set<Text>>
@@ -24,6 +26,7 @@ pub fn find_left_out(source: Table, request: Request) -> LeftOut {
     every name, _ in result { request.leave_out_empty.has(name) }
   }
 
+  claim if succeeds and request.groupings.is_empty() { spares_figures(result, source, request) }
   claim if fails bad {
     bad.quotes_only(request, source.headings.dimensions.map(one => one.name))
   }
@@ -37,7 +40,10 @@ pub fn find_left_out(source: Table, request: Request) -> LeftOut {
   }
 
   values = move_values(source.values, source.headings.sizes(), axes)
-  empty_labels(move_headings(source.headings, axes), Emptiness.of(values), names)
+  answer = move_headings(source.headings, axes)
+  left_out = empty_labels(answer, Emptiness.of(values), names)
+  proof figures_are_spared(source, request, axes, answer, values, left_out)
+  left_out
 }
 
 fn checked_names(headings: Headings, request: Request) -> Set<Text> {
@@ -58,6 +64,13 @@ fn checked_names(headings: Headings, request: Request) -> Set<Text> {
 // `answer` and `emptiness` are of the table that would be written if nothing were left out.
 fn empty_labels(answer: Headings, emptiness: Emptiness, names: Set<Text>) -> LeftOut {
   claim every name, _ in result { names.has(name) }
+  claim if answer.is_sound() and emptiness.exceptions.all_distinct(position => position) {
+    every cell: [Size] {
+      if is_cell(cell, answer.sizes()) and not emptiness.is_empty(run_index(cell, answer.sizes())) {
+        is_spared(cell, answer, result)
+      }
+    }
+  }
 
   var left_out = LeftOut()
   for at, are_empty in emptiness.by_category(answer.sizes()) {
@@ -73,6 +86,10 @@ fn empty_labels(answer: Headings, emptiness: Emptiness, names: Set<Text>) -> Lef
 }
 
 fn labels_where(dimension: Dimension, flags: [Bool]) -> Set<Text> {
+  claim every label in result {
+    any at, category in dimension.categories { category == label and flags.get(at) == true }
+  }
+
   var labels = Set<Text>()
   for at, label in dimension.categories {
     if flags[at] { _ = labels.add(label) }

@@ -40,3 +40,22 @@ pub spec fn has_rest_of(rest: Grouping, whole: Grouping, left_out: LeftOut) -> B
     and rest.groups
       == whole.groups.filter(group => not is_left_out(whole.dimension, group.label, left_out))
 }
+
+// Whether no chosen cell that has something in it loses a category.
+pub spec fn spares_figures(left_out: LeftOut, source: Table, request: Request) -> Bool {
+  every cell: [Size] {
+    if is_cell(cell, source.headings.sizes())
+        and request.chooses(source.headings.labels(cell))
+        and not source.cell(cell).is_empty() {
+      is_spared(cell, source.headings, left_out)
+    }
+  }
+}
+
+pub spec fn is_spared(cell: [Size], headings: Headings, left_out: LeftOut) -> Bool {
+  every at, dimension in headings.dimensions {
+    cell.get(at) is some(category)
+      and dimension.categories.get(category) is some(label)
+      and not is_left_out(dimension.name, label, left_out)
+  }
+}

@@ -92,6 +92,14 @@ pub fn rearrange(source: Table, axes: [Axis]) -> Table {
 fn new_sizes(axes: [Axis]) -> List<Size> { axes.map(axis => Size(axis.kept.size)) }
 
 pub fn move_headings(headings: Headings, axes: [Axis]) -> Headings {
+  claim is_moved(headings, axes, result) and result.sizes() == new_sizes(axes)
+  claim result.title == headings.title
+  claim if headings.is_sound()
+      and is_plan(axes, headings.sizes())
+      and axes.all_distinct(axis => axis.source) {
+    result.is_sound()
+  }
+
   dimensions = axes.map(axis => {
     from_dimension = headings.dimensions[axis.source]
     categories = axis.kept.map(index => from_dimension.categories[index])

@@ -1,19 +1,21 @@
 // What `extract` promises of the text that it returns. `stored` is what the text that it's given
 // says, and `written` is what the result says.
 
-import ./cell { published }
+import ./cell { Cell, is_value, published }
 import ./document { Document, Heading, Label, has_all }
 import ./faults { has_no_digit }
 import ./grid { is_cell, product, run_index }
 import ./group_notes { are_written, is_touched, touches }
 import ./groups { GroupedAxis, axes_fit, grouped_headings, grouped_sizes, is_grouped_by }
 import ./headings { Dimension, Headings, are_sound }
-import ./narrow { LeftOut, has_rest_of, is_left_out, is_narrowed, is_rest_of }
+import ./narrow { LeftOut, has_rest_of, is_left_out, is_narrowed, is_rest_of, spares_figures }
 import ./notes { Note, fits, has_note, is_in, notes_are_in, notes_fit }
 import ./pivot { is_moved, moves_to }
 import ./plan { Axis, is_plan, is_plan_for }
+import ./reader { is_read_from }
 import ./request { Group, Grouping, Request }
-import ./run { values_in }
+import ./run { is_complete, values_in, word_at }
+import ./tables { Table }
 
 part proofs/promises, proofs/parts, proofs/narrowing
 
@@ -101,6 +103,32 @@ pub spec fn keeps_footnotes(stored: Document, written: Document) -> Bool {
   every before: [Size], after: [Size], text: Text {
     if is_same_cell(stored, before, written, after) {
       written.has_note(after, text) == stored.has_note(before, text)
+    }
+  }
+}
+
+// Whether a stored word is zero or missing, and isn't confidential.
+pub spec fn is_nothing(word: [u8]) -> Bool {
+  every byte in word {
+    byte is '0' | '.' | '+' | '-' | 'b' | 'e' | 'f' | 'p' | 'r' | 'u'
+  }
+}
+
+pub spec fn loses_only_empty(stored: Document, written: Document, request: Request) -> Bool {
+  every before: [Size] {
+    if stored.has_cell(before)
+        and request.chooses(stored.labels(before))
+        and stored.word(before) is some(word)
+        and not is_nothing(word) {
+      has_labels(written, stored.labels(before))
+    }
+  }
+}
+
+pub spec fn has_labels(written: Document, labels: [Label]) -> Bool {
+  every label in labels {
+    any now in written.dimensions() {
+      now.name() == label.name and now.categories().has(label.category)
     }
   }
 }

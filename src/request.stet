@@ -1,5 +1,7 @@
 // What a caller asks for, and why a request may be refused.
 
+import ./document { Label }
+
 // The categories to keep of one dimension, in the order in which they are to be written.
 pub data Choice { dimension: Text, categories: List<Text> }
 
@@ -24,6 +26,17 @@ pub data Request {
   layout: Layout? = none,
   groupings: List<Grouping> = [],
   leave_out_empty: List<Text> = [],
+}
+
+// Whether the selection takes in the stored cell that has these labels.
+pub spec fn Request.chooses(self, cell: [Label]) -> Bool {
+  every choice in @selection {
+    every label in cell {
+      if label.name == choice.dimension {
+        any category in choice.categories { category == label.category }
+      }
+    }
+  }
 }
 
 // A request that doesn't fit the table, or asks for too much.

@@ -147,3 +147,75 @@ pub proof fn narrowing_is_met(
 
   selection_is_met(stored, source, request, left_out, narrower, written)
 }
+
+pub proof fn chosen_are_written(stored: Document, request: Request, written: Document) {
+  require has_layout(stored, written, request), has_selection(stored, written, request)
+  require request.leave_out_empty.is_empty(), stored.dimensions().all_distinct(line => line.name())
+  claim every before: [Size] {
+    if request.groupings.is_empty()
+        and stored.has_cell(before)
+        and request.chooses(stored.labels(before)) {
+      has_labels(written, stored.labels(before))
+    }
+  }
+}
+
+proof fn empty_means_nothing(word: [u8], cell: Cell) {
+  require is_value(word), cell.text == published(word), cell.is_empty()
+  claim is_nothing(word)
+}
+
+proof fn cell_is_still_chosen(
+  source: Headings,
+  request: Request,
+  left_out: LeftOut,
+  narrower: Request,
+  before: [Size],
+) {
+  require source.is_sound(), is_narrowed(narrower, request, source, left_out)
+  require is_cell(before, source.sizes()), request.chooses(source.labels(before))
+  require narrow.is_spared(before, source, left_out)
+  claim narrower.chooses(source.labels(before))
+}
+
+proof fn word_is_value(run: [[u8]], count: Int, position: Int) {
+  require is_complete(run, count), 0 <= position < count
+  claim word_at(run, position) is some(word) and is_value(word)
+}
+
+pub proof fn only_empty_are_lost(
+  stored: Document,
+  source: Table,
+  request: Request,
+  left_out: LeftOut,
+  narrower: Request,
+  written: Document,
+) {
+  require source.headings.are_in(stored),
+    source.headings.is_sound(),
+    is_read_from(source.values, stored.values)
+  require is_narrowed(narrower, request, source.headings, left_out)
+  require if request.groupings.is_empty() { spares_figures(left_out, source, request) }
+  require has_layout(stored, written, narrower), has_selection(stored, written, narrower)
+  claim if request.groupings.is_empty() { loses_only_empty(stored, written, request) }
+
+  if not request.groupings.is_empty() { return }
+  text_has_same_cells(source.headings, stored)
+  chosen_are_written(stored, narrower, written)
+  prove every before: [Size] {
+    if stored.has_cell(before)
+        and request.chooses(stored.labels(before))
+        and stored.word(before) is some(word)
+        and not is_nothing(word) {
+      narrower.chooses(stored.labels(before))
+    }
+  } by {
+    grid.position_is_inside(before, stored.sizes())
+    word_is_value(stored.values, source.values.count, run_index(before, stored.sizes()))
+    if source.cell(before).is_empty() {
+      empty_means_nothing(stored.word(before) else [], source.cell(before))
+    }
+
+    cell_is_still_chosen(source.headings, request, left_out, narrower, before)
+  }
+}
