@@ -9,7 +9,7 @@ import ./groups { grouped_headings, plan_groups }
 import ./headings { Dimension, Headings }
 import ./notes { notes_fit }
 import ./pivot { is_moved, move_headings, move_values, moves_to }
-import ./plan { Axis, is_as_chosen, is_plan, is_plan_for, make_plan }
+import ./plan { Axis, is_plan, is_plan_for, make_plan }
 import ./request { BadRequest, Choice, Grouping, Request }
 import ./tables { Table }
 import ./totals { find_empty_totals }

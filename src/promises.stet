@@ -14,7 +14,7 @@ import ./pivot { is_moved, moves_to }
 import ./plan { Axis, is_plan, is_plan_for }
 import ./reader { is_read_from }
 import ./request { Group, Grouping, Request }
-import ./run { is_complete, values_in, word_at }
+import ./run { values_in }
 import ./tables { Table }
 
 part proofs/promises, proofs/parts, proofs/narrowing

@@ -37,12 +37,7 @@ proof fn categories_are_equal_parts(sizes: [Size], at: Size) {
   claim product(sizes.with_item_at(at, 1)) * sizes[at] == product(sizes)
 
   last = sizes.size - 1
-  if at < last {
-    prove sizes.with_item_at(at, 1)[..last] == sizes[..last].with_item_at(at, 1)
-    categories_are_equal_parts(sizes[..last], at)
-  } else {
-    prove sizes.with_item_at(at, 1)[..last] == sizes[..last]
-  }
+  if at < last { categories_are_equal_parts(sizes[..last], at) }
 }
 
 proof fn positions_differ_within(a: Int, b: Int, sizes: [Size], at: Size, category: Size) {
@@ -55,7 +50,6 @@ proof fn positions_differ_within(a: Int, b: Int, sizes: [Size], at: Size, catego
   second = cell_at(b, sizes).with_item_at(at, 0)
   grid.position_is_inside(first, sizes.with_item_at(at, 1))
   grid.positions_differ(first, second, sizes.with_item_at(at, 1))
-  if first == second { prove cell_at(a, sizes) == cell_at(b, sizes) }
 }
 
 proof fn category_has_limit(positions: [Int], sizes: [Size], at: Size, category: Size) {
@@ -103,7 +97,6 @@ proof fn count_tells_cell(positions: [Int], sizes: [Size], cell: [Size], at: Siz
   grid.position_is_inside(cell, sizes)
   grid.positions_differ(cell, cell_at(own, sizes), sizes)
   categories_are_equal_parts(sizes, at)
-  filter_is(positions, position => is_in_category(position, sizes, at, cell[at]))
   if not any position in positions { position == own } {
     category_has_limit(
       positions.filter(position => is_in_category(position, sizes, at, cell[at])) + [own],

@@ -31,10 +31,9 @@ proof fn chosen_category_is_kept(
   dimension = source.dimensions[axis.source]
   category = before[axis.source]
   prove source.labels(before)[axis.source] == dimension.label(category)
-  if request.selection.first_where(choice => choice.dimension == dimension.name) is some(choice) {
-    prove is_as_chosen(dimension, axis.kept, choice)
-    prove choice.categories.has(dimension.categories[category])
-  } else {
+
+  // A dimension that isn't chosen from keeps each category where it was.
+  if request.selection.first_where(choice => choice.dimension == dimension.name) is none {
     prove axis.kept.get(category) == category
   }
 }

@@ -16,15 +16,11 @@ proof fn rest_is_in_order(
   }
 
   if now.categories() == asked.filter(label => not is_left_out(name, label, left_out)) {
-    filter_is(asked, label => not is_left_out(name, label, left_out))
     filter_same(
       asked,
       label => not is_left_out(name, label, left_out),
       label => now.categories().has(label),
     )
-    if not left_out.has(name) {
-      filter_all(asked, label => not is_left_out(name, label, left_out))
-    }
   }
 }
 
@@ -178,11 +174,6 @@ proof fn cell_is_still_chosen(
   claim narrower.chooses(source.labels(before))
 }
 
-proof fn word_is_value(run: [[u8]], count: Int, position: Int) {
-  require is_complete(run, count), 0 <= position < count
-  claim word_at(run, position) is some(word) and is_value(word)
-}
-
 pub proof fn only_empty_are_lost(
   stored: Document,
   source: Table,
@@ -211,7 +202,6 @@ pub proof fn only_empty_are_lost(
     }
   } by {
     grid.position_is_inside(before, stored.sizes())
-    word_is_value(stored.values, source.values.count, run_index(before, stored.sizes()))
     if source.cell(before).is_empty() {
       empty_means_nothing(stored.word(before) else [], source.cell(before))
     }
