@@ -1,7 +1,7 @@
 # Statistical Cube Exchange
 A library, written in Stet and called from Rust, that reads a many-dimensional statistical table as
-text, slices and pivots it, adds up its categories into groups, and writes it back. Status marks and
-footnotes follow their cells, and confidential values stay behind.
+text, slices and pivots it, adds up its categories into groups, leaves out the empty ones, and
+writes it back. Status marks and footnotes follow their cells, and confidential values stay behind.
 
 ## Try it
     stet build --lib rust cube.stet -o dist/rust    # To ship, use `release` in place of `build`.
@@ -61,7 +61,7 @@ fn main() -> Result<(), Box<dyn std::error::Error>> {
             rows: vec!["Age".into()],
             columns: vec!["Year".into(), "Region".into()],
         }),
-        groupings: vec![],
+        ..Request::default()
     };
     print!("{}", extract(&text, &request)?);
     Ok(())
@@ -169,6 +169,68 @@ in both dimensions, a million take 30 seconds. Dozens of unrelated, overlapping 
 dimension of a large sparse table can take far longer. A footnote that is slow to broaden keeps
 going, as it does without groups.
 
+## Leaving out empty categories
+Each `--leave-out-empty DIMENSION` names a dimension that is to lose its empty categories.
+
+    cargo run -q --manifest-path hosts/rust/Cargo.toml -- examples/exports.txt \
+      --leave-out-empty Product --leave-out-empty Partner
+
+```
+table "Exports"
+row "Product": "Fish" "Wine" "Ore" "Silk"
+column "Partner": "A" "B" "C"
+note "New code."
+  on "Product"="Wine"
+note "By sea."
+  on "Product"="Fish" "Partner"="A"
+  on "Product"="Fish" "Partner"="C"
+dense
+12 0 7.5p
+0 .. -0.00e
+0 0 -0.001
++000 0p 0.001
+end
+```
+
+That table loses Wine with its footnote, and the partner B.
+
+```
+table "Exports"
+row "Product": "Fish" "Ore" "Silk"
+column "Partner": "A" "C"
+note "By sea."
+  on "Product"="Fish"
+dense
+12 7.5p
+0 -0.001
++000 0.001
+end
+```
+
+The service asks for the same like this.
+
+```rust
+let request = Request {
+    leave_out_empty: vec!["Product".into(), "Partner".into()],
+    ..Request::default()
+};
+```
+
+A category is empty if each of its cells is zero or missing, however it's spelled or marked, except
+that **a confidential cell is never empty.** Otherwise the answer would show whether a secret is
+zero. Only the answer's cells count, after choosing and adding up, and they include those that a
+sparse table doesn't list. In a grouped dimension, it's the empty groups that go.
+
+The answer is the one that the request would get if it asked only for the categories and groups that
+remain, in the same order. If every cell is empty, nothing is left out. A dimension that is unknown
+or named twice is a `BadRequest` that names it. A request that is `TooLarge` with its empty
+categories is so without them too.
+
+Finding the empty categories takes one more pass over the listed cells, so a call may take about
+twice as long. With overlapping groups, that pass adds up each cell that has a listed part,
+even if it's then left out: 20 million of them, which is the limit, take a second or two. No other
+cell of a sparse table is visited unless it's written.
+
 ## The format
 A table has these parts, in this order. Each heading is one line. Labels are in double quotes, with
 `""` for a quote.
@@ -192,7 +254,8 @@ These are claims on `extract` in cube.stet, about the text that goes in and the 
 They hold for every call that returns an answer.
 - Both texts have one value for each of their cells, and then `end`.
 - The new table has the old one's title, and the dimensions, categories and groups that were asked
-  for, in that order.
+  for, in that order. A dimension that is named in `leave_out_empty` may lack some, and no other
+  does.
 - No value that is marked `c` has a digit.
 
 Without groups:
@@ -201,9 +264,12 @@ Without groups:
   and nothing else.
 - Each of its cells has the footnotes that it had before, and no others.
 - Every figure among its values, including a sparse form's fill, was stored without a `c`.
+- A category is never left out if one of its chosen cells has a figure other than zero, or is
+  confidential. That the empty ones do go is only tested.
 
 With groups, each new cell has exactly the footnotes that its parts have between them. That it has
-the right figure and marks, even with just one part, is only tested.
+the right figure and marks, even with just one part, is only tested. So is which categories and
+groups are left out as empty.
 
 `describe` is proved to return the text's own title and dimensions, and only if the values fit them.
 If either call refuses, the text in its error is a label from the table's headings or footnotes, a
@@ -216,7 +282,7 @@ Five more rules are proved of the step that keeps each, and not of `extract`'s t
 - The values take no more bytes than in the dense form, or in the sparse form with any fill
   (`write_values`).
 - The table that is read keeps only the marks of a confidential cell (`read_table`). Groups are
-  added up and measured from that table, and never see the text.
+  added up and measured, and empty categories found, from that table and never from the text.
 - Putting parts together keeps just the marks that they have between them. Several parts are written
   as those marks alone if one is `c`, or else as `..` and those marks if one is missing (`Tally`).
 
@@ -234,8 +300,9 @@ Five more rules are proved of the step that keeps each, and not of `extract`'s t
 
 ## What's checked on every call
 That a table's cells are held in order and are as many as its dimensions call for, that a footnote
-which is written has a place, that each total is spelled as a cell, and the indexes and sums that
-the compiler didn't prove safe. The call panics if one of these is wrong.
+which is written has a place, that each total is spelled as a cell, that a sound request is still
+sound without its empty categories, and the indexes and sums that the compiler didn't prove safe.
+The call panics if one of these is wrong.
 
 ## What's only tested
 A plain model with its own reader (tests/) checks all the rules from end to end. It draws tables of
@@ -246,6 +313,8 @@ up to five dimensions, or none, with quotes, signs and keywords in their labels.
 - That other secrets give the same text, with groups or without, or the same error on the same line.
 - That a grouped cell is made of exactly its parts, each counted once, and that its figure is their
   exact sum. The model lists every part, and adds them as big integers.
+- That just the empty categories and groups are left out, whatever the secrets are, and that the
+  text is byte for byte that of a request for the rest.
 - Which form wins a tie.
 
 That footnotes with thousands of lines are written in time is tested on drawn tables of up to twenty
