@@ -80,9 +80,12 @@ Each call reads the whole text. Pivoting 5 million different values takes about 
 takes time in proportion to the number of dimensions.
 
 A footnote with 20,000 lines scattered over ten dimensions takes about a second, but finding the
-broadest level has no limit, and two kinds of footnote are slow.
+broadest level has no limit. These kinds of footnote are known to be slow.
 - One that is on all but one of 10,000 regions, and in that one on 10,000 products, takes about 7
   seconds. The time grows with the product of the two numbers.
+- One that covers 5,000 products, but one of them month by month, one reporter by reporter and one
+  partner by partner, takes 5 minutes with 24 months, 200 reporters and 200 partners. Choosing or
+  leaving out categories can turn a quick footnote into this kind.
 - One whose lines interlock across 30 or more small dimensions may not finish at all.
 
 ## Groups
@@ -254,36 +257,36 @@ These are claims on `extract` in cube.stet, about the text that goes in and the 
 They hold for every call that returns an answer.
 - Both texts have one value for each of their cells, and then `end`.
 - The new table has the old one's title, and the dimensions, categories and groups that were asked
-  for, in that order. A dimension that is named in `leave_out_empty` may lack some, and no other
-  does.
-- No value that is marked `c` has a digit.
+  for, in that order. Only a dimension that is named in `leave_out_empty` may lose any of them.
+- No value that is written with a `c` has a digit.
 
 Without groups:
-- Each of its cells has the labels of a stored cell, and that cell's value and marks, byte for byte,
-  in either form. So zero and missing stay what they were. A confidential cell has exactly its marks
-  and nothing else.
-- Each of its cells has the footnotes that it had before, and no others.
-- Every figure among its values, including a sparse form's fill, was stored without a `c`.
+- Each new cell has the labels of a stored cell, and that cell's value and marks, byte for byte, in
+  the dense or the sparse form. So zero and missing stay what they were. A confidential cell has
+  exactly its marks and nothing else.
+- Each new cell has the footnotes that it had before, and no others.
+- Every figure among the new values, including a sparse form's fill, was stored without a `c`.
 - A category is never left out if one of its chosen cells has a figure other than zero, or is
   confidential. That the empty ones do go is only tested.
 
-With groups, each new cell has exactly the footnotes that its parts have between them. That it has
-the right figure and marks, even with just one part, is only tested. So is which categories and
-groups are left out as empty.
+With groups, each new cell is proved to have exactly the footnotes that its parts have between them.
+But once a request groups any dimension, these rules are only tested, in all of its dimensions:
+- A cell has the right figure and marks, even with just one part, and is confidential if a part is.
+- A category or group is left out only if it's empty.
 
 `describe` is proved to return the text's own title and dimensions, and only if the values fit them.
-If either call refuses, the text in its error is a label from the table's headings or footnotes, a
-label from the request, or a message with no digit in it. So it's never a value.
+If either call refuses, any text that its error holds is a label from the table's headings or
+footnotes, a label from the request, or a phrase with no digit in it. So it never quotes a value.
 
-Five more rules are proved of the step that keeps each, and not of `extract`'s text.
+Five more rules are each proved of one step inside the library, which is named in brackets. That
+`extract` puts those steps together so as to keep these rules is only tested.
 - A word is taken as a cell exactly if the format allows it (`Cell.parse`).
-- Each footnote is attached once. None of its places could do without a label, or is inside another
-  (`rearrange` and `group_notes`).
+- Each footnote is attached once. None of its `on` lines could do without a label, or is inside
+  another (`rearrange` and `group_notes`).
 - The values take no more bytes than in the dense form, or in the sparse form with any fill
   (`write_values`).
-- The table that is read keeps only the marks of a confidential cell (`read_table`). Groups are
-  added up and measured, and empty categories found, from that table and never from the text.
-- Putting parts together keeps just the marks that they have between them. Several parts are written
+- The table that is read keeps only the marks of a confidential cell (`read_table`).
+- Adding up parts keeps just the marks that they have between them. Several parts are written
   as those marks alone if one is `c`, or else as `..` and those marks if one is missing (`Tally`).
 
 ### Where the proofs stop
@@ -293,8 +296,9 @@ Five more rules are proved of the step that keeps each, and not of `extract`'s t
 - Of a heading, that definition sees only the first word and the labels. It doesn't see the signs
   between them, or where the values' lines break.
 - Nothing proved says that a call succeeds, ends or doesn't panic.
-- Nothing proved says which kind of error a table gets, or on which line. That these give away no
-  secret is only tested.
+- Nothing proved says that a call gives the same answer, or the same error on the same line,
+  whatever the confidential cells hold. The code drops their figures as it reads them, before it
+  adds up or leaves out anything, but that rule is only tested.
 - A secret could still be in a label or a footnote's text, or be worked out from totals. How long a
   call takes can depend on a secret's length.
 
