@@ -1,10 +1,7 @@
 # Notes
 
 ## Open questions
-- **Is it right that a confidential cell always keeps its category?** The ticket says that `0` and
-  `..` count as nothing "whatever their status marks", which would take in `0c` and `..c`. But if
-  those went and `47c` stayed, the answer would show which secrets are zero (rule 9). If all three
-  went, a figure would be left out (rule 11) and a secret taken for nothing (rule 2). So all stay.
+None.
 
 ## Rules that must always hold
 1. A confidential value is never written, in a table or in an error message.
@@ -36,8 +33,7 @@
 - A request without groups is never too large. One with groups is checked for its other faults
   first, and is measured before its empty categories are left out.
 - No request is refused for the time that it takes.
-- A footnote or a status mark other than `c` doesn't keep a category from being empty. Nor does a
-  figure in a group's part, if the group's own cell comes to zero or is missing.
+- A footnote or a status mark other than `c` doesn't keep a category from being empty.
 - A table may have up to 2^63 - 1 cells, so that positions can be numbered. With no dimensions it
   has one.
 - An unknown status mark is refused, since it might be someone else's mark for a secret. So are

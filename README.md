@@ -220,9 +220,14 @@ let request = Request {
 ```
 
 A category is empty if each of its cells is zero or missing, however it's spelled or marked, except
-that **a confidential cell is never empty.** Otherwise the answer would show whether a secret is
-zero. Only the answer's cells count, after choosing and adding up, and they include those that a
-sparse table doesn't list. In a grouped dimension, it's the empty groups that go.
+that **a confidential cell is never empty,** even `0c` or `..c`. Otherwise the answer would show
+whether a secret is zero. Only the answer's cells count, after choosing and adding up, and they
+include those that a sparse table doesn't list. In a grouped dimension, it's the empty groups that
+go.
+
+**A group can be left out even though one of its parts has a figure.** A group of `900` and `..`
+adds up to `..`, and one of `5` and `-5` to `0`. If all its cells are like that, it goes, and
+nothing in the answer shows that its parts held anything.
 
 The answer is the one that the request would get if it asked only for the categories and groups that
 remain, in the same order. If every cell is empty, nothing is left out. A dimension that is unknown
@@ -231,8 +236,9 @@ categories is so without them too.
 
 Finding the empty categories takes one more pass over the listed cells, so a call may take about
 twice as long. With overlapping groups, that pass adds up each cell that has a listed part,
-even if it's then left out: 20 million of them, which is the limit, take a second or two. No other
-cell of a sparse table is visited unless it's written.
+even if it's then left out. Near the limit of 20 million, that takes a few seconds, and longer with
+more dimensions: about 4 seconds with 24. No other cell of a sparse table is visited unless it's
+written.
 
 ## The format
 A table has these parts, in this order. Each heading is one line. Labels are in double quotes, with

@@ -117,6 +117,12 @@ test "a confidential cell keeps its category, whatever it holds" {
   expect without_empty(text, ["0"], request) == `row "0": "1" "2" dense c 5 end`
 }
 
+test "a group whose cells are all missing goes, even if one of its parts has a figure" {
+  text = numbered([4], "dense 900 .. 0c 1")
+  expect without_empty(text, ["0"]) == `row "0": "0" "2" "3" dense 900 c 1 end`
+  expect without_empty(text, ["0"], grouping(["0,1 3"])) == `row "0": "1" dense 1 end`
+}
+
 test "a request is too large even if little of its answer would remain" {
   text = trillion_cells("sparse +0 0=5")
   request = grouping(["", "", "", "0 1-999"])

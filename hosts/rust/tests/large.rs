@@ -184,3 +184,10 @@ fn twelve_million_respelled_zeros_are_left_out_without_being_made() {
     assert_eq!(without_empty("respelled", &text, 2, request), "dense\n5\nend\n");
     assert!(start.elapsed().as_secs() < 1);
 }
+
+#[test]
+fn sixteen_million_missing_totals_are_left_out() {
+    let text = headings(&[2; 24]) + "sparse 0 0=.. 16777215=5 end";
+    let request = grouping(&vec![vec![0..1, 0..1, 1..2]; 24]);
+    assert_eq!(without_empty("24 dimensions", &text, 24, request), "dense\n5\nend\n");
+}
