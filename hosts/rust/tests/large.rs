@@ -1,16 +1,9 @@
 //! Tables of the size that an office keeps. Run with `--nocapture` to see the times.
-use std::{fmt::Write, ops::Range, time::Instant};
-use stet_cube::{extract, Group, Grouping, Layout, Request};
+mod common;
 
-fn headings(sizes: &[usize]) -> String {
-    let mut text = String::from("table \"Large\"\n");
-    for (dimension, size) in sizes.iter().enumerate() {
-        write!(text, "row \"D{dimension}\":").unwrap();
-        (0..*size).for_each(|category| write!(text, " \"{category}\"").unwrap());
-        text.push('\n');
-    }
-    text
-}
+use common::{bands, grouping, headings};
+use std::{fmt::Write, ops::Range, time::Instant};
+use stet_cube::{extract, Layout, Request};
 
 /// Reverses the order of the dimensions, and returns the result.
 fn transpose(what: &str, text: &str, dimensions: usize) -> String {
@@ -56,19 +49,6 @@ fn a_footnote_on_half_a_million_cells() {
     assert!(written.ends_with(&format!("note \"Small sample\"\n{places}sparse 0\nend\n")));
 }
 
-/// Groups the first dimensions by ranges of their categories.
-fn grouping(dimensions: &[Vec<Range<usize>>]) -> Request {
-    let to_group = |(label, range): (usize, &Range<usize>)| Group {
-        label: label.to_string(),
-        categories: range.clone().map(|category| category.to_string()).collect(),
-    };
-    let groupings = dimensions.iter().enumerate().map(|(dimension, ranges)| Grouping {
-        dimension: format!("D{dimension}"),
-        groups: ranges.iter().enumerate().map(to_group).collect(),
-    });
-    Request { groupings: groupings.collect(), ..Request::default() }
-}
-
 fn group(what: &str, text: &str, dimensions: &[Vec<Range<usize>>]) -> Result<String, String> {
     values(what, text, &grouping(dimensions))
 }
@@ -79,10 +59,6 @@ fn values(what: &str, text: &str, request: &Request) -> Result<String, String> {
     let written = extract(text, request).map_err(|error| error.to_string());
     println!("{what}: {:.2?}", start.elapsed());
     written.map(|text| text.rsplit_once("\"\n").unwrap().1.to_string())
-}
-
-fn bands(size: usize, width: usize) -> Vec<Range<usize>> {
-    (0..size).step_by(width).map(|start| start..start + width).collect()
 }
 
 /// Expects the totals of a table of three dimensions whose cells hold their own positions.

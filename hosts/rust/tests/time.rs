@@ -1,0 +1,83 @@
+//! Footnotes that have to be broadened in seconds. Run with `--nocapture` to see the times.
+mod common;
+
+use common::{bands, footnote, grouping, headings, line_count, Line, Rng};
+use std::collections::BTreeSet;
+use std::time::{Duration, Instant};
+use stet_cube::{extract, Choice, Request};
+
+/// Returns the answer, or panics if it takes half a minute.
+fn in_time(what: &str, text: String, request: Request) -> String {
+    let (sender, receiver) = std::sync::mpsc::channel();
+    let start = Instant::now();
+    std::thread::spawn(move || sender.send(extract(&text, &request).unwrap()));
+    let written = receiver.recv_timeout(Duration::from_secs(30)).expect(what);
+    println!("{what}: {:.2?}", start.elapsed());
+    written
+}
+
+fn random_lines(sizes: &[usize], named: &[usize], count: usize, rng: &mut Rng) -> Vec<Line> {
+    (0..count).map(|_| named.iter().map(|&at| (at, rng.below(sizes[at]))).collect()).collect()
+}
+
+/// The dimensions are month, reporter, region, mode and product. The request is for rolling totals
+/// of 12 months, and a total beside the modes.
+fn rolling_totals(sizes: [usize; 5], count: usize, rng: &mut Rng) -> (String, Request) {
+    let shapes = [[0, 1, 2], [0, 1, 4], [0, 1, 3], [1, 3, 4]];
+    let lines = shapes.map(|named| random_lines(&sizes, &named, count, rng)).concat();
+    let months = (12..=sizes[0]).map(|end| end - 12..end).collect();
+    let modes = [bands(sizes[3], sizes[3]), bands(sizes[3], 1)].concat();
+    let mut request = grouping(&[months, vec![], vec![], modes]);
+    request.groupings.retain(|grouping| !grouping.groups.is_empty());
+    (headings(&sizes) + &footnote("N", &lines) + "sparse 0 0=1 end", request)
+}
+
+/// FNV-1a.
+fn checksum(text: &str) -> u64 {
+    text.bytes()
+        .fold(0xcbf29ce484222325, |sum, byte| (sum ^ byte as u64).wrapping_mul(0x100000001b3))
+}
+
+#[test]
+fn a_total_that_the_footnote_covers_does_not_slow_rolling_totals() {
+    let (text, request) = rolling_totals([240, 40, 2000, 8, 5000], 20_000, &mut Rng(1));
+    let written = in_time("rolling totals", text, request);
+    assert!(written.contains("\n  on \"D3\"=\"0\"\n"));
+    assert_eq!((line_count(&written), checksum(&written)), (171376, 13542686964400831639));
+}
+
+/// The dimensions are month, reporter, partner and product. The last of each of the first three is
+/// empty, and the request leaves those out. The footnote is on all that remains, but it has each
+/// product in `pieced` month by month, reporter by reporter or partner by partner.
+fn pieced_products(sizes: [usize; 4], pieced: &[usize], mut lines: Vec<Line>) -> (String, Request) {
+    for product in 0..sizes[3] {
+        match pieced.iter().position(|&one| one == product).map(|index| index % 3) {
+            Some(at) => lines.extend((0..sizes[at] - 1).map(|one| vec![(at, one), (3, product)])),
+            None => lines.push(vec![(3, product)]),
+        }
+    }
+    let position = |index: usize| {
+        sizes[..3].iter().fold(0, |row, size| row * size + index % (size - 1)) * sizes[3]
+            + index % sizes[3]
+    };
+    let positions: BTreeSet<_> = (0..*sizes.iter().max().unwrap()).map(position).collect();
+    let cells: String = positions.iter().map(|position| format!("{position}=1 ")).collect();
+    let text = headings(&sizes) + &footnote("N", &lines) + "sparse 0 " + &cells + "end";
+    let leave_out_empty = ["D0", "D1", "D2"].map(String::from).to_vec();
+    (text, Request { leave_out_empty, ..Request::default() })
+}
+
+#[test]
+fn leaving_out_three_categories_lifts_a_footnote_to_the_table() {
+    let (text, request) = pieced_products([24, 200, 200, 5000], &[0, 1, 2], vec![]);
+    let written = in_time("leaving out", text.clone(), request);
+    let cells = written.strip_prefix(&(headings(&[23, 199, 199, 5000]) + "note \"N\"\nsparse 0\n"));
+    assert_eq!(cells.unwrap().matches("=1\n").count(), 5000);
+
+    let selection = [("D0", 23), ("D1", 199), ("D2", 199)].map(|(name, size)| Choice {
+        dimension: name.into(),
+        categories: (0..size).map(|category| category.to_string()).collect(),
+    });
+    let request = Request { selection: selection.to_vec(), ..Request::default() };
+    assert!(in_time("choosing", text, request) == written);
+}
