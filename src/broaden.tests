@@ -39,15 +39,18 @@ fn all_cells(sizes: [Size]) -> List<Place> {
 
 type Width = Size where 1 <= it <= 3
 
+fn picked_place(pick: [u8; 4], sizes: [Size]) -> Place {
+  List<Size?>.filled_by(4, at => {
+    if pick[at] % 4 == 3 { none } else { Size(pick[at] % 4) % sizes[at] }
+  })
+}
+
 test "broadened places cover the same cells, and can't be any broader" (
   widths: [Width; 4],
   picks: List<[u8; 4]>,
 ) {
   sizes = widths.map(width => Size(width))
-  places = picks.map(pick => List<Size?>.filled_by(4, at => {
-    if pick[at] % 4 == 3 { none } else { Size(pick[at] % 4) % sizes[at] }
-  }))
-
+  places = picks.map(pick => picked_place(pick, sizes))
   cells = all_cells(sizes)
   uncovered = cells.filter(cell => not places.any(place => is_inside(cell, place)))
   broadest = broaden(places, sizes)
@@ -60,4 +63,26 @@ test "broadened places cover the same cells, and can't be any broader" (
       expect wider == place or uncovered.any(cell => is_inside(cell, wider))
     }
   }
+}
+
+// Several answers may be broadest, so this keeps the search from changing which one is written.
+test "each place in turn drops the categories that it can, from first to last" (
+  widths: [Width; 4],
+  picks: List<[u8; 4]>,
+) {
+  sizes = widths.map(width => Size(width))
+  places = picks.map(pick => picked_place(pick, sizes))
+  uncovered = all_cells(sizes).filter(cell => not places.any(place => is_inside(cell, place)))
+  var expected = List<Place>()
+  for place in places {
+    var widest = copy place
+    for at in 0..4 {
+      widest[at] = none
+      if uncovered.any(cell => is_inside(cell, widest)) { widest[at] = place[at] }
+    }
+
+    _ = expected.push_unique(widest)
+  }
+
+  expect broaden(places, sizes) == expected
 }

@@ -4,7 +4,7 @@ mod common;
 use common::{bands, footnote, grouping, headings, line_count, Line, Rng};
 use std::collections::BTreeSet;
 use std::time::{Duration, Instant};
-use stet_cube::{extract, Choice, Request};
+use stet_cube::{extract, Choice, Layout, Request};
 
 /// Returns the answer, or panics if it takes half a minute.
 fn in_time(what: &str, text: String, request: Request) -> String {
@@ -80,4 +80,36 @@ fn leaving_out_three_categories_lifts_a_footnote_to_the_table() {
     });
     let request = Request { selection: selection.to_vec(), ..Request::default() };
     assert!(in_time("choosing", text, request) == written);
+}
+
+fn in_any_order(request: Request, dimensions: usize, rng: &mut Rng) -> Request {
+    let rows = rng.shuffled(dimensions).iter().map(|at| format!("D{at}")).collect();
+    Request { layout: Some(Layout { rows, columns: vec![] }), ..request }
+}
+
+#[test]
+fn rolling_totals_are_quick_with_any_sizes_in_any_order() {
+    for seed in 0..12 {
+        let rng = &mut Rng(seed);
+        let choices =
+            [[60, 240, 480], [10, 40, 200], [30, 500, 5000], [2, 8, 50], [50, 2000, 9000]];
+        let sizes = choices.map(|sizes| rng.pick(&sizes));
+        let (text, request) = rolling_totals(sizes, rng.pick(&[5000, 20_000]), rng);
+        in_time(&format!("rolling {sizes:?}"), text, in_any_order(request, 5, rng));
+    }
+}
+
+#[test]
+fn pieces_add_up_quickly_with_any_sizes_in_any_order() {
+    for seed in 0..60 {
+        let rng = &mut Rng(seed);
+        let sizes = [0; 4].map(|_| rng.pick(&[24, 200, 1000, 10_000]));
+        let pieced = &rng.shuffled(sizes[3])[..rng.pick(&[1, 3, 20])];
+
+        // These lines add nothing, but can lead a search astray.
+        let needless = random_lines(&sizes, &[0, 1, 2], rng.pick(&[0, 20_000]), rng);
+        let (text, request) = pieced_products(sizes, pieced, needless);
+        let written = in_time(&format!("pieces {sizes:?}"), text, in_any_order(request, 4, rng));
+        assert!(written.contains("\nnote \"N\"\nsparse 0\n"));
+    }
 }
