@@ -81,12 +81,14 @@ takes time in proportion to the number of dimensions.
 
 A footnote with 20,000 lines scattered over ten dimensions takes about a second, but finding the
 broadest level has no limit. These kinds of footnote are known to be slow.
-- One that is on all but one of 10,000 regions, and in that one on 10,000 products, takes about 7
-  seconds. The time grows with the product of the two numbers.
-- One that covers 5,000 products, but one of them month by month, one reporter by reporter and one
-  partner by partner, takes 5 minutes with 24 months, 200 reporters and 200 partners. Choosing or
-  leaving out categories can turn a quick footnote into this kind.
-- One whose lines interlock across 30 or more small dimensions may not finish at all.
+- One that, in just one year, is on all but one of 10,000 regions, and in that one on 10,000 of its
+  products, takes about 7 seconds. The time grows with the product of the two numbers.
+- One whose lines interlock across ten or more dimensions, so that they cover nearly everything but
+  only between them, may take minutes or not finish at all. Examples are 2,600 random lines of seven
+  labels on 30 dimensions of two categories, or a line for each two of 11 dimensions that have the
+  same one of ten categories.
+
+Choosing, grouping or leaving out categories can turn a quick footnote into one of these.
 
 ## Groups
 Each `--group DIMENSION LABEL CATEGORY` puts one stored category in a group.

@@ -36,16 +36,16 @@ pub fn broaden(places: [Place], sizes: [Size]) -> List<Place> {
 
   trimmed = places.map(place => without_only_categories(place, sizes))
   coverage = Coverage.new(trimmed, sizes)
-  var answers = Map<Place, Bool>(), broadest = Set<Place>()
+  var known = Known {}, broadest = Set<Place>()
   for done, place in trimmed {
-    invariant coverage.agrees_with(answers)
+    invariant coverage.agrees_with(known)
     invariant every wide in broadest { fits(wide, sizes) and coverage.has_all(wide) }
     invariant every wide in broadest { coverage.needs_categories(wide, wide.size) }
     invariant every narrow in trimmed[..done] {
       any wide in broadest { is_within(narrow, wide) }
     }
 
-    _ = broadest.add(widen(place, coverage, edit answers))
+    _ = broadest.add(widen(place, coverage, edit known))
   }
 
   proof none_is_inside_another(broadest.keys(), coverage)
@@ -64,29 +64,26 @@ fn without_only_categories(place: Place, sizes: [Size]) -> Place {
 }
 
 // Drops each category that the place can do without. One pass is enough, since a category that is
-// needed now is still needed once the place is wider. Neighboring places ask the same questions, so
-// `answers` remembers them.
-fn widen(place: Place, coverage: Coverage, edit answers: Map<Place, Bool>) -> Place {
+// needed now is still needed once the place is wider.
+fn widen(place: Place, coverage: Coverage, edit known: Known) -> Place {
   proved require fits(place, coverage.sizes),
     coverage.is_indexed(),
     coverage.has_all(place),
-    coverage.agrees_with(answers)
+    coverage.agrees_with(known)
   claim is_within(place, result) and coverage.has_all(result)
   claim coverage.needs_categories(result, result.size)
-  claim coverage.agrees_with(answers)
+  claim coverage.agrees_with(known)
 
   var widest = place
   for at in 0..place.size {
-    invariant is_within(place, widest)
-      and coverage.has_all(widest)
-      and coverage.agrees_with(answers)
+    invariant is_within(place, widest) and coverage.has_all(widest) and coverage.agrees_with(known)
 
     // The categories that were kept so far are all still needed.
     invariant coverage.needs_categories(widest, at)
 
     if widest[at] is none { continue }
     wider = with_category(widest, at, none)
-    if answers.get_or_insert_by(wider, () => coverage.covers(wider)) { widest = wider }
+    if coverage.covers(wider, edit known) { widest = wider }
   }
 
   widest
@@ -97,10 +94,25 @@ type Coverage {
   sizes: List<Size>,
   places: [Place],
   lookup: Lookup,
+  // The dimensions that some place names.
+  used: List<Size>,
   // The dimensions of which every category is named by some place. Only along these can several
-  // places add up to a wider one.
+  // places add up to a wider one. Those on which most of the footnote hangs come first.
   complete: List<Size>,
+  // For each category of those dimensions, whether one place has all of it.
+  is_whole: List<List<Bool>>,
 }
+
+// What the searches so far have found out, since neighboring places ask much the same questions.
+type Known {
+  answers: Map<Place, Bool> = Map(),
+  joined: Joined = Joined {},
+  // For a dimension and one of its categories, where the search of such a region last found a gap.
+  gaps: Map<(Size, Size?)?, List<Size>> = Map(),
+}
+
+// Places that several of the footnote's add up to.
+type Joined { places: List<Place> = [], lookup: Lookup = :few([]) }
 
 // Whether the footnote covers every cell in `region`.
 spec fn Coverage.has_all(self, region: [Size?]) -> Bool {
@@ -111,8 +123,9 @@ spec fn Coverage.has_all(self, region: [Size?]) -> Bool {
   }
 }
 
-spec fn Coverage.agrees_with(self, answers: Map<Place, Bool>) -> Bool {
-  every region, answer in answers { answer == @has_all(region) }
+spec fn Coverage.agrees_with(self, known: Known) -> Bool {
+  (every region, answer in known.answers { answer == @has_all(region) })
+    and every place in known.joined.places { @has_all(place) }
 }
 
 // Whether `place` would leave the footnote without any one of its categories before `end`.
@@ -140,50 +153,89 @@ fn Coverage.new(places: [Place], sizes: [Size]) -> Coverage {
     if named.size > 0 { used.push(at) }
   }
 
-  // A few places can cover a small dimension, so those are the likeliest to settle a search.
-  complete.sort_by(at => sizes[at])
+  shares = shares_by_dimension(places, sizes)
+  complete.sort_by(at => (-shares[at], sizes[at]))
+  used.sort_by(at => -sizes[at])  // A large dimension rules out the most places.
 
-  Coverage { sizes, places, lookup: Lookup(places, used), complete }
+  lookup = Lookup(places, used)
+  var is_whole = List.filled(sizes.size, List<Bool>())
+  for at in complete {
+    is_whole[at] = List.filled_by(sizes[at], category => {
+      lookup.find_around(with_category(whole_table(sizes.size), at, category), places) is not none
+    })
+  }
+
+  Coverage { sizes, places, lookup, used, complete, is_whole }
 }
 
-fn Coverage.covers(self, region: Place) -> Bool {
-  proved require @is_indexed(), fits(region, @sizes)
-  claim result == @has_all(region)
+// Adds up, for each dimension, the share of the table that is in each place that names it.
+fn shares_by_dimension(places: [Place], sizes: [Size]) -> List<F64> {
+  var shares = List.filled(sizes.size, 0.0)
+  for place in places {
+    var share = 1.0
+    for at, named in place {
+      if named is not none { share /= F64(sizes[at]) }
+    }
 
-  @covered_around(region, @complete) is not none
+    for at, named in place {
+      if named is not none { shares[at] += share }
+    }
+  }
+
+  shares
+}
+
+fn Coverage.covers(self, region: Place, edit known: Known) -> Bool {
+  proved require @is_indexed(), fits(region, @sizes), @agrees_with(known)
+  claim result == @has_all(region) and @agrees_with(known)
+
+  if known.answers.get(region) is some(answer) { return answer }
+  main = @complete.first_where(at => region[at] is not none).map(at => (at, region[at]))
+  edit gap = known.gaps.get_or_insert_by(main, () => List.filled(region.size, Size(0)))
+  answer = @covered_around(region, edit known.joined, edit gap) is not none
+  known.answers[region] = answer
+  answer
 }
 
 // Returns a place around `region` that the footnote covers, or none if it doesn't cover `region`.
-// It splits the region along the dimensions in `splits` until each part is inside one place. Those
-// dimensions have two categories or more, so there are at most 62 of them.
-fn Coverage.covered_around(self, region: Place, splits: [Size]) -> Place? {
+// `gap` has a category to try first in each dimension, and is moved to any gap that is found.
+//
+// If the place that has that spot lacks some of the region, the region is split along a dimension
+// which that place names. Those have two categories or more, so it goes at most 62 deep.
+fn Coverage.covered_around(self, region: Place, edit joined: Joined, edit gap: [Size]) -> Place? {
   proved require @is_indexed(), fits(region, @sizes)
-  proved require every at, named in region {
-    named is not none or splits.has(at) or @has_unnamed(at)
-  }
-
+  proved require every place in joined.places { @has_all(place) }
+  claim every place in joined.places { @has_all(place) }
   claim match result {
     some(around) => is_within(region, around) and @has_all(around)
     none => not @has_all(region)
   }
 
+  if joined.lookup.find_around(region, joined.places) is some(index) { return joined.places[index] }
   if @lookup.find_around(region, @places) is some(index) { return @places[index] }
-  next = splits.find_where(at => region[at] is none) else {
-    proof if @has_all(region) { one_place_has_all(self, region) }
-    return none
-  }
+  found = @places[try @find_at_spot(region, gap)]
+  at = @complete.first_where(one => region[one] is none and found[one] is not none)
+    else panic("a place around the region was missed")
 
-  at = splits[next]
+  first = gap[at]
   var around = whole_table(region.size)
-  for category in 0..@sizes[at] {
-    invariant is_within(region, around)
+  for step in 0..@sizes[at] {
+    invariant is_within(region, around) and every place in joined.places { @has_all(place) }
     invariant every cell: [Size] {
-      if is_cell(cell, @sizes) and is_in(cell, around) and at < cell.size and cell[at] < category {
+      if is_cell(cell, @sizes)
+          and is_in(cell, around)
+          and at < cell.size
+          and (first <= cell[at] < first + step or cell[at] < first + step - @sizes[at]) {
         any place in @places { is_in(cell, place) }
       }
     }
 
-    part = try @covered_around(with_category(region, at, category), splits[next + 1..])
+    category = (first + step) % @sizes[at]
+    if @is_whole[at][category] { continue }
+    part = @covered_around(with_category(region, at, category), edit joined, edit gap) else {
+      gap[at] = category
+      return none
+    }
 
     // If this category didn't matter, the others are covered too. Without this, the search would
     // go through every combination of the dimensions that have nothing to do with the answer.
@@ -191,7 +243,30 @@ fn Coverage.covered_around(self, region: Place, splits: [Size]) -> Place? {
     around = narrowed(around, part, region)
   }
 
+  joined.places.push(around)
+  joined.lookup.add(joined.places.size - 1, joined.places, @used)
   around
+}
+
+// Returns the index of a place that has the spot in `region` with the categories of `gap`.
+fn Coverage.find_at_spot(self, region: Place, gap: [Size]) -> Size? {
+  require every at in @complete { gap[at] < @sizes[at] }
+  proved require @is_indexed(), fits(region, @sizes)
+  claim match result {
+    some(index) => index < @places.size
+    none => not @has_all(region)
+  }
+
+  var spot = copy region
+  for done, at in @complete {
+    invariant fits(spot, @sizes) and is_within(spot, region)
+    invariant every earlier in @complete[..done] { spot.get(earlier) is some(some(_)) }
+
+    spot[at] = region[at] else gap[at]
+  }
+
+  proof if @has_all(region) { one_place_has_all(self, spot) }
+  @lookup.find_around(spot, @places)
 }
 
 // Returns the place around `region` that has those of its categories which `a` or `b` needs.

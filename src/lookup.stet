@@ -55,6 +55,15 @@ fn divided(indexes: [Size], places: [Place], dimensions: [Size]) -> Lookup {
   :split(at, branches)
 }
 
+// Adds one of `places`. `dimensions` have to be the same each time.
+pub fn Lookup.add(edit self, index: Size, places: [Place], dimensions: [Size]) {
+  match edit self {
+    :few(indexes) => self = divided(indexes + [index], places, dimensions)
+    :split(at, branches) =>
+      branches.get_or_insert(places[index][at], :few([])).add(index, places, dimensions[1..])
+  }
+}
+
 // Returns the index of one of `places` that has all of `region`.
 pub fn Lookup.find_around(self, region: [Size?], places: [Place]) -> Size? {
   claim match result {
