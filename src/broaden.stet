@@ -26,41 +26,43 @@ spec fn is_covered(region: [Size?], places: [Place], sizes: [Size]) -> Bool {
 
 // Returns places that cover the same cells as `places`, and none of which could do without one of
 // its categories. It follows that none of them is inside another.
-pub fn broaden(places: [Place], sizes: [Size]) -> List<Place> {
+pub fn broaden(take places: List<Place>, sizes: [Size]) -> List<Place> {
   proved require every place in places { fits(place, sizes) }
   claim every place in result { fits(place, sizes) }
   claim is_broadest(result, sizes)
   claim every cell: [Size] {
-    if is_cell(cell, sizes) { is_in_any(cell, result) == is_in_any(cell, places) }
+    if is_cell(cell, sizes) { is_in_any(cell, result) == is_in_any(cell, old places) }
   }
 
-  trimmed = places.map(place => without_only_categories(place, sizes))
-  coverage = Coverage.new(trimmed, sizes)
+  for edit place in places { drop_only_categories(edit place, sizes) }
+  coverage = Coverage.new(places, sizes)
   var known = Known {}, broadest = Set<Place>()
-  for done, place in trimmed {
+  for done, place in places {
     invariant coverage.agrees_with(known)
     invariant every wide in broadest { fits(wide, sizes) and coverage.has_all(wide) }
     invariant every wide in broadest { coverage.needs_categories(wide, wide.size) }
-    invariant every narrow in trimmed[..done] {
+    invariant every narrow in places[..done] {
       any wide in broadest { is_within(narrow, wide) }
     }
 
-    _ = broadest.add(widen(place, coverage, edit known))
+    _ = broadest.put(widen(place, coverage, edit known))
   }
 
   proof none_is_inside_another(broadest.keys(), coverage)
-  broadest.keys()
+  broadest.into_list()
 }
 
 // Naming a dimension's only category says nothing.
-fn without_only_categories(place: Place, sizes: [Size]) -> Place {
+fn drop_only_categories(edit place: Place, sizes: [Size]) {
   proved require fits(place, sizes)
-  claim fits(result, sizes)
+  claim fits(place, sizes)
   claim every cell: [Size] {
-    if is_cell(cell, sizes) { is_in(cell, result) == is_in(cell, place) }
+    if is_cell(cell, sizes) { is_in(cell, place) == is_in(cell, old place) }
   }
 
-  List.filled_by(place.size, at => if sizes[at] == 1 { none } else { place[at] })
+  for at, size in sizes {
+    if size == 1 { place[at] = none }
+  }
 }
 
 // Drops each category that the place can do without. One pass is enough, since a category that is
@@ -81,9 +83,9 @@ fn widen(place: Place, coverage: Coverage, edit known: Known) -> Place {
     // The categories that were kept so far are all still needed.
     invariant coverage.needs_categories(widest, at)
 
-    if widest[at] is none { continue }
-    wider = with_category(widest, at, none)
-    if coverage.covers(wider, edit known) { widest = wider }
+    category = widest[at] else continue
+    widest[at] = none
+    if not coverage.covers(widest, edit known) { widest[at] = category }
   }
 
   widest
@@ -113,6 +115,10 @@ type Known {
 
 // Places that several of the footnote's add up to.
 type Joined { places: List<Place> = [], lookup: Lookup = :few([]) }
+
+// This many answers or joined places take about 100 MB. Then they are forgotten, since there may be
+// far more of them than the footnote has places.
+fn most_remembered(dimension_count: Size) -> Int { 8_000_000 / (dimension_count + 8) }
 
 // Whether the footnote covers every cell in `region`.
 spec fn Coverage.has_all(self, region: [Size?]) -> Bool {
@@ -190,6 +196,11 @@ fn Coverage.covers(self, region: Place, edit known: Known) -> Bool {
   claim result == @has_all(region) and @agrees_with(known)
 
   if known.answers.get(region) is some(answer) { return answer }
+  if known.answers.size > most_remembered(region.size) {
+    known.answers.clear()
+    known.gaps.clear()
+  }
+
   main = @complete.first_where(at => region[at] is not none).map(at => (at, region[at]))
   edit gap = known.gaps.get_or_insert_by(main, () => List.filled(region.size, Size(0)))
   answer = @covered_around(region, edit known.joined, edit gap) is not none
@@ -243,6 +254,7 @@ fn Coverage.covered_around(self, region: Place, edit joined: Joined, edit gap: [
     around = narrowed(around, part, region)
   }
 
+  if joined.places.size > most_remembered(region.size) { joined = Joined {} }
   joined.places.push(around)
   joined.lookup.add(joined.places.size - 1, joined.places, @used)
   around

@@ -5,7 +5,9 @@ import ./document { Heading, has_footnote }
 import ./grid { is_cell }
 import ./groups { GroupedAxis, are_groups_with, axes_fit, grouped_sizes, overlap_order }
 import ./headings { Headings }
-import ./notes { Note, Place, fits, has_note, is_in, is_in_any, notes_fit, with_category }
+import ./notes {
+  Note, Place, fits, has_note, is_in, is_in_any, notes_fit, whole_table, with_category,
+}
 
 part proofs/group_notes
 
@@ -75,7 +77,7 @@ fn group_places(places: [Place], old_sizes: [Size], axes: [GroupedAxis]) -> List
   }
 
   overlaps = overlap_order(axes)
-  in_blocks = Set.of(places.filter_map(place => to_blocks(place, old_sizes, axes))).keys()
+  in_blocks = Set.of(places.filter_map(place => to_blocks(place, old_sizes, axes))).into_list()
   prove every place in in_blocks { fits_blocks(place, axes, overlaps) }
   prove every cell: [Size] {
     if is_cell(cell, grouped_sizes(axes)) {
@@ -83,7 +85,8 @@ fn group_places(places: [Place], old_sizes: [Size], axes: [GroupedAxis]) -> List
     }
   }
 
-  broaden(spread(in_blocks, axes, overlaps), grouped_sizes(axes))
+  all = List.filled_by(in_blocks.size, index => Size(index))
+  broaden(spread(in_blocks, all, whole_table(axes.size), axes, overlaps), grouped_sizes(axes))
 }
 
 // Returns the place in the new table, but with a block for each axis whose groups overlap. Returns
@@ -124,74 +127,49 @@ pub fn to_blocks(place: Place, old_sizes: [Size], axes: [GroupedAxis]) -> Place?
 
 // Turns the blocks of `overlaps` into groups. As in gather.stet, that's done for one group of one
 // axis at a time, and places that become the same are merged before the next axis multiplies them.
-fn spread(places: [Place], axes: [GroupedAxis], overlaps: [Size]) -> List<Place> {
-  proved require overlaps.all_distinct(at => at), every at in overlaps { at < axes.size }
-  proved require every axis in axes { axis.is_indexed() }
-  proved require every place in places { fits_blocks(place, axes, overlaps) }
-  claim every place in result { fits(place, grouped_sizes(axes)) }
-  claim every cell: [Size] {
-    if is_cell(cell, grouped_sizes(axes)) {
-      is_in_any(cell, result) == reach(places, cell, axes, overlaps)
-    }
-  }
-
-  at = overlaps.first() else return places
-  by_block = places.group_by(place => place[at])
+//
+// `chosen` has the groups of the axes that are done, and `indexes` the places that are under them.
+// Each axis would otherwise hold its own copy of those places.
+fn spread(
+  places: [Place],
+  indexes: [Size],
+  chosen: Place,
+  axes: [GroupedAxis],
+  overlaps: [Size],
+) -> List<Place> {
+  at = overlaps.first() else return indexes.map(index => with_groups(places[index], chosen))
+  by_block = indexes.group_by(index => places[index][at])
   by_group = blocks_by_group(by_block.keys(), axes[at])
   var found = List<Place>()
   for group, blocks in by_group {
-    invariant every place in found { fits(place, grouped_sizes(axes)) }
-    invariant every cell: [Size] {
-      if is_cell(cell, grouped_sizes(axes)) {
-        is_in_any(cell, found) == any done, _ in by_group {
-          not _rest.has(done) and reach_through(places, done, cell, axes, overlaps)
-        }
-      }
-    }
-
-    merged = merge(blocks, by_block, at, group)
-    prove are_merged(merged, places, at, group, axes[at])
-    proof merging_keeps_cells(merged, places, group, axes, overlaps)
-    found.append(spread(merged, axes, overlaps[1..]))
-  }
-
-  prove every cell: [Size] {
-    if is_cell(cell, grouped_sizes(axes)) {
-      reach(places, cell, axes, overlaps)
-        == (reach_through(places, none, cell, axes, overlaps)
-          or reach_through(places, cell[at], cell, axes, overlaps))
-    }
+    next = with_category(chosen, at, group)
+    merged = merge(blocks, by_block, places, next)
+    found.append(spread(places, merged, next, axes, overlaps[1..]))
   }
 
   found
 }
 
-// Returns the places of some blocks, with `group` for the axis `at`, and none of them twice.
+// Returns the indexes in some blocks, but only the first of those whose places become the same.
 fn merge(
   blocks: [Size?],
-  by_block: Map<Size?, List<Place>>,
-  at: Size,
-  group: Size?,
-) -> List<Place> {
-  claim has_moved(result, blocks, by_block, at, group)
-
-  var merged = Set<Place>()
-  for done, block in blocks {
-    invariant has_moved(merged.keys(), blocks[..done], by_block, at, group)
-
-    spec before = merged
-    for count, place in by_block[block] {
-      invariant every one: Place {
-        merged.has(one)
-          == (before.has(one)
-            or any earlier in by_block[block][..count] { is_changed(one, earlier, at, group) })
-      }
-
-      _ = merged.add(with_category(place, at, group))
+  by_block: Map<Size?, List<Size>>,
+  places: [Place],
+  chosen: Place,
+) -> List<Size> {
+  if blocks is [only] { return by_block[only] }
+  var merged = Map<Place, Size>()
+  for block in blocks {
+    for index in by_block[block] {
+      _ = merged.get_or_insert(with_groups(places[index], chosen), index)
     }
   }
 
-  merged.keys()
+  merged.values()
+}
+
+fn with_groups(place: Place, chosen: Place) -> Place {
+  List.filled_by(place.size, at => chosen[at] else place[at])
 }
 
 // Here none, which is the whole dimension, counts as both a block and its group.

@@ -27,3 +27,11 @@ test regrouped {
   "12 *0", "0,1 1 2", "0 1,2 2,3" => "*0 0* 1*"
   "1*", "0,1 1,2 1", "0,1 1"      => "**"
 }
+
+test "new places come in the order in which their groups are first reached" {
+  lines = ["21", "00", "11"].map(place => "on \"0\"=\"{place[..1]}\" \"1\"=\"{place[1..]}\"\n")
+  text = numbered([4, 4], "note \"N\"\n{lines.join("")}sparse 0")
+  axes = axes_for(text, ["0 0-2 2 3", "0,1 1 3"])  // The columns shrink more, so they go first.
+  expect group_notes(read_table(text).notes, [4, 4], axes)[0].places
+    == [[1, 0], [2, 0], [0, 0], [1, 1], [2, 1]]
+}
