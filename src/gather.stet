@@ -16,6 +16,9 @@ type Overlap { at: Size, groups_of: [List<Size>], stride: Int }
 // group. The digits of `blocks` are its blocks in the overlaps, with the first one's lowest.
 type Part { position: Int, blocks: Int, cell: Cell }
 
+// The parts that have the same `blocks`, which are numbered as a Part's are.
+type Share { blocks: Int, tally: read Tally }
+
 // Calls `visit` once for each new cell that has a listed part, with its position and those parts.
 pub fn gather(values: Values, old_sizes: [Size], axes: [GroupedAxis], visit: fn(Int, Tally)) {
   proved require values.count == grid.product(old_sizes)
@@ -35,13 +38,15 @@ pub fn gather(values: Values, old_sizes: [Size], axes: [GroupedAxis], visit: fn(
   }
 
   parts.sort_by_int(part => part.position)
+  var tallies = Map<Int, Tally>()
   for run in parts.chunks_by(part => part.position) {
-    var tallies = Map<Int, Tally>()
+    tallies.clear()
     for part in run {
       tallies.get_or_insert(part.blocks, Tally.empty()).add(Tally.of(part.cell))
     }
 
-    spread(tallies, overlaps, run[0].position, visit)
+    shares = tallies.map((blocks, tally) => Share { blocks, tally })
+    spread(shares, overlaps, run[0].position, visit)
   }
 }
 
@@ -66,39 +71,51 @@ fn blocks_of(coordinates: [Size], axes: [GroupedAxis], overlaps: [Overlap]) -> I
   blocks
 }
 
-// `tallies` is keyed by blocks, as a Part is. Each group of the first overlap is finished before
-// the next is begun, so an overlap never holds more tallies than the one before it.
-fn spread(tallies: Map<Int, Tally>, overlaps: [Overlap], position: Int, visit: fn(Int, Tally)) {
-  overlap = overlaps.first() else {
-    for _, tally in tallies { visit(position, tally) }  // There is just one by now.
-    return
-  }
-
+// Each group of the first overlap is finished before the next is begun, and a tally is only made
+// where several become one. So all the overlaps together hold fewer new tallies than `shares` has.
+fn spread(shares: [Share], overlaps: [Overlap], position: Int, visit: fn(Int, Tally)) {
+  overlap = overlaps.first() else return visit(position, shares[0].tally)  // There is just one.
   block_count = overlap.groups_of.size
-  var by_block = Map<Int, List<(Int, read Tally)>>()
-  for blocks, tally in tallies {
-    by_block.get_or_insert(blocks % block_count, []).push((blocks / block_count, tally))
+  var by_block = Map<Int, List<Share>>()
+  for share in shares {
+    by_block.get_or_insert(share.blocks % block_count, [])
+      .push(Share { blocks: share.blocks / block_count, tally: share.tally })
   }
 
-  var by_group = Map<Size, List<[(Int, read Tally)]>>()
+  var by_group = Map<Size, List<[Share]>>()
   for block, in_block in by_block {
     for group in overlap.groups_of[block] { by_group.get_or_insert(group, []).push(in_block) }
   }
 
-  var merged = Map<Int, Tally>()
+  var sums = Map<Int, Tally>()
   for group, in_group in by_group {
-    merged.clear()
-    for in_block in in_group {
-      for (blocks, tally) in in_block {
-        if edit merged.get(blocks) is some(total) {
-          total.add(tally)
-        } else {
-          merged[blocks] = tally
-        }
+    start = position + group * overlap.stride
+    if in_group is [only] {
+      // allow(may-not-terminate): each call has one overlap fewer, and there are at most 62.
+      spread(only, overlaps[1..], start, visit)
+    } else {
+      sums.clear()
+      var merged = add_alike(in_group, edit sums)
+      for blocks, tally in sums { merged.push(Share { blocks, tally }) }
+      spread(merged, overlaps[1..], start, visit)
+    }
+  }
+}
+
+// Adds up in `sums` the shares that have the same blocks as another, and returns the rest.
+fn add_alike(take lists: [[Share]], edit sums: Map<Int, Tally>) -> List<Share> {
+  var alone = Map<Int, Share>()
+  for shares in lists {
+    for share in shares {
+      if edit sums.get(share.blocks) is some(sum) {
+        sum.add(share.tally)
+      } else if alone.swap_remove(share.blocks) is some(first) {
+        sums.get_or_insert(share.blocks, first.tally).add(share.tally)
+      } else {
+        alone[share.blocks] = share
       }
     }
-
-    // allow(may-not-terminate): each call has one overlap fewer, and there are at most 62.
-    spread(merged, overlaps[1..], position + group * overlap.stride, visit)
   }
+
+  alone.values()
 }
