@@ -14,8 +14,11 @@ import ./values { Values }
 
 const most_repeated_bytes = 1_000_000_000
 
-// Even a short cell or line takes memory and time.
+// A byte that is counted takes up to about 3.5 in memory, which slow/memory.sh checks. Even a short
+// cell takes some, and a line is held with room for every dimension, whether or not it names it.
 const least_length = 50
+const line_overhead = 50
+const line_overhead_per_dimension = 20
 
 pub fn is_too_large(source: Table, axes: [GroupedAxis]) -> Bool {
   proved require axes_fit(axes, source.headings.sizes()),
@@ -74,9 +77,12 @@ fn value_bytes(values: Values, old_sizes: [Size], axes: [GroupedAxis], cell_coun
 
 // The most that an `on` line takes to name a dimension and one of its categories.
 fn longest_label(dimension: Dimension) -> Int {
-  longest = dimension.categories.map(label => label.size).max() else panic("no categories")
-  ` ""=""`.size + dimension.name.size + longest
+  longest =
+    dimension.categories.map(label => quoted_length(label)).max() else panic("no categories")
+  " =".size + quoted_length(dimension.name) + longest
 }
+
+fn quoted_length(label: Str) -> Int { `""`.size + label.size + label.count(`"`) }
 
 fn note_bytes(note: Note, old_sizes: [Size], axes: [GroupedAxis], label_lengths: [Int]) -> i128 {
   proved require axes_fit(axes, old_sizes), every place in note.places { fits(place, old_sizes) }
@@ -94,10 +100,12 @@ fn note_bytes(note: Note, old_sizes: [Size], axes: [GroupedAxis], label_lengths:
     if copies > 1 { repeats_by_named.get_or_insert(named, 0) += copies - 1 }
   }
 
+  overhead = line_overhead + line_overhead_per_dimension * axes.size
   var bytes: i128 = 0
   for named, repeats in repeats_by_named {
     room = grid.cell_count(named.map(at => Size(axes[at].members.size)))
-    bytes += min(repeats, i128(room)) * max(named.sum(at => label_lengths[at]), least_length)
+    bytes += min(repeats, i128(room))
+      * (overhead + "  on\n".size + named.sum(at => label_lengths[at]))
   }
 
   bytes

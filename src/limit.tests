@@ -35,16 +35,20 @@ test "a secret isn't measured, and nor is whether it's listed" {
   expect measured(values, "0 0,1 2", "0 0,1 0-2") == 0
 }
 
+// What a line counts for in a table of two dimensions.
+const one_label = 90 + "  on \"0\"=\"0\"\n".size
+const two_labels = one_label + ` "1"="0"`.size
+
 test "a footnote's line is repeated for each new line after its first" {
   on_first = "note \"N\"\non \"0\"=\"0\" \"1\"=\"0\"\n"
-  expect measured(on_first + "sparse 0", "0 0,1 2", "0 0,1 0,2 1") == 5 * 50
+  expect measured(on_first + "sparse 0", "0 0,1 2", "0 0,1 0,2 1") == 5 * two_labels
 
   // A category that is in every group needs no label.
-  expect measured(on_first + "sparse 0", "0 0,1 2", "0 0,1 0,2") == 50
+  expect measured(on_first + "sparse 0", "0 0,1 2", "0 0,1 0,2") == one_label
 
   // There is only room for three lines that name just the rows.
   expect measured("note \"N\"\n" + "on \"0\"=\"0\"\n".repeat(9) + "sparse 0", "0 0,1 2", "")
-    == 3 * 50
+    == 3 * one_label
 }
 
 test "twenty million short repeats are the most that are let through" {
