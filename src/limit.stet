@@ -3,6 +3,7 @@
 // An answer can only outgrow the stored table by repeating things, and the repeats can be counted
 // without making them. Only published text is measured, so a refusal can't depend on a secret.
 
+import ./cell { Cell }
 import ./grid
 import ./group_notes { to_blocks }
 import ./groups { GroupedAxis, axes_fit, grouped_sizes }
@@ -46,29 +47,52 @@ fn checked_count(sizes: [Size]) -> Int? {
   count
 }
 
+// The bytes of a cell's text: its decimals with their point, and all the rest.
+type Width { decimals: Int, rest: Int }
+
+fn Width.of(cell: Cell) -> Width {
+  figure = cell.figure()
+  decimals = if figure == ".." { 0 } else { figure.size - figure.find_or_end('.') }
+  Width { decimals, rest: cell.text.size - decimals }
+}
+
+fn Width.length(self) -> Int { max(@decimals + @rest, least_length) }
+
 fn value_bytes(values: Values, old_sizes: [Size], axes: [GroupedAxis], cell_count: Int) -> i128 {
   proved require values.count == grid.product(old_sizes)
 
-  fill_length = max(values.fill.text.size, least_length)
-  var repeats_by_length = Map<Int, i128>(), coordinates = List.filled(old_sizes.size, Size(0))
-  repeats_by_length[fill_length] = Unlisted(values.fill, axes).exception_count()
+  fill = Width.of(values.fill)
+  var repeats = Map<Width, i128>(), coordinates = List.filled(old_sizes.size, Size(0))
+  repeats[fill] = Unlisted(values.fill, axes).exception_count()
   for entry in values.listed() {
     grid.locate(entry.position, old_sizes, edit coordinates)
     var copies = 1
     for axis in axes { copies *= axis.groups_with(coordinates[axis.source]).size }
-    length = max(entry.cell.text.size, least_length)
-    if fill_length > length {
-      repeats_by_length.get_or_insert(fill_length, 0) += copies  // Even the first is that long.
-    } else if copies > 1 {
-      repeats_by_length.get_or_insert(length, 0) += copies - 1
+    if fill.length() > max(entry.cell.text.size, least_length) {
+      repeats.get_or_insert(fill, 0) += min(copies, 1)  // Even the first is that long.
+    }
+
+    if copies > 1 {
+      own = Width.of(entry.cell)
+      sum = Width { decimals: max(own.decimals, fill.decimals), rest: max(own.rest, fill.rest) }
+      repeats.get_or_insert(sum, 0) += copies - 1
     }
   }
 
-  // Repeats in one cell are added up, so only as many count as there are cells, the longest first.
+  // A sum may have the decimals of one part and the whole number of another.
+  max(
+    longest_first(repeats, cell_count, width => width.length()),
+    longest_first(repeats, cell_count, width => width.decimals)
+      + longest_first(repeats, cell_count, width => width.rest),
+  )
+}
+
+// Repeats in one cell are added up, so only as many count as there are cells.
+fn longest_first(repeats: Map<Width, i128>, cell_count: Int, length: fn(Width) -> Int) -> i128 {
   var bytes: i128 = 0, room = i128(cell_count)
-  for entry in repeats_by_length.entry_list().sorted_by(entry => -entry.key) {
+  for entry in repeats.entry_list().sorted_by(entry => -length(entry.key)) {
     counted = min(entry.value, room)
-    bytes += counted * entry.key
+    bytes += counted * length(entry.key)
     room -= counted
   }
 

@@ -24,6 +24,11 @@ test "no more repeats count than the new table has cells, and the longest come f
   expect measured("dense 1 2 3 4 {long} 6 7 8 9", "0-2 0-2", "0-2 0-2") == 3 * 400 + 50
 }
 
+test "a sum is measured with the longest whole number and the most decimals of its parts" {
+  expect measured("sparse 0 0={long} 1=0.{long}", "0-2 0-2", "0-2 0-2") == 3 * 801 + 1
+  expect measured("sparse {long} 1=0.{long}", "0-2 0-2", "0-2 0-2") == 3 * 801
+}
+
 test "a fill is repeated where groups differ in size, and a long one in every sum" {
   expect measured("sparse 1", "0,1 1,2", "") == 0
   expect measured("sparse 1", "0 1 0-2", "") == 3 * 50

@@ -37,11 +37,12 @@ pub fn write_totals(source: Table, axes: [GroupedAxis]) -> Text {
   claim if fails bad { bad is :too_large }
 
   if is_too_large(source, axes) { fail BadRequest.too_large }
-  totals = add_up(source.values, source.headings.sizes(), axes)
+  Totals { fill, words, spans } = add_up(source.values, source.headings.sizes(), axes)
+  entries = entries_of(spans, words)
   write_table(Table {
     headings: grouped_headings(source.headings.title, axes),
     notes: group_notes(source.notes, source.headings.sizes(), axes),
-    values: totals.values(grid.cell_count(grouped_sizes(axes))),
+    values: Values { count: grid.cell_count(grouped_sizes(axes)), fill: cell_of(fill), entries },
   })
 }
 
@@ -80,8 +81,16 @@ fn add_up(values: Values, old_sizes: [Size], axes: [GroupedAxis]) -> Totals {
     totals.push(position, completed(listed, fill, part_count(position, axes)))
   })
 
+  // Those with the same number of parts share one word.
+  var by_parts = Map<Int, Span>()
   for position in unlisted.exception_positions(grouped_sizes(axes)) {
-    totals.push(position, completed(Tally.empty(), fill, part_count(position, axes)))
+    parts = part_count(position, axes)
+    if by_parts.get(parts) is some(span) {
+      totals.spans.push(Span { ..span, position })
+    } else {
+      totals.push(position, completed(Tally.empty(), fill, parts))
+      by_parts[parts] = totals.spans[totals.spans.size - 1]
+    }
   }
 
   // An exception may have a listed part after all. The sort is stable, so that word is kept.
@@ -113,13 +122,9 @@ fn Totals.push(edit self, position: Int, word: Str) {
   @words.add(word)
 }
 
-fn Totals.values(self, count: Int) -> Values {
-  entries = @spans.map(span => Entry {
-    position: span.position,
-    cell: cell_of(@words[span.start..span.end]),
-  })
-
-  Values { count, fill: cell_of(@fill), entries }
+// This takes the spans so that they are freed before the table is written.
+fn entries_of(take spans: List<Span>, words: Str) -> List<Entry> {
+  spans.map(span => Entry { position: span.position, cell: cell_of(words[span.start..span.end]) })
 }
 
 fn cell_of(word: Str) -> Cell { Cell.parse(word) else panic("a total isn't a cell") }
