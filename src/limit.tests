@@ -1,4 +1,8 @@
+import random { Rng }
+import ./groups { plan_groups }
+import ./plan { make_plan }
 import ./reader { read_table }
+import ./request { Group, Grouping, Request }
 import ./samples { axes_for, numbered }
 
 fn measured(rest: Str, rows: Str, columns: Str) -> i128 {
@@ -70,4 +74,68 @@ test "a table with more cells than the format can number is too large" {
   text = numbered(List.filled(count, 1), "sparse 0")
   axes = axes_for(text, List<Str>.filled(count, "0 0"))
   expect is_too_large(read_table(text), axes) == (count == 63)
+}
+
+fn in_quotes(label: Str) -> Text { `"` + label.replace(`"`, `""`) + `"` }
+
+fn drawn_label(index: Int, edit rng: Rng) -> Text {
+  "{index}" + ["", `"`, "é"][rng.below(3)].repeat(rng.below(300))
+}
+
+// Spells out the lines that one with these stored labels goes into.
+fn new_lines(named: [Text?], groupings: [Grouping]) -> List<Text> {
+  var lines: List<Text> = ["  on"]
+  for at, grouping in groupings {
+    label = named[at] else continue
+    groups = grouping.groups.filter(group => group.categories.has(label))
+    if groups == grouping.groups { continue }
+    lines = lines.flat_map(line => groups.map(group => "{line} \"{at}\"={in_quotes(group.label)}"))
+  }
+
+  lines.map(line => line + "\n")
+}
+
+test "a footnote counts for just what it gains, whatever the other labels and lines" (seed: u64) {
+  var rng = random.new(seed), text = "table \"T\"\n"
+  stored = List.filled_by(3, _ => List.filled_by(3, index => drawn_label(index, edit rng)))
+  for at, labels in stored {
+    text.add("row \"{at}\": {labels.map(in_quotes).join(" ")}\n")
+  }
+
+  groupings = List.filled_by(3, at => Grouping {
+    dimension: "{at}",
+    groups: List.filled_by(1 + rng.below(5), index => Group {
+      label: drawn_label(index, edit rng),
+      categories: Set.of([stored[at][rng.below(3)], stored[at][rng.below(3)]]).keys(),
+    }),
+  })
+
+  var expected = 0
+  for note in 0..2 {
+    text.add("note \"{note}\"\n")
+    var repeated = Map<List<Text>, Text>()  // The first stored line that goes into these new ones.
+    for _ in 0..rng.below(20) {
+      named = stored.map(labels => labels.get(rng.below(4)).map(label => "{label}"))
+      var line = "  on"
+      for at, one in named {
+        if one is some(label) { line.add(" \"{at}\"={in_quotes(label)}") }
+      }
+
+      if line == "  on" { continue }
+      line.push('\n')
+      text.add(line)
+      lines = new_lines(named, groupings)
+      if lines.size > 1 { _ = repeated.get_or_insert(lines, line) }
+    }
+
+    made = Set.of(repeated.keys().flat_map(lines => lines)).keys()
+    expected += max(made.join("").size - repeated.values().join("").size, 0)
+    expected += max(made.size - repeated.size, 0) * (50 + 3 * 20)
+  }
+
+  text.add("sparse 0 end")
+  source = read_table(text)
+  request = Request { groupings }
+  axes = plan_groups(source.headings, make_plan(source.headings, request), request)
+  expect repeated_bytes(source, axes, grid.cell_count(grouped_sizes(axes))) == expected
 }
