@@ -173,7 +173,7 @@ fn with_groups(place: Place, chosen: Place) -> Place {
 }
 
 // Here none, which is the whole dimension, counts as both a block and its group.
-fn blocks_by_group(blocks: [Size?], axis: GroupedAxis) -> Map<Size?, List<Size?>> {
+pub fn blocks_by_group(blocks: [Size?], axis: GroupedAxis) -> Map<Size?, List<Size?>> {
   claim are_listed(result, blocks, axis)
 
   var by_group = Map<Size?, List<Size?>>()

@@ -5,10 +5,9 @@
 
 import ./cell { Cell }
 import ./grid
-import ./group_notes { to_blocks }
 import ./groups { GroupedAxis, axes_fit, grouped_sizes }
-import ./headings { Dimension }
-import ./notes { Note, fits, notes_fit }
+import ./growth { notes_outgrow }
+import ./notes { notes_fit }
 import ./tables { Table }
 import ./unlisted { Unlisted }
 import ./values { Values }
@@ -26,18 +25,16 @@ pub fn is_too_large(source: Table, axes: [GroupedAxis]) -> Bool {
     notes_fit(source.notes, source.headings.sizes())
 
   cell_count = checked_count(grouped_sizes(axes)) else return true
-  repeated_bytes(source, axes, cell_count) > most_repeated_bytes
+  repeats_over(most_repeated_bytes, source, axes, cell_count)
 }
 
-fn repeated_bytes(source: Table, axes: [GroupedAxis], cell_count: Int) -> i128 {
+fn repeats_over(limit: Int, source: Table, axes: [GroupedAxis], cell_count: Int) -> Bool {
   proved require axes_fit(axes, source.headings.sizes()),
     notes_fit(source.notes, source.headings.sizes())
 
-  label_lengths = axes.map(axis => longest_label(axis.dimension))
-  old_sizes = source.headings.sizes()
-  var bytes = value_bytes(source.values, old_sizes, axes, cell_count)
-  for note in source.notes { bytes += note_bytes(note, old_sizes, axes, label_lengths) }
-  bytes
+  room = limit - value_bytes(source.values, source.headings.sizes(), axes, cell_count)
+  overhead = line_overhead + line_overhead_per_dimension * axes.size
+  room < 0 or notes_outgrow(source.notes, source.headings, axes, overhead, room)
 }
 
 // Returns none if the cells are too many for the format to number.
@@ -94,42 +91,6 @@ fn longest_first(repeats: Map<Width, i128>, cell_count: Int, length: fn(Width) -
     counted = min(entry.value, room)
     bytes += counted * length(entry.key)
     room -= counted
-  }
-
-  bytes
-}
-
-// The most that an `on` line takes to name a dimension and one of its categories.
-fn longest_label(dimension: Dimension) -> Int {
-  longest =
-    dimension.categories.map(label => quoted_length(label)).max() else panic("no categories")
-  " =".size + quoted_length(dimension.name) + longest
-}
-
-fn quoted_length(label: Str) -> Int { `""`.size + label.size + label.count(`"`) }
-
-fn note_bytes(note: Note, old_sizes: [Size], axes: [GroupedAxis], label_lengths: [Int]) -> i128 {
-  proved require axes_fit(axes, old_sizes), every place in note.places { fits(place, old_sizes) }
-
-  var repeats_by_named = Map<List<Size>, i128>()
-  for stored in note.places {
-    place = to_blocks(stored, old_sizes, axes) else continue
-    var named = List<Size>(), copies = 1
-    for at, axis in axes {
-      block = place[at] else continue
-      named.push(at)
-      if axis.has_overlap { copies *= axis.groups_of[block].size }
-    }
-
-    if copies > 1 { repeats_by_named.get_or_insert(named, 0) += copies - 1 }
-  }
-
-  overhead = line_overhead + line_overhead_per_dimension * axes.size
-  var bytes: i128 = 0
-  for named, repeats in repeats_by_named {
-    room = grid.cell_count(named.map(at => Size(axes[at].members.size)))
-    bytes += min(repeats, i128(room))
-      * (overhead + "  on\n".size + named.sum(at => label_lengths[at]))
   }
 
   bytes

@@ -5,10 +5,21 @@ import ./reader { read_table }
 import ./request { Group, Grouping, Request }
 import ./samples { axes_for, numbered }
 
-fn measured(rest: Str, rows: Str, columns: Str) -> i128 {
+// Returns the lowest limit that lets a request through.
+fn repeated_bytes(source: Table, axes: [GroupedAxis]) -> Int {
+  cell_count = grid.cell_count(grouped_sizes(axes))
+  var low = 0, high = most_repeated_bytes
+  while low < high {
+    middle = (low + high) / 2
+    if repeats_over(middle, source, axes, cell_count) { low = middle + 1 } else { high = middle }
+  }
+
+  low
+}
+
+fn measured(rest: Str, rows: Str, columns: Str) -> Int {
   text = numbered([3, 3], rest)
-  axes = axes_for(text, [rows, columns])
-  repeated_bytes(read_table(text), axes, grid.cell_count(grouped_sizes(axes)))
+  repeated_bytes(read_table(text), axes_for(text, [rows, columns]))
 }
 
 const long = "9".repeat(400)
@@ -53,11 +64,11 @@ test "a footnote's line is repeated for each new line after its first" {
   expect measured(on_first + "sparse 0", "0 0,1 2", "0 0,1 0,2 1") == 5 * two_labels
 
   // A category that is in every group needs no label.
-  expect measured(on_first + "sparse 0", "0 0,1 2", "0 0,1 0,2") == one_label
+  expect measured(on_first + "sparse 0", "0 0,1 2", "0 0,1 0,2") == 2 * one_label - two_labels
 
-  // There is only room for three lines that name just the rows.
+  // Lines that are the same count once.
   expect measured("note \"N\"\n" + "on \"0\"=\"0\"\n".repeat(9) + "sparse 0", "0 0,1 2", "")
-    == 3 * one_label
+    == one_label
 }
 
 test "twenty million short repeats are the most that are let through" {
@@ -102,9 +113,10 @@ test "a footnote counts for just what it gains, whatever the other labels and li
     text.add("row \"{at}\": {labels.map(in_quotes).join(" ")}\n")
   }
 
+  wide = rng.below(12)  // At times, one dimension has several batches of groups.
   groupings = List.filled_by(3, at => Grouping {
     dimension: "{at}",
-    groups: List.filled_by(1 + rng.below(5), index => Group {
+    groups: List.filled_by(1 + rng.below(if at == wide { 150 } else { 5 }), index => Group {
       label: drawn_label(index, edit rng),
       categories: Set.of([stored[at][rng.below(3)], stored[at][rng.below(3)]]).keys(),
     }),
@@ -137,5 +149,5 @@ test "a footnote counts for just what it gains, whatever the other labels and li
   source = read_table(text)
   request = Request { groupings }
   axes = plan_groups(source.headings, make_plan(source.headings, request), request)
-  expect repeated_bytes(source, axes, grid.cell_count(grouped_sizes(axes))) == expected
+  expect repeated_bytes(source, axes) == expected
 }

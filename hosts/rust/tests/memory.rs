@@ -1,7 +1,7 @@
 //! What groups repeat has to fit in 4 GB, or be refused promptly.
 mod common;
 
-use common::{bands, footnote, grouping, headings, line_count, Line};
+use common::{bands, footnote, grouping, headings, line_count, Line, Rng};
 use std::{ops::Range, sync::Mutex, time::Instant};
 use stet_cube::{extract, stet, BadRequest, ExtractFailure, Request};
 
@@ -43,6 +43,16 @@ fn millions_of_lines_from_one_are_refused() {
     assert_eq!(repeat_line(15, 3, 271), None);
     assert_eq!(repeat_line(3, 3, 271), None);
     assert_eq!(repeat_line(14, 14, 3), None);
+}
+
+#[test]
+fn millions_of_lines_are_refused_promptly_even_if_each_has_thousands_of_parts() {
+    let mut rng = Rng(1);
+    let lines: Vec<Line> =
+        (0..20_000).map(|_| (0..3).map(|at| (at, rng.below(300))).collect()).collect();
+    let text = headings(&[300; 3]) + &footnote("N", &lines) + "sparse 0 end";
+    let nested: Vec<_> = (1..=300).map(|end| 0..end).collect();
+    assert!(answer("nested", &text, &grouping(&vec![nested; 3])).is_none());
 }
 
 #[test]
