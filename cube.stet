@@ -65,7 +65,9 @@ export fn extract(text: Str, request: Request) -> Text fails BadTable | BadReque
 
   left_out = find_left_out(source, request)
   narrower = narrowed(request, source.headings, left_out)
-  out = write_answer(source, narrower, proof_only(stored)) catch _ {
+  out = write_answer(source, narrower, proof_only(stored)) catch bad {
+    // Near the limit, fewer groups can make more footnote lines.
+    if bad is :too_large { fail bad }
     panic("a part of a sound request was refused")
   }
 

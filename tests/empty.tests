@@ -133,6 +133,18 @@ test "a request is too large even if little of its answer would remain" {
   expect without_empty(text, ["4"], request) fails BadRequest.unknown_dimension("4")
 }
 
+test "a request is too large if leaving out gives its footnotes too many lines" {
+  lines = ["0", "1", "2"].map(first => "on \"0\"=\"{first}\" \"1\"=\"0\" \"2\"=\"0\"\n").join("")
+  notes = ["A", "B", "C"].map(name => "note \"{name}\"\n{lines}").join("")
+  text = numbered([4, 2, 2], notes + "sparse 0 3=5")
+  copies = "0 ".repeat(1000) + "1"
+
+  // Without the empty third group, category 0 is in every group, and so gets lines of its own.
+  request = grouping(["0,1 0,2 3", copies, copies])
+  expect without_empty(text, ["0"], request) fails BadRequest.too_large
+  expect without_empty(text, ["0", "1", "2"], request).ends_with("sparse 5 end")
+}
+
 test "a dimension that is unknown or named twice is a bad request, and so is a long label" {
   expect without_empty(exports, ["Year"]) fails BadRequest.unknown_dimension("Year")
   expect without_empty(exports, [
