@@ -166,12 +166,28 @@ fn Coverage.new(places: [Place], sizes: [Size]) -> Coverage {
   lookup = Lookup(places, used)
   var is_whole = List.filled(sizes.size, List<Bool>())
   for at in complete {
-    is_whole[at] = List.filled_by(sizes[at], category => {
-      lookup.find_around(with_category(whole_table(sizes.size), at, category), places) is not none
-    })
+    invariant every other, flags in is_whole { are_covered(flags, other, places, sizes) }
+
+    is_whole[at] = whole_categories(at, lookup, places, sizes)
   }
 
   Coverage { sizes, places, lookup, used, complete, is_whole }
+}
+
+fn whole_categories(at: Size, lookup: Lookup, places: [Place], sizes: [Size]) -> List<Bool> {
+  claim are_covered(result, at, places, sizes)
+
+  var flags = List<Bool>(), region = whole_table(sizes.size)
+  for category in 0..sizes[at] {
+    invariant flags.size == category and are_covered(flags, at, places, sizes)
+    invariant region.size == sizes.size
+      and every other, named in region { other == at or named is none }
+
+    region[at] = category
+    flags.push(lookup.find_around(region, places) is not none)
+  }
+
+  flags
 }
 
 // Adds up, for each dimension, the share of the table that is in each place that names it.

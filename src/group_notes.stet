@@ -86,6 +86,7 @@ fn group_places(places: [Place], old_sizes: [Size], axes: [GroupedAxis]) -> List
   }
 
   all = List.filled_by(in_blocks.size, index => Size(index))
+  prove all_placed(in_blocks, all, whole_table(axes.size)) == in_blocks
   broaden(spread(in_blocks, all, whole_table(axes.size), axes, overlaps), grouped_sizes(axes))
 }
 
@@ -137,14 +138,54 @@ fn spread(
   axes: [GroupedAxis],
   overlaps: [Size],
 ) -> List<Place> {
-  at = overlaps.first() else return indexes.map(index => with_groups(places[index], chosen))
+  spec current = all_placed(places, indexes, chosen)
+  proved require overlaps.all_distinct(at => at), every at in overlaps { at < axes.size }
+  proved require every axis in axes { axis.is_indexed() }
+  proved require chosen.size == axes.size, every at in overlaps { chosen[at] is none }
+  proved require every index in indexes { index < places.size }
+  proved require every place in current { fits_blocks(place, axes, overlaps) }
+  claim every place in result { fits(place, grouped_sizes(axes)) }
+  claim every cell: [Size] {
+    if is_cell(cell, grouped_sizes(axes)) {
+      is_in_any(cell, result) == reach(current, cell, axes, overlaps)
+    }
+  }
+
+  at = overlaps.first() else {
+    made = indexes.map(index => with_groups(places, index, chosen))
+    prove made == current
+    return made
+  }
+
   by_block = indexes.group_by(index => places[index][at])
   by_group = blocks_by_group(by_block.keys(), axes[at])
   var found = List<Place>()
   for group, blocks in by_group {
+    invariant every place in found { fits(place, grouped_sizes(axes)) }
+    invariant every cell: [Size] {
+      if is_cell(cell, grouped_sizes(axes)) {
+        is_in_any(cell, found) == any done, _ in by_group {
+          not _rest.has(done) and reach_through(current, done, cell, axes, overlaps)
+        }
+      }
+    }
+
     next = with_category(chosen, at, group)
     merged = merge(blocks, by_block, places, next)
+    proof {
+      indexes_are_merged(merged, indexes, places, chosen, at, group, axes[at])
+      merging_keeps_cells(all_placed(places, merged, next), current, group, axes, overlaps)
+    }
+
     found.append(spread(places, merged, next, axes, overlaps[1..]))
+  }
+
+  prove every cell: [Size] {
+    if is_cell(cell, grouped_sizes(axes)) {
+      reach(current, cell, axes, overlaps)
+        == (reach_through(current, none, cell, axes, overlaps)
+          or reach_through(current, cell[at], cell, axes, overlaps))
+    }
   }
 
   found
@@ -157,18 +198,35 @@ fn merge(
   places: [Place],
   chosen: Place,
 ) -> List<Size> {
-  if blocks is [only] { return by_block[only] }
-  var merged = Map<Place, Size>()
-  for block in blocks {
-    for index in by_block[block] {
-      _ = merged.get_or_insert(with_groups(places[index], chosen), index)
-    }
+  claim every kept in result {
+    any block in blocks { (by_block.get(block) else []).has(kept) }
   }
 
-  merged.values()
+  claim every block in blocks {
+    every index in by_block.get(block) else [] { has_alike(result, index, places, chosen) }
+  }
+
+  if blocks is [only] { return by_block[only] }
+  indexes = blocks.flat_map(block => by_block[block])
+  var seen = Set<Place>(), merged = List<Size>()
+  for done, index in indexes {
+    invariant every kept in merged { indexes.has(kept) }
+    invariant every place in seen {
+      any kept in merged { place == placed(places, kept, chosen) }
+    }
+
+    invariant every earlier in indexes[..done] { has_alike(merged, earlier, places, chosen) }
+
+    if seen.put(with_groups(places, index, chosen)) { merged.push(index) }
+  }
+
+  merged
 }
 
-fn with_groups(place: Place, chosen: Place) -> Place {
+fn with_groups(places: [Place], index: Size, chosen: Place) -> Place {
+  claim result == placed(places, index, chosen)
+
+  place = places[index]
   List.filled_by(place.size, at => chosen[at] else place[at])
 }
 

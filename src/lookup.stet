@@ -31,9 +31,8 @@ pub fn Lookup.new(places: [Place], dimensions: [Size]) -> Lookup {
 }
 
 fn divided(indexes: [Size], places: [Place], dimensions: [Size]) -> Lookup {
-  proved require every index in indexes { index < places.size }
-  proved require every place in places {
-    every at in dimensions { at < place.size }
+  proved require every index in indexes {
+    index < places.size and every at in dimensions { at < places[index].size }
   }
 
   claim every index in indexes { result.leads_to(index, places[index]) }
@@ -58,7 +57,14 @@ fn divided(indexes: [Size], places: [Place], dimensions: [Size]) -> Lookup {
 // Adds one of `places`. `dimensions` have to be the same each time.
 pub fn Lookup.add(edit self, index: Size, places: [Place], dimensions: [Size]) {
   match edit self {
-    :few(indexes) => self = divided(indexes + [index], places, dimensions)
+    :few(indexes) => {
+      more = indexes + [index]
+      if not more.all(one => one < places.size and dimensions.all(at => at < places[one].size)) {
+        panic("a lookup is of other places")
+      }
+
+      self = divided(more, places, dimensions)
+    }
     :split(at, branches) =>
       branches.get_or_insert(places[index][at], :few([])).add(index, places, dimensions[1..])
   }

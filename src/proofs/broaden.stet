@@ -2,10 +2,20 @@
 
 part of broaden
 
-// Whether `lookup` and `complete` leave nothing out.
+// Whether `lookup` and `complete` leave nothing out, and `is_whole` marks only covered categories.
 spec fn Coverage.is_indexed(self) -> Bool {
   (every index, place in @places { place.size == @sizes.size and @lookup.leads_to(index, place) })
     and every at in 0..@sizes.size { @complete.has(at) or @has_unnamed(at) }
+    and every at, flags in @is_whole { are_covered(flags, at, @places, @sizes) }
+}
+
+// Whether `places` cover each category of the dimension `at` that is flagged.
+spec fn are_covered(flags: [Bool], at: Int, places: [Place], sizes: [Size]) -> Bool {
+  every cell: [Size] {
+    if is_cell(cell, sizes) and cell.get(at) is some(category) and flags.get(category) == true {
+      any place in places { is_in(cell, place) }
+    }
+  }
 }
 
 // Whether the dimension `at` has a category that no place names.

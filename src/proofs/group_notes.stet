@@ -112,28 +112,62 @@ proof fn category_has_groups(axis: GroupedAxis, category: Size) {
   pigeonhole_in_range(axis.groups_of[block], group => group, 0, axis.members.size)
 }
 
-spec fn is_changed(changed: [Size?], place: [Size?], at: Size, group: Size?) -> Bool {
-  at < place.size and changed == place.with_item_at(at, group)
+// One of `places`, with the groups that have been chosen for some of its blocks.
+spec fn placed(places: [Place], index: Size, chosen: [Size?]) -> List<Size?> {
+  place = places.get(index) else []
+  range_list(0, place.size)
+    .map(at => if chosen.get(at) is some(some(group)) { some(group) } else { place[at] })
 }
 
-// Whether `merged` has just the places that are in `blocks`, with `group` for their block.
-spec fn has_moved(
-  merged: [Place],
-  blocks: [Size?],
-  by_block: Map<Size?, List<Place>>,
+spec fn all_placed(places: [Place], indexes: [Size], chosen: [Size?]) -> List<List<Size?>> {
+  indexes.map(index => placed(places, index, chosen))
+}
+
+spec fn has_alike(kept: [Size], index: Size, places: [Place], chosen: [Size?]) -> Bool {
+  any other in kept {
+    placed(places, other, chosen) == placed(places, index, chosen)
+  }
+}
+
+proof fn indexes_are_merged(
+  merged: [Size],
+  indexes: [Size],
+  places: [Place],
+  chosen: [Size?],
   at: Size,
   group: Size?,
-) -> Bool {
-  (every block in blocks {
-    every place in by_block.get(block) else [] {
-      any one in merged { is_changed(one, place, at, group) }
+  axis: GroupedAxis,
+) {
+  require at < chosen.size, chosen[at] is none
+
+  spec next = chosen.with_item_at(at, group)
+
+  require every index in indexes { index < places.size and at < places[index].size }
+  require every index in merged {
+    indexes.has(index) and is_under(places[index][at], group, axis)
+  }
+
+  require every index in indexes {
+    if is_under(places[index][at], group, axis) { has_alike(merged, index, places, next) }
+  }
+
+  claim are_merged(
+    all_placed(places, merged, next),
+    all_placed(places, indexes, chosen),
+    at,
+    group,
+    axis,
+  )
+
+  prove every index in indexes {
+    placed(places, index, chosen).get(at) == some(places[index][at])
+  }
+
+  prove every index in indexes {
+    if is_under(places[index][at], group, axis) {
+      placed(places, index, next) == placed(places, index, chosen).with_item_at(at, group)
     }
-  })
-    and every one in merged {
-      any block in blocks {
-        any place in by_block.get(block) else [] { is_changed(one, place, at, group) }
-      }
-    }
+  }
 }
 
 spec fn lists(by_group: Map<Size?, List<Size?>>, group: Size?, block: Size?) -> Bool {
