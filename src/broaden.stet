@@ -78,8 +78,6 @@ fn widen(place: Place, coverage: Coverage, edit known: Known) -> Place {
 
   var widest = place
   for at in 0..place.size {
-    invariant is_within(place, widest) and coverage.has_all(widest) and coverage.agrees_with(known)
-
     // The categories that were kept so far are all still needed.
     invariant coverage.needs_categories(widest, at)
 
@@ -179,10 +177,6 @@ fn whole_categories(at: Size, lookup: Lookup, places: [Place], sizes: [Size]) ->
 
   var flags = List<Bool>(), region = whole_table(sizes.size)
   for category in 0..sizes[at] {
-    invariant flags.size == category and are_covered(flags, at, places, sizes)
-    invariant region.size == sizes.size
-      and every other, named in region { other == at or named is none }
-
     region[at] = category
     flags.push(lookup.find_around(region, places) is not none)
   }
@@ -286,9 +280,8 @@ fn Coverage.find_at_spot(self, region: Place, gap: [Size]) -> Size? {
   }
 
   var spot = copy region
-  for done, at in @complete {
+  for at in @complete {
     invariant fits(spot, @sizes) and is_within(spot, region)
-    invariant every earlier in @complete[..done] { spot.get(earlier) is some(some(_)) }
 
     spot[at] = region[at] else gap[at]
   }

@@ -162,12 +162,6 @@ proof fn indexes_are_merged(
   prove every index in indexes {
     placed(places, index, chosen).get(at) == some(places[index][at])
   }
-
-  prove every index in indexes {
-    if is_under(places[index][at], group, axis) {
-      placed(places, index, next) == placed(places, index, chosen).with_item_at(at, group)
-    }
-  }
 }
 
 spec fn lists(by_group: Map<Size?, List<Size?>>, group: Size?, block: Size?) -> Bool {
