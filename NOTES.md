@@ -1,7 +1,13 @@
 # Notes
 
 ## Open questions
-None.
+- **Should a group's label count as repeated in lines that aren't?** Three labels of 1,000 bytes on a
+  million stored `on` lines make 3 GB of text, even with no overlap. The ticket says that all such
+  requests are still let through, so a line that goes into just one new line isn't counted, and
+  rule 13 doesn't cover it. The service's own cap does.
+- **Is it acceptable that lines are counted before they're broadened?** A footnote that is stored
+  cell by cell, and would be on over 4 million cells of a large answer, may be refused even if it
+  would broaden to a few lines. Broadening first could make a refusal slow, or change today's texts.
 
 ## Rules that must always hold
 1. A confidential value is never written, in a table or in an error message.
@@ -21,6 +27,7 @@ None.
     empty. Only the answer's cells count, after choosing and adding up.
 12. Leaving out empty categories gives the answer of a request for just those that remain. So their
     cells have the same values, marks and footnotes as they would have had otherwise.
+13. What a request's groups repeat never takes more than 4 GB of memory.
 
 ## Other rules
 - Names and labels match byte for byte. A dimension needs at least one category, and no name or
@@ -31,7 +38,7 @@ None.
   return. A stored label may be longer.
 - A group's categories are always stored ones, even where another group has the same label.
 - A request without groups is never too large. One with groups is checked for its other faults
-  first, and is measured before its empty categories are left out.
+  first, and is measured both with its empty categories and without them.
 - No request is refused for the time that it takes.
 - A footnote or a status mark other than `c` doesn't keep a category from being empty.
 - A table may have up to 2^63 - 1 cells, so that positions can be numbered. With no dimensions it
@@ -42,7 +49,8 @@ None.
 - The office answers for secrets that could be worked out from stored totals or a footnote's text.
 - Footnotes with the same text are one footnote. One that covers no selected cell is left out.
 - "Broadest" means that no `on` line could do without one of its labels, and none is inside
-  another. Two lines may overlap, and a line may stay that the others together make needless.
+  another. Two lines may overlap, and a line may stay that the others together make needless. Each
+  line in turn drops the labels that it can, in the order of the answer's dimensions.
 - "Shorter" counts bytes. The sparse form leaves out whichever cell saves the most, and a tie goes
   to the dense form. Cells count as the same only if they're spelled the same, so `0` isn't `0.0`.
 - A sparse table may list a cell that is the same as its fill, and a position may have a sign or

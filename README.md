@@ -75,6 +75,23 @@ with a `BadTable`, which has a line number, or a `BadRequest`.
 **The service has to limit the size of a request.** The library sets no limit on time, and a request
 with very many overlapping groups can keep a call going for minutes.
 
+What a request's groups repeat takes under 4 GB of memory, on top of what the stored table takes.
+That's for each call. **The service can put its own cap on a call's memory,** which stops just that
+call:
+
+```rust
+use stet_cube::stet::{Error, ErrorKind, Limits};
+
+match Limits::new().memory(1_000_000_000).run(|| extract(&text, &request)) {
+    Ok(answer) => print!("{answer}"),
+    Err(Error::Call(stop)) if stop.kind == ErrorKind::TooLarge => eprintln!("over the cap"),
+    Err(other) => eprintln!("{other}"),
+}
+```
+
+The cap also counts room that is reserved and not yet used, so it can stop a call that would just
+have fitted.
+
 Each call reads the whole text. Pivoting 5 million different values takes about 2 seconds, and about
 100 bytes of memory a value. A sparse table costs only what it lists. Each value and each `on` line
 takes time in proportion to the number of dimensions.
@@ -147,26 +164,32 @@ empty group; two groups with one label; a category twice in a group; or a line f
 label of more than 1,000 bytes is refused too, and then only the dimension is named.
 
 ### Answers that are too large
-**A request is refused as `TooLarge` if its groups would repeat more than 1 GB of the table, with
-each repeat counted as at least 50 bytes.** That's worked out before anything is added up.
-- A cell other than the fill, or an `on` line, is repeated once for each new cell or line that it
-  goes into after the first. A line is measured with its dimensions' longest labels.
+**A request is refused as `TooLarge` if its groups would repeat more than 1 GB of the table.** A cell
+counts as at least 50 bytes. An `on` line counts as its own length, plus 50 bytes, plus 20 for each
+dimension of the table. That's worked out before anything is added up, in a few seconds at most.
+- A cell other than the fill is repeated once for each new cell that it goes into after the first.
+  No more of those count than the new table has cells, and the longest count first. Where it comes
+  to more, the longest whole numbers count with the longest decimals, since a sum can have both.
 - A sparse table's fill is repeated in each cell where groups of unequal sizes may make it differ
   from the rest, which never happens with `0` or `..`. A fill of over 50 bytes is also repeated in
   each sum of shorter cells.
-- Repeats that land together become one. So no more of them count than the new table has cells, or
-  than a footnote could have lines on those dimensions. The longest count first.
+- A footnote repeats the lines and bytes that it gains where one line goes into several. Lines that
+  come out the same count once, and they are counted before they're broadened.
 
-So an answer of 10 million cells is let through, unless its values are over 50 bytes long or its
-footnotes repeat over 500 MB. Where no groups overlap, so is any answer from a dense table, or from
-a sparse one filled with `0` or `..`. An answer with more cells than the format can number, which is
-2^63 - 1, is always `TooLarge`.
+So these are sure to be let through:
+- An answer of 10 million cells, whose stored values fit in 50 bytes when they're lined up on the
+  point. Before broadening, its footnotes may have 2 million lines of 100 bytes in a table of five
+  dimensions, or a million of 350 bytes. With 15 dimensions, they may have a million of 150 bytes.
+- Where no groups overlap, any answer from a dense table, or from a sparse one filled with `0` or
+  `..`, with any footnotes.
+
+An answer with more cells than the format can number, which is 2^63 - 1, is always `TooLarge`.
 
 ### What groups cost
 Adding up 5 million values into bands takes about a second. With a total beside its parts in each of
-three dimensions, it takes 5 seconds and 1.3 GB. A sparse table costs what it lists and what is
-written. At the limit, 20 million cells take 5 seconds or more and 1 to 2 GB, and 20 million `on`
-lines of three labels take 20 seconds and 8 GB.
+three dimensions, it takes 5 seconds and about 1.4 GB. A sparse table costs what it lists and what is
+written. At the limit, 20 million cells take 5 to 20 seconds, and from 1 GB if they're short to
+3.7 GB if they're long. Six million `on` lines of four labels take 10 seconds and 2.7 GB.
 
 The limit is on size and not on time, and the time grows with the number of groups that a category
 is in. With 100 nested age groups, those 5 million values take 10 seconds. With 1,000 nested groups
@@ -313,8 +336,8 @@ Five more rules are each proved of one step inside the library, which is named i
 ## What's checked on every call
 That a table's cells are held in order and are as many as its dimensions call for, that a footnote
 which is written has a place, that each total is spelled as a cell, that a sound request is still
-sound without its empty categories, and the indexes and sums that the compiler didn't prove safe.
-The call panics if one of these is wrong.
+sound without its empty categories unless it's too large, and the indexes and sums that the compiler
+didn't prove safe. The call panics if one of these is wrong.
 
 ## What's only tested
 A plain model with its own reader (tests/) checks all the rules from end to end. It draws tables of
@@ -330,7 +353,13 @@ up to five dimensions, or none, with quotes, signs and keywords in their labels.
 - Which form wins a tie.
 
 That footnotes with thousands of lines are written in time is tested on drawn tables of up to twenty
-dimensions (tests/effort.tests).
+dimensions (tests/effort.tests), and on large footnotes whose lines add up, with drawn sizes and
+layouts (hosts/rust/tests/time.rs).
+
+What a footnote counts for in the rule for large answers is tested against its lines, spelled out
+(src/limit.tests). That what groups repeat fits in 4 GB is tested with the largest answer that is
+let through, of each of 14 kinds. That's slow/memory.sh, which takes two minutes and isn't part of
+`stet test`.
 
 Examples check where the dense form's lines break, the errors' wording and line numbers, the rule
 for an answer that is too large, the Rust caller, and tables with millions of cells (test/hosts.sh).

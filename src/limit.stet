@@ -14,7 +14,7 @@ import ./values { Values }
 
 const most_repeated_bytes = 1_000_000_000
 
-// A byte that is counted takes up to about 3.5 in memory, which slow/memory.sh checks. Even a short
+// A byte that is counted takes less than four in memory, which slow/memory.sh checks. Even a short
 // cell takes some, and a line is held with room for every dimension, whether or not it names it.
 const least_length = 50
 const line_overhead = 50

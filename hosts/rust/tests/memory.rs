@@ -61,6 +61,19 @@ fn a_million_lines_from_one_are_written() {
 }
 
 #[test]
+fn the_service_can_cap_a_call_and_go_on() {
+    let text = headings(&[2; 3]) + &footnote("N", &[corner(3)]) + "sparse 0 end";
+    let capped = |count| {
+        let request = grouping(&vec![copies(count); 3]);
+        stet::Limits::new().memory(50_000_000).run(|| extract(&text, &request))
+    };
+    assert!(
+        matches!(capped(100), Err(stet::Error::Call(stop)) if stop.kind == stet::ErrorKind::TooLarge)
+    );
+    assert_eq!(line_count(&capped(10).unwrap()), 1000);
+}
+
+#[test]
 fn ten_million_figures_of_fifty_digits_are_written() {
     let figures = ["1", "2", "3", "4"].map(|digit| digit.repeat(50));
     let text = headings(&[2, 2]) + "dense " + &figures.join(" ") + " end";
