@@ -1,10 +1,10 @@
 # Notes
 
 ## Open questions
-- **Should a group's label count as repeated in lines that aren't?** Three labels of 1,000 bytes on a
-  million stored `on` lines make 3 GB of text, even with no overlap. The ticket says that all such
-  requests are still let through, so a line that goes into just one new line isn't counted, and
-  rule 13 doesn't cover it. The service's own cap does.
+- **Should a group's label count as repeated in lines that aren't?** Three labels of 1,000 bytes on
+  a million stored `on` lines make 3 GB of text, even with no overlap. The ticket says that all such
+  requests are still let through, so a line that goes into just one new line isn't counted, and rule
+  13 doesn't cover it. The service's own cap does.
 - **Is it acceptable that lines are counted before they're broadened?** A footnote that is stored
   cell by cell, and would be on over 4 million cells of a large answer, may be refused even if it
   would broaden to a few lines. Broadening first could make a refusal slow, or change today's texts.

@@ -164,9 +164,10 @@ empty group; two groups with one label; a category twice in a group; or a line f
 label of more than 1,000 bytes is refused too, and then only the dimension is named.
 
 ### Answers that are too large
-**A request is refused as `TooLarge` if its groups would repeat more than 1 GB of the table.** A cell
-counts as at least 50 bytes. An `on` line counts as its own length, plus 50 bytes, plus 20 for each
-dimension of the table. That's worked out before anything is added up, in a few seconds at most.
+**A request is refused as `TooLarge` if its groups would repeat more than 1 GB of the table.** A
+cell counts as at least 50 bytes. An `on` line counts as its own length, plus 50 bytes, plus 20 for
+each dimension of the table. That's worked out before anything is added up, in a few seconds at
+most.
 - A cell other than the fill is repeated once for each new cell that it goes into after the first.
   No more of those count than the new table has cells, and the longest count first. Where it comes
   to more, the longest whole numbers count with the longest decimals, since a sum can have both.
@@ -187,9 +188,9 @@ An answer with more cells than the format can number, which is 2^63 - 1, is alwa
 
 ### What groups cost
 Adding up 5 million values into bands takes about a second. With a total beside its parts in each of
-three dimensions, it takes 5 seconds and about 1.4 GB. A sparse table costs what it lists and what is
-written. At the limit, 20 million cells take 5 to 20 seconds, and from 1 GB if they're short to
-3.7 GB if they're long. Six million `on` lines of four labels take 10 seconds and 2.7 GB.
+three dimensions, it takes 5 seconds and about 1.4 GB. A sparse table costs what it lists and what
+is written. At the limit, 20 million cells take 5 to 20 seconds, and from 1 GB if they're short to
+3.7 GB if they're long. Six million `on` lines of four labels take about 10 seconds and up to 2.5 GB.
 
 The limit is on size and not on time, and the time grows with the number of groups that a category
 is in. With 100 nested age groups, those 5 million values take 10 seconds. With 1,000 nested groups
@@ -358,7 +359,7 @@ layouts (hosts/rust/tests/time.rs).
 
 What a footnote counts for in the rule for large answers is tested against its lines, spelled out
 (src/limit.tests). That what groups repeat fits in 4 GB is tested with the largest answer that is
-let through, of each of 14 kinds. That's slow/memory.sh, which takes two minutes and isn't part of
+let through, of each of 16 kinds. That's slow/memory.sh, which takes three minutes and isn't part of
 `stet test`.
 
 Examples check where the dense form's lines break, the errors' wording and line numbers, the rule

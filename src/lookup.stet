@@ -6,8 +6,9 @@ import ./notes { Place, is_within }
 // another.
 pub type Lookup = few(List<Size>) | split(at: Size, branches: Map<Size?, Lookup>)
 
-// Up to this many places are tried one by one, which saves a Map for each of them.
-const most_undivided = 4
+// Up to this many places are tried one by one. One more can take a Map for each dimension that they
+// agree in, so a lower number brings a line near the memory that limit.stet allows for.
+const most_undivided = 6
 
 // Whether following the categories of `place` leads to `index`.
 pub spec fn Lookup.leads_to(self, index: Int, place: [Size?]) -> Bool {

@@ -127,6 +127,15 @@ fn most_lines(sizes: &[usize], footnotes: usize, counts: &[usize], tail: &str) {
     write_largest("lines", &text, &others, tail);
 }
 
+/// One footnote has `count` lines, which name all 44 dimensions and differ only in the last five.
+/// Any two differ in two of those, so none is broadened.
+fn most_near_twins(count: usize) {
+    let ending = |bits: usize| (0..5).map(|at| (39 + at, bits >> at & 1)).collect();
+    let lines: Vec<_> = (0..count).map(|at| [corner(39), ending(at ^ at << 1)].concat()).collect();
+    let text = headings(&[2; 44]) + &footnote("N", &lines) + "sparse 0 end";
+    write_largest("near twins", &text, &[copies(100)], "");
+}
+
 /// The table's first two rows have two cells each, followed by the dimensions `rest`. There are
 /// `count` groups of both cells.
 fn most_cells(rest: &[usize], values: &str, count: usize) {
@@ -144,6 +153,8 @@ at_the_limit! {
     lines_in_fives: most_lines(&[2; 3], 1, &[1000, 5], "");
     lines_of_many_labels: most_lines(&[2; 15], 1, &[2; 14], "");
     lines_that_differ_last: most_lines(&[2; 30], 1, &[&[100][..], &[1; 25], &[2; 3]].concat(), "");
+    five_near_twins: most_near_twins(5);
+    seven_near_twins: most_near_twins(7);
     lines_among_many_dimensions: most_lines(&[vec![2; 2], vec![1; 2000]].concat(), 1, &[100], "");
     lines_of_many_footnotes: most_lines(&[2; 15], 5000, &[10], "");
     lines_of_middling_labels: most_lines(&[2; 2], 1, &[3000], &"x".repeat(35));
