@@ -6,7 +6,7 @@
   requests are still let through, so a line that goes into just one new line isn't counted, and rule
   13 doesn't cover it. The service's own cap does.
 - **Is it acceptable that lines are counted before they're broadened?** A footnote that is stored
-  cell by cell, and would be on over 4 million cells of a large answer, may be refused even if it
+  cell by cell, and would be on a few million cells of a large answer, may be refused even if it
   would broaden to a few lines. Broadening first could make a refusal slow, or change today's texts.
 
 ## Rules that must always hold

@@ -76,8 +76,9 @@ with a `BadTable`, which has a line number, or a `BadRequest`.
 with very many overlapping groups can keep a call going for minutes.
 
 What a request's groups repeat takes under 4 GB of memory, on top of what the stored table takes.
-That's for each call. **The service can put its own cap on a call's memory,** which stops just that
-call:
+That's for each call. It leaves out stored `on` lines that aren't repeated, though long group labels
+can make those longer too. **The service can put its own cap on a call's memory,** which stops just
+that call:
 
 ```rust
 use stet_cube::stet::{Error, ErrorKind, Limits};
@@ -190,7 +191,7 @@ An answer with more cells than the format can number, which is 2^63 - 1, is alwa
 Adding up 5 million values into bands takes about a second. With a total beside its parts in each of
 three dimensions, it takes 5 seconds and about 1.4 GB. A sparse table costs what it lists and what
 is written. At the limit, 20 million cells take 5 to 20 seconds, and from 1 GB if they're short to
-3.7 GB if they're long. Six million `on` lines of four labels take about 10 seconds and up to 2.5 GB.
+3.7 GB if they're long. Six million `on` lines of four labels take 10 seconds and up to 2.5 GB.
 
 The limit is on size and not on time, and the time grows with the number of groups that a category
 is in. With 100 nested age groups, those 5 million values take 10 seconds. With 1,000 nested groups
