@@ -187,6 +187,13 @@ So these are sure to be let through:
 
 An answer with more cells than the format can number, which is 2^63 - 1, is always `TooLarge`.
 
+The rule has two limits.
+- **A line that isn't repeated isn't counted,** however long its group labels are. Three labels of
+  1,000 bytes on a million stored `on` lines make 3 GB of text, even with no overlap. Only the
+  service's own cap stops such a call.
+- **Lines are counted before they're broadened.** A footnote that is stored cell by cell, and would
+  be on a few million cells of the answer, may be refused even if it would broaden to a few lines.
+
 ### What groups cost
 Adding up 5 million values into bands takes about a second. With a total beside its parts in each of
 three dimensions, it takes 5 seconds and about 1.4 GB. A sparse table costs what it lists and what
