@@ -145,6 +145,32 @@ test "a request is too large if leaving out gives its footnotes too many lines" 
   expect without_empty(text, ["0", "1", "2"], request).ends_with("sparse 5 end")
 }
 
+// Repeats one `on` line 200 * 200 * `count` times, in groups that are all left out as empty.
+fn with_repeated_line(count: Size) -> Text {
+  text = """
+    table "T"
+    row "A": "0" "1"
+    row "B": "0" "1"
+    row "C": "0" "1"
+    note "N"
+      on "A"="0" "B"="0" "C"="0"
+    sparse 0 7=5 end
+    """
+
+  groupings = [("A", 200), ("B", 200), ("C", count)].map(((dimension, copies)) => Grouping {
+    dimension,
+    groups: List.filled_by(copies, index => group("{index}", ["0"])) + [group("last", ["1"])],
+  })
+
+  without_empty(text, ["A", "B", "C"], Request { groupings })
+}
+
+test "a footnote's repeats are let through up to the limit, and no further" {
+  // They count as 997,143,861 bytes, and then as 1,002,899,861.
+  expect with_repeated_line(174) == `row "A": "last" row "B": "last" row "C": "last" dense 5 end`
+  expect with_repeated_line(175) fails BadRequest.too_large
+}
+
 test "a dimension that is unknown or named twice is a bad request, and so is a long label" {
   expect without_empty(exports, ["Year"]) fails BadRequest.unknown_dimension("Year")
   expect without_empty(exports, [
