@@ -1,4 +1,5 @@
 import ./src/request { Choice, Layout }
+import ./src/samples { choice, numbered }
 
 const population = """
   table "Population"
@@ -12,8 +13,6 @@ const population = """
   211 212 ..b
   end
   """
-
-fn choice(dimension: Str, categories: [Text]) -> Choice { Choice { dimension, categories } }
 
 test "describe gives the headings of a table that is sound" {
   expect describe(population).dimensions.map(each_one => each_one.name) == ["Region", "Age", "Year"]
@@ -58,9 +57,8 @@ test "a request that doesn't fit the table is refused" {
 
 test "a sparse table with 2^62 cells is pivoted without visiting them" {
   names = List.filled_by(62, i => "{i}")
-  headings = "table \"T\"\n" + names.map(name => "row \"{name}\": \"a\" \"b\"\n").join("")
   layout = Layout { rows: [], columns: names.reversed() }
-  written = extract(headings + "sparse 0 1=5.0 end", Request { layout })
+  written = extract(numbered([2; 62], "sparse 0 1=5.0"), Request { layout })
   expect written.ends_with("sparse 0\n{1 << 61}=5.0\nend\n")
 }
 

@@ -1,5 +1,6 @@
 import ./plan { make_plan }
-import ./request { Choice, Group }
+import ./request { Choice }
+import ./samples { choice, group, grouping }
 
 fn planned(request: Request) -> List<GroupedAxis> {
   headings = Headings {
@@ -13,12 +14,6 @@ fn planned(request: Request) -> List<GroupedAxis> {
   plan_groups(headings, make_plan(headings, request), request)
 }
 
-fn group(label: Str, categories: [Text]) -> Group { Group { label, categories } }
-
-fn grouping(dimension: Str, groups: [Group]) -> Request {
-  Request { groupings: [Grouping { dimension, groups }] }
-}
-
 fn refusal(request: Request) -> Text {
   _ = planned(request) catch e { return "{e}" }
   "accepted"
@@ -27,7 +22,7 @@ fn refusal(request: Request) -> Text {
 test "categories that are in the same groups make a block, and a choice makes groups of one" {
   request = Request {
     ..grouping("Region", [group("Land", ["South", "West", "North"]), group("South", ["South"])]),
-    selection: [Choice { dimension: "Year", categories: ["2021"] }],
+    selection: [choice("Year", ["2021"])],
   }
 
   expect planned(request) == [
@@ -80,6 +75,6 @@ test "a dimension has to be known, grouped once, and not chosen from" {
   groupings = grouping("Year", [group("A", ["2020"])]).groupings
   expect refusal(Request { groupings: groupings + groupings }) == `"Year" is grouped twice`
 
-  selection: List<Choice> = [Choice { dimension: "Year", categories: ["2020"] }]
+  selection: List<Choice> = [choice("Year", ["2020"])]
   expect refusal(Request { selection, groupings }) == `"Year" is both grouped and chosen from`
 }

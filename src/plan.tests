@@ -1,3 +1,5 @@
+import ./samples { choosing }
+
 fn population() -> Headings {
   Headings {
     title: "Population",
@@ -6,10 +8,6 @@ fn population() -> Headings {
       Dimension { name: "Year", side: :column, categories: ["2020", "2021"] },
     ],
   }
-}
-
-fn choosing(dimension: Str, labels: [Text]) -> Request {
-  Request { selection: [Choice { dimension, categories: labels }] }
 }
 
 fn laying_out(rows: [Text], columns: [Text]) -> Request {

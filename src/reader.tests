@@ -1,15 +1,18 @@
 import ./faults { BadTable }
+import ./samples { numbered_headings }
 
 fn headings_of(text: Str) -> Headings {
   var input = Scanner.new(text)
   read_headings(edit input).0
 }
 
-// Returns the message with which these lines are refused, when they follow a title.
-fn refusal(lines: Str) -> Text {
-  _ = headings_of("table \"T\"\n{lines}") catch e { return "{e}" }
+fn headings_refusal(text: Str) -> Text {
+  _ = headings_of(text) catch e { return "{e}" }
   "accepted"
 }
+
+// Returns the message with which these lines are refused, when they follow a title.
+fn refusal(lines: Str) -> Text { headings_refusal("table \"T\"\n{lines}") }
 
 test "headings give the title and the dimensions in order" {
   headings = headings_of("""
@@ -50,14 +53,10 @@ test refusal {
   "column \"C\": \"a\"\nrow \"R\": \"b\"" => "line 3: the rows have to come before the columns"
 }
 
-// Returns the lines for `count` dimensions, each with two categories.
-fn binary_dimensions(count: Size) -> Text {
-  List.filled_by(count, i => "row \"{i}\": \"a\" \"b\"\n").join("")
-}
-
 test "the cells have to be few enough to number" {
-  expect refusal(binary_dimensions(62)) == "accepted"
-  expect refusal(binary_dimensions(63)) == "line 64: the table has more than 2^63 - 1 cells"
+  expect headings_refusal(numbered_headings([2; 62])) == "accepted"
+  expect headings_refusal(numbered_headings([2; 63]))
+    == "line 64: the table has more than 2^63 - 1 cells"
 }
 
 const three_cells = "table \"T\"\nrow \"R\": \"a\" \"b\" \"c\"\n"

@@ -1,22 +1,41 @@
-// Small tables and groups for the tests of grouping. Dimensions and categories are named by number.
+// Builds the tables and requests that tests share.
 
 import ./groups { GroupedAxis, plan_groups }
+import ./headings { Side }
 import ./plan { make_plan }
 import ./reader { read_table }
-import ./request { Group, Grouping, Request }
+import ./request { Choice, Group, Grouping, Request }
 
-// Returns the text of a table whose headings are followed by `rest`.
-pub fn numbered(sizes: [Int], rest: Str) -> Text {
+// Returns a title and dimensions, in which each dimension and category is named by its index.
+pub fn numbered_headings(sizes: [Int], side: Side = :row) -> Text {
   var text = "table \"T\"\n"
   for at, size in sizes {
-    text.add("row \"{at}\":" + List.filled_by(size, category => " \"{category}\"").join("") + "\n")
+    labels = List.filled_by(size, category => " \"{category}\"").join("")
+    text.add("{side.name} \"{at}\":{labels}\n")
   }
 
-  text + rest + "\nend\n"
+  text
+}
+
+// Returns the text of a table whose numbered headings are followed by `rest`.
+pub fn numbered(sizes: [Int], rest: Str) -> Text { numbered_headings(sizes) + rest + "\nend\n" }
+
+pub fn trillion_cells(rest: Str) -> Text { numbered(List.filled(4, 1000), rest) }
+
+pub fn choice(dimension: Str, categories: [Text]) -> Choice { Choice { dimension, categories } }
+
+pub fn choosing(dimension: Str, categories: [Text]) -> Request {
+  Request { selection: [choice(dimension, categories)] }
+}
+
+pub fn group(label: Str, categories: [Text]) -> Group { Group { label, categories } }
+
+pub fn grouping(dimension: Str, groups: [Group]) -> Request {
+  Request { groupings: [Grouping { dimension, groups }] }
 }
 
 // Each dimension's groups are spelled as in `0,1 2-5`, and one that has none isn't grouped.
-pub fn grouping(dimensions: [Str]) -> Request {
+pub fn numbered_grouping(dimensions: [Str]) -> Request {
   var groupings = List<Grouping>()
   for at, spelled in dimensions {
     words = spelled.words().list()
@@ -44,6 +63,6 @@ fn categories_in(range: Str) -> List<Text> {
 
 pub fn axes_for(text: Str, dimensions: [Str]) -> List<GroupedAxis> {
   headings = read_table(text).headings
-  request = grouping(dimensions)
+  request = numbered_grouping(dimensions)
   plan_groups(headings, make_plan(headings, request), request)
 }

@@ -1,11 +1,10 @@
 import ./reader { read_table }
+import ./samples { numbered, numbered_headings }
 
 fn rewritten(text: Str) -> Text { write_table(read_table(text)) }
 
 // Returns the headings of a table with one row of `count` cells.
-fn one_row(count: Size) -> Text {
-  "table \"T\"\ncolumn \"C\":" + List.filled_by(count, i => " \"{i}\"").join("") + "\n"
-}
+fn one_row(count: Size) -> Text { numbered_headings([count], :column) }
 
 test "a table is written as it was read, with a line for each row" {
   text = """
@@ -46,8 +45,7 @@ test "a tie goes to the dense form, and one byte is enough for the sparse form t
 }
 
 test "a sparse table with 2^62 cells is written without visiting them" {
-  headings = "table \"T\"\n" + List.filled_by(62, i => "row \"{i}\": \"a\" \"b\"\n").join("")
-  text = headings + "sparse ..\n0=0\n4611686018427387903=c\nend\n"
+  text = numbered([2; 62], "sparse ..\n0=0\n4611686018427387903=c")
   expect rewritten(text) == text
 }
 

@@ -4,23 +4,19 @@
 import random { Rng }
 import /cube { extract }
 import /src/request { Request }
+import /src/samples { numbered }
 
 // Pairs of a dimension's index and a category's.
 type Place = List<(Int, Int)>
 
 // Returns a table of zeros, with one footnote. With no places, it's on the whole table.
 fn footnoted(sizes: [Int], places: [Place]) -> Text {
-  var text = "table \"T\"\n"
-  for at, size in sizes {
-    text.add("row \"{at}\":" + List.filled_by(size, category => " \"{category}\"").join("") + "\n")
-  }
-
-  text.add("note \"N\"\n")
+  var text = "note \"N\"\n"
   for place in places {
     text.add("  on" + place.map(((at, category)) => " \"{at}\"=\"{category}\"").join("") + "\n")
   }
 
-  text + "sparse 0\nend\n"
+  numbered(sizes, text + "sparse 0")
 }
 
 test "a footnote is lifted to the table without a search of the dimensions that don't matter" {

@@ -1,20 +1,10 @@
 // Examples of leaving out empty categories, from the text that goes in to the text that comes out.
 
 import /cube { extract }
-import /src/request { BadRequest, Choice, Group, Grouping, Request }
-import /src/samples { grouping, numbered }
+import /src/request { BadRequest, Grouping, Request }
+import /src/samples { choosing, group, grouping, numbered, numbered_grouping, trillion_cells }
 
 const exports: Str = embed "../examples/exports.txt"
-
-fn of_partners(categories: [Text]) -> Request {
-  Request { selection: [Choice { dimension: "Partner", categories }] }
-}
-
-fn group(label: Str, categories: [Text]) -> Group { Group { label, categories } }
-
-fn of_products(groups: [Group]) -> Request {
-  Request { groupings: [Grouping { dimension: "Product", groups }] }
-}
 
 // Returns what is written after the title, on one line.
 fn without_empty(text: Str, names: [Text], request: Request = Request {}) -> Text {
@@ -55,23 +45,24 @@ test "two dimensions lose their empty categories, and a footnote is broadened ov
 }
 
 test "only the chosen cells count" {
-  expect extract(exports, Request { ..of_partners(["B", "A"]), leave_out_empty: ["Product"] })
-    == """
-      table "Exports"
-      row "Product": "Fish"
-      column "Partner": "B" "A"
-      note "By sea."
-        on "Partner"="A"
-      dense
-      0 12
-      end
+  request = Request { ..choosing("Partner", ["B", "A"]), leave_out_empty: ["Product"] }
+  expect extract(exports, request) == """
+    table "Exports"
+    row "Product": "Fish"
+    column "Partner": "B" "A"
+    note "By sea."
+      on "Partner"="A"
+    dense
+    0 12
+    end
 
-      """
+    """
 }
 
 test "a group that adds up to zero goes" {
   groups = [group("Dry", ["Ore", "Silk"]), group("Wet", ["Fish", "Wine"]), group("Silk", ["Silk"])]
-  expect extract(exports, Request { ..of_products(groups), leave_out_empty: ["Product"] }) == """
+  request = Request { ..grouping("Product", groups), leave_out_empty: ["Product"] }
+  expect extract(exports, request) == """
     table "Exports"
     row "Product": "Wet" "Silk"
     column "Partner": "A" "B" "C"
@@ -89,12 +80,10 @@ test "a group that adds up to zero goes" {
 }
 
 test "nothing goes if every cell is empty" {
-  expect without_empty(exports, ["Product", "Partner"], of_partners(["B"]))
+  expect without_empty(exports, ["Product", "Partner"], choosing("Partner", ["B"]))
     == `row "Product": "Fish" "Wine" "Ore" "Silk" column "Partner": "B" `
       + `note "New code."   on "Product"="Wine" dense 0 .. 0 0p end`
 }
-
-fn trillion_cells(rest: Str) -> Text { numbered(List.filled(4, 1000), rest) }
 
 test "a sparse table loses its empty categories without a visit to its cells" {
   expect without_empty(trillion_cells("sparse 0 0=5 1=7 999999999999=9"), ["0", "1", "2", "3"])
@@ -113,19 +102,19 @@ test "unlisted cells count like any others" {
 test "a confidential cell keeps its category, whatever it holds" {
   secret = each("c", "0c", "..c", "47c")
   text = each(numbered([3], "dense 0 {secret} 5"), numbered([3], "sparse {secret} 0=0 2=5"))
-  request = each(Request {}, grouping(["0 0,1 2"]))
+  request = each(Request {}, numbered_grouping(["0 0,1 2"]))
   expect without_empty(text, ["0"], request) == `row "0": "1" "2" dense c 5 end`
 }
 
 test "a group whose cells are all missing goes, even if one of its parts has a figure" {
   text = numbered([4], "dense 900 .. 0c 1")
   expect without_empty(text, ["0"]) == `row "0": "0" "2" "3" dense 900 c 1 end`
-  expect without_empty(text, ["0"], grouping(["0,1 3"])) == `row "0": "1" dense 1 end`
+  expect without_empty(text, ["0"], numbered_grouping(["0,1 3"])) == `row "0": "1" dense 1 end`
 }
 
 test "a request is too large even if little of its answer would remain" {
   text = trillion_cells("sparse +0 0=5")
-  request = grouping(["", "", "", "0 1-999"])
+  request = numbered_grouping(["", "", "", "0 1-999"])
   expect extract(text, request) fails BadRequest.too_large
   expect without_empty(text, ["0", "1", "2", "3"], request) fails BadRequest.too_large
 
@@ -140,7 +129,7 @@ test "a request is too large if leaving out gives its footnotes too many lines" 
   copies = "0 ".repeat(1000) + "1"
 
   // Without the empty third group, category 0 is in every group, and so gets lines of its own.
-  request = grouping(["0,1 0,2 3", copies, copies])
+  request = numbered_grouping(["0,1 0,2 3", copies, copies])
   expect without_empty(text, ["0"], request) fails BadRequest.too_large
   expect without_empty(text, ["0", "1", "2"], request).ends_with("sparse 5 end")
 }
@@ -176,16 +165,16 @@ test "a dimension that is unknown or named twice is a bad request, and so is a l
   expect without_empty(exports, [
     "Product", "Partner", "Product",
   ]) fails BadRequest.leave_out_empty_twice("Product")
-  expect extract(exports, of_products([
-    group("x".repeat(1001), ["Fish"]),
-  ])) fails BadRequest.label_too_long("Product")
-  expect extract(exports, of_products([group("x".repeat(1000), ["Fish"])]))
+
+  too_long = grouping("Product", [group("x".repeat(1001), ["Fish"])])
+  expect extract(exports, too_long) fails BadRequest.label_too_long("Product")
+  expect extract(exports, grouping("Product", [group("x".repeat(1000), ["Fish"])]))
     .contains("row \"Product\": \"{"x".repeat(1000)}\"\n")
 }
 
 test "a stored label may still be longer than a group's" {
   long = "x".repeat(1001)
   text = "table \"T\"\nrow \"R\": \"a\" \"{long}\"\nrow \"1\": \"0\"\ndense 0 5 end"
-  expect without_empty(text, ["R"], each(Request {}, grouping(["", "0"])))
+  expect without_empty(text, ["R"], each(Request {}, numbered_grouping(["", "0"])))
     == "row \"R\": \"{long}\" row \"1\": \"0\" dense 5 end"
 }

@@ -2,8 +2,8 @@
 
 import /cube { extract }
 import /src/faults { BadTable }
-import /src/request { Choice, Group, Grouping, Layout, Request }
-import /src/samples { numbered }
+import /src/request { Choice, Grouping, Layout, Request }
+import /src/samples { choice, group, grouping, numbered }
 
 fn two_by_two(rest: Str) -> Text {
   "table \"T\"\nrow \"R\": \"a\" \"b\"\nrow \"C\": \"x\" \"y\"\n{rest}\nend\n"
@@ -16,9 +16,9 @@ fn refusal(request: Request) -> Text {
 
 test "faults are reported in the order of table, selection, layout, leaving out and groups" {
   var request = Request {
-    selection: [Choice { dimension: "R", categories: ["z"] }],
+    selection: [choice("R", ["z"])],
     layout: Layout { rows: ["R"], columns: [] },
-    groupings: [Grouping { dimension: "C", groups: [Group { label: "G", categories: [] }] }],
+    groupings: grouping("C", [group("G", [])]).groupings,
     leave_out_empty: ["Q"],
   }
 
@@ -64,14 +64,11 @@ test "groups of one give the same text as a choice" {
     dense 1 2 +007rpr 4pc
     """)
 
-  selection: List<Choice> = [
-    Choice { dimension: "R", categories: ["b"] },
-    Choice { dimension: "C", categories: ["y", "x"] },
-  ]
+  selection: List<Choice> = [choice("R", ["b"]), choice("C", ["y", "x"])]
 
-  groupings = selection.map(choice => Grouping {
-    dimension: choice.dimension,
-    groups: choice.categories.map(label => Group { label, categories: [label] }),
+  groupings = selection.map(chosen => Grouping {
+    dimension: chosen.dimension,
+    groups: chosen.categories.map(label => group(label, [label])),
   })
 
   expect extract(text, each(Request { selection }, Request { groupings })) == """
