@@ -1,18 +1,15 @@
 //! Tables of the size that an office keeps. Run with `--nocapture` to see the times.
 mod common;
 
-use common::{bands, grouping, headings};
-use std::{fmt::Write, ops::Range, time::Instant};
-use stet_cube::{extract, Layout, Request};
+use common::{bands, grouping, headings, timed, within};
+use std::{fmt::Write, ops::Range};
+use stet_cube::{Layout, Request};
 
 /// Reverses the order of the dimensions, and returns the result.
 fn transpose(what: &str, text: &str, dimensions: usize) -> String {
     let rows = (0..dimensions).rev().map(|dimension| format!("D{dimension}")).collect();
     let request = Request { layout: Some(Layout { rows, columns: vec![] }), ..Request::default() };
-    let start = Instant::now();
-    let written = extract(text, &request).unwrap();
-    println!("{what}: {} MB in {:.2?}", text.len() / 1_000_000, start.elapsed());
-    written
+    timed(what, text, &request).unwrap()
 }
 
 #[test]
@@ -49,16 +46,14 @@ fn a_footnote_on_half_a_million_cells() {
     assert!(written.ends_with(&format!("note \"Small sample\"\n{places}sparse 0\nend\n")));
 }
 
-fn group(what: &str, text: &str, dimensions: &[Vec<Range<usize>>]) -> Result<String, String> {
-    values(what, text, &grouping(dimensions))
+/// Returns an answer's values, from `dense` or `sparse` on.
+fn values(written: String) -> String {
+    written.rsplit_once("\"\n").unwrap().1.to_string()
 }
 
 /// Returns the values or the refusal.
-fn values(what: &str, text: &str, request: &Request) -> Result<String, String> {
-    let start = Instant::now();
-    let written = extract(text, request).map_err(|error| error.to_string());
-    println!("{what}: {:.2?}", start.elapsed());
-    written.map(|text| text.rsplit_once("\"\n").unwrap().1.to_string())
+fn group(what: &str, text: &str, dimensions: &[Vec<Range<usize>>]) -> Result<String, String> {
+    timed(what, text, &grouping(dimensions)).map(values)
 }
 
 /// Expects the totals of a table of three dimensions whose cells hold their own positions.
@@ -115,19 +110,21 @@ fn a_million_values_among_a_trillion_cells_are_grouped_or_refused() {
     assert_eq!(refusal, "the answer would be too large to write");
 }
 
-/// Leaves out the empty categories of the first `count` dimensions, and returns the values.
-fn without_empty(what: &str, text: &str, count: usize, request: Request) -> String {
+/// Asks to leave out the empty categories of the first `count` dimensions.
+fn leaving_out(count: usize, request: Request) -> Request {
     let leave_out_empty = (0..count).map(|dimension| format!("D{dimension}")).collect();
-    values(what, text, &Request { leave_out_empty, ..request }).unwrap()
+    Request { leave_out_empty, ..request }
+}
+
+fn without_empty(what: &str, text: &str, count: usize, request: Request) -> String {
+    values(timed(what, text, &leaving_out(count, request)).unwrap())
 }
 
 #[test]
 fn three_values_among_a_trillion_cells_are_found_within_a_second() {
     let text = headings(&[1000; 4]) + "sparse 0 0=5 1=7 999999999999=9 end";
-    let start = Instant::now();
-    let written = without_empty("three values", &text, 4, Request::default());
-    assert!(start.elapsed().as_secs() < 1);
-    assert_eq!(written, "sparse 0\n0=5\n1=7\n23=9\nend\n");
+    let written = within(1, "three values", text, leaving_out(4, Request::default()));
+    assert_eq!(values(written), "sparse 0\n0=5\n1=7\n23=9\nend\n");
 }
 
 #[test]
@@ -155,10 +152,8 @@ fn twelve_million_respelled_zeros_are_left_out_without_being_made() {
     // Groups of two spell this fill as `0`, and groups of one keep its sign.
     let text = headings(&[6000, 10_000]) + "sparse +0 0=5 end";
     let mixed = [bands(8000, 2), (8000..10_000).map(|at| at..at + 1).collect()].concat();
-    let request = grouping(&[bands(6000, 1), mixed]);
-    let start = Instant::now();
-    assert_eq!(without_empty("respelled", &text, 2, request), "dense\n5\nend\n");
-    assert!(start.elapsed().as_secs() < 1);
+    let request = leaving_out(2, grouping(&[bands(6000, 1), mixed]));
+    assert_eq!(values(within(1, "respelled", text, request)), "dense\n5\nend\n");
 }
 
 #[test]

@@ -1,7 +1,7 @@
 //! What groups repeat has to fit in 4 GB, or be refused promptly.
 mod common;
 
-use common::{bands, footnote, grouping, headings, line_count, Line, Rng};
+use common::{bands, footnoted, grouping, headings, line_count, Line, Rng, Table};
 use std::{ops::Range, sync::Mutex, time::Instant};
 use stet_cube::{extract, stet, BadRequest, ExtractFailure, Request};
 
@@ -33,7 +33,7 @@ fn corner(count: usize) -> Line {
 
 /// Repeats a footnote's one line `count` times in each of the dimensions that it names.
 fn repeat_line(dimensions: usize, named: usize, count: usize) -> Option<usize> {
-    let text = headings(&vec![2; dimensions]) + &footnote("N", &[corner(named)]) + "sparse 0 end";
+    let text = footnoted(&vec![2; dimensions], &[corner(named)]) + "sparse 0 end";
     let written = answer("one line", &text, &grouping(&vec![copies(count); named]))?;
     Some(line_count(&written))
 }
@@ -50,7 +50,7 @@ fn millions_of_lines_are_refused_promptly_even_if_each_has_thousands_of_parts() 
     let mut rng = Rng(1);
     let lines: Vec<Line> =
         (0..20_000).map(|_| (0..3).map(|at| (at, rng.below(300))).collect()).collect();
-    let text = headings(&[300; 3]) + &footnote("N", &lines) + "sparse 0 end";
+    let text = footnoted(&[300; 3], &lines) + "sparse 0 end";
     let nested: Vec<_> = (1..=300).map(|end| 0..end).collect();
     assert!(answer("nested", &text, &grouping(&vec![nested; 3])).is_none());
 }
@@ -62,7 +62,7 @@ fn a_million_lines_from_one_are_written() {
 
 #[test]
 fn the_service_can_cap_a_call_and_go_on() {
-    let text = headings(&[2; 3]) + &footnote("N", &[corner(3)]) + "sparse 0 end";
+    let text = footnoted(&[2; 3], &[corner(3)]) + "sparse 0 end";
     let capped = |count| {
         let request = grouping(&vec![copies(count); 3]);
         stet::Limits::new().memory(50_000_000).run(|| extract(&text, &request))
@@ -85,16 +85,17 @@ fn ten_million_figures_of_fifty_digits_are_written() {
 
 #[test]
 fn what_is_not_repeated_is_not_held_again_for_each_dimension() {
-    let start = headings(&[vec![700_000], vec![2; 40]].concat());
+    let sizes = [vec![700_000], vec![2; 40]].concat();
     let total_and_parts = [bands(700_000, 700_000), bands(700_000, 1)].concat();
     let mut request = grouping(&[vec![total_and_parts], vec![vec![0..2, 1..2]; 40]].concat());
     let cells: String = (0..700_000u64).map(|row| format!("{}=1\n", row << 40)).collect();
-    let written = answer("cells", &format!("{start}sparse 0 {cells}end"), &request).unwrap();
+    let text = headings(&sizes) + "sparse 0 " + &cells + "end";
+    let written = answer("cells", &text, &request).unwrap();
     assert!(written.contains("\nsparse 0\n0=700000\n"));
 
     request.groupings.remove(0);
     let lines: Vec<_> = (0..150_000).map(|row| vec![(0, row)]).collect();
-    let text = start + &footnote("N", &lines) + "sparse 0 end";
+    let text = footnoted(&sizes, &lines) + "sparse 0 end";
     assert_eq!(line_count(&answer("lines", &text, &request).unwrap()), 150_000);
 }
 
@@ -121,8 +122,9 @@ macro_rules! at_the_limit {
 
 /// Each footnote has one line, which is repeated `counts` times in the dimensions after the first.
 fn most_lines(sizes: &[usize], footnotes: usize, counts: &[usize], tail: &str) {
-    let notes = (0..footnotes).map(|name| footnote(&name.to_string(), &[corner(1 + counts.len())]));
-    let text = headings(sizes) + &notes.collect::<String>() + "sparse 0 end";
+    let (table, lines) = (Table::numbered(sizes), [corner(1 + counts.len())]);
+    let notes = (0..footnotes).map(|name| table.footnote(&name.to_string(), &lines));
+    let text = table.headings() + &notes.collect::<String>() + "sparse 0 end";
     let others: Vec<_> = counts.iter().map(|&count| copies(count)).collect();
     write_largest("lines", &text, &others, tail);
 }
@@ -132,7 +134,7 @@ fn most_lines(sizes: &[usize], footnotes: usize, counts: &[usize], tail: &str) {
 fn most_near_twins(count: usize) {
     let ending = |bits: usize| (0..5).map(|at| (39 + at, bits >> at & 1)).collect();
     let lines: Vec<_> = (0..count).map(|at| [corner(39), ending(at ^ at << 1)].concat()).collect();
-    let text = headings(&[2; 44]) + &footnote("N", &lines) + "sparse 0 end";
+    let text = footnoted(&[2; 44], &lines) + "sparse 0 end";
     write_largest("near twins", &text, &[copies(100)], "");
 }
 
@@ -167,8 +169,8 @@ at_the_limit! {
         most_cells(&[1000], &values, 10)
     };
     cells_and_lines: {
-        let values = footnote("N", &[vec![(0, 0), (2, 0)]]) + "sparse 0 " + &listed(0, "", 50);
-        let text = headings(&[2, 1000, 2]) + &values + "end";
+        let start = footnoted(&[2, 1000, 2], &[vec![(0, 0), (2, 0)]]);
+        let text = start + "sparse 0 " + &listed(0, "", 50) + "end";
         write_largest("both", &text, &[bands(1000, 1000), copies(1000)], "")
     };
     sums_of_a_long_fill: {

@@ -1,20 +1,11 @@
 //! Footnotes that have to be broadened in seconds. Run with `--nocapture` to see the times.
 mod common;
 
-use common::{bands, footnote, grouping, headings, line_count, Line, Rng};
+use common::{bands, footnoted, grouping, headings, line_count, within, Line, Rng};
 use std::collections::BTreeSet;
-use std::time::{Duration, Instant};
-use stet_cube::{extract, Choice, Layout, Request};
+use stet_cube::{Choice, Layout, Request};
 
-/// Returns the answer, or panics if it takes half a minute.
-fn in_time(what: &str, text: String, request: Request) -> String {
-    let (sender, receiver) = std::sync::mpsc::channel();
-    let start = Instant::now();
-    std::thread::spawn(move || sender.send(extract(&text, &request).unwrap()));
-    let written = receiver.recv_timeout(Duration::from_secs(30)).expect(what);
-    println!("{what}: {:.2?}", start.elapsed());
-    written
-}
+const MOST_SECONDS: u64 = 30;
 
 fn random_lines(sizes: &[usize], named: &[usize], count: usize, rng: &mut Rng) -> Vec<Line> {
     (0..count).map(|_| named.iter().map(|&at| (at, rng.below(sizes[at]))).collect()).collect()
@@ -29,7 +20,7 @@ fn rolling_totals(sizes: [usize; 5], count: usize, rng: &mut Rng) -> (String, Re
     let modes = [bands(sizes[3], sizes[3]), bands(sizes[3], 1)].concat();
     let mut request = grouping(&[months, vec![], vec![], modes]);
     request.groupings.retain(|grouping| !grouping.groups.is_empty());
-    (headings(&sizes) + &footnote("N", &lines) + "sparse 0 0=1 end", request)
+    (footnoted(&sizes, &lines) + "sparse 0 0=1 end", request)
 }
 
 /// FNV-1a.
@@ -41,8 +32,11 @@ fn checksum(text: &str) -> u64 {
 #[test]
 fn a_total_that_the_footnote_covers_does_not_slow_rolling_totals() {
     let (text, request) = rolling_totals([240, 40, 2000, 8, 5000], 20_000, &mut Rng(1));
-    let written = in_time("rolling totals", text, request);
+    let written = within(MOST_SECONDS, "rolling totals", text, request);
     assert!(written.contains("\n  on \"D3\"=\"0\"\n"));
+
+    // These are of the answer that the slow search at commit 9f9cb34 gave, when it was left to
+    // finish. No model checked it, so they only show that the text hasn't changed since.
     assert_eq!((line_count(&written), checksum(&written)), (171376, 13542686964400831639));
 }
 
@@ -62,7 +56,7 @@ fn pieced_products(sizes: [usize; 4], pieced: &[usize], mut lines: Vec<Line>) ->
     };
     let positions: BTreeSet<_> = (0..*sizes.iter().max().unwrap()).map(position).collect();
     let cells: String = positions.iter().map(|position| format!("{position}=1 ")).collect();
-    let text = headings(&sizes) + &footnote("N", &lines) + "sparse 0 " + &cells + "end";
+    let text = footnoted(&sizes, &lines) + "sparse 0 " + &cells + "end";
     let leave_out_empty = ["D0", "D1", "D2"].map(String::from).to_vec();
     (text, Request { leave_out_empty, ..Request::default() })
 }
@@ -70,7 +64,7 @@ fn pieced_products(sizes: [usize; 4], pieced: &[usize], mut lines: Vec<Line>) ->
 #[test]
 fn leaving_out_three_categories_lifts_a_footnote_to_the_table() {
     let (text, request) = pieced_products([24, 200, 200, 5000], &[0, 1, 2], vec![]);
-    let written = in_time("leaving out", text.clone(), request);
+    let written = within(MOST_SECONDS, "leaving out", text.clone(), request);
     let cells = written.strip_prefix(&(headings(&[23, 199, 199, 5000]) + "note \"N\"\nsparse 0\n"));
     assert_eq!(cells.unwrap().matches("=1\n").count(), 5000);
 
@@ -79,7 +73,7 @@ fn leaving_out_three_categories_lifts_a_footnote_to_the_table() {
         categories: (0..size).map(|category| category.to_string()).collect(),
     });
     let request = Request { selection: selection.to_vec(), ..Request::default() };
-    assert!(in_time("choosing", text, request) == written);
+    assert!(within(MOST_SECONDS, "choosing", text, request) == written);
 }
 
 fn in_any_order(request: Request, dimensions: usize, rng: &mut Rng) -> Request {
@@ -95,7 +89,7 @@ fn rolling_totals_are_quick_with_any_sizes_in_any_order() {
             [[60, 240, 480], [10, 40, 200], [30, 500, 5000], [2, 8, 50], [50, 2000, 9000]];
         let sizes = choices.map(|sizes| rng.pick(&sizes));
         let (text, request) = rolling_totals(sizes, rng.pick(&[5000, 20_000]), rng);
-        in_time(&format!("rolling {sizes:?}"), text, in_any_order(request, 5, rng));
+        within(MOST_SECONDS, &format!("rolling {sizes:?}"), text, in_any_order(request, 5, rng));
     }
 }
 
@@ -109,7 +103,8 @@ fn pieces_add_up_quickly_with_any_sizes_in_any_order() {
         // These lines add nothing, but can lead a search astray.
         let needless = random_lines(&sizes, &[0, 1, 2], rng.pick(&[0, 20_000]), rng);
         let (text, request) = pieced_products(sizes, pieced, needless);
-        let written = in_time(&format!("pieces {sizes:?}"), text, in_any_order(request, 4, rng));
+        let request = in_any_order(request, 4, rng);
+        let written = within(MOST_SECONDS, &format!("pieces {sizes:?}"), text, request);
         assert!(written.contains("\nnote \"N\"\nsparse 0\n"));
     }
 }
