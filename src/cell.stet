@@ -5,7 +5,10 @@
 
 // The marks stand for break in series, confidential, estimated, forecast, provisional, revised and
 // unreliable. Any other letter is refused, since it could be someone else's mark for a secret.
-const status_marks = ascii_set("bcefpru")
+// A sum's marks are written in this order.
+pub const status_marks = "bcefpru"
+
+const mark_letters = ascii_set(status_marks)
 const digits = ascii_set("0123456789")
 
 pub type Cell { pub readonly text: Str }
@@ -54,7 +57,7 @@ pub fn Cell.parse(word: Str) -> Cell? {
   // A cell is confidential exactly if it was marked so.
   claim if result is some(cell) { cell.text.bytes.has('c') == word.bytes.has('c') }
 
-  figure = word.trim_end_chars(status_marks)
+  figure = word.trim_end_chars(mark_letters)
   marks = word[figure.size..]
   is_figure = figure == ".." or is_number(figure)
   if word.has('c') {
@@ -65,7 +68,7 @@ pub fn Cell.parse(word: Str) -> Cell? {
 }
 
 // What comes before the marks: a number, `..`, or nothing if the cell is confidential.
-pub fn Cell.figure(self) -> Str { @text.trim_end_chars(status_marks) }
+pub fn Cell.figure(self) -> Str { @text.trim_end_chars(mark_letters) }
 
 // Whether the cell is zero or missing. A confidential one is never empty, since it may hold a
 // figure, and the answer mustn't show whether it does.

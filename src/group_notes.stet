@@ -5,6 +5,7 @@ import ./document { Heading, has_footnote }
 import ./grid { is_cell }
 import ./groups { GroupedAxis, are_groups_with, axes_fit, grouped_sizes, overlap_order }
 import ./headings { Headings }
+import ./indexes { indexes_below }
 import ./notes {
   Note, Place, fits, has_note, is_in, is_in_any, notes_fit, whole_table, with_category,
 }
@@ -85,7 +86,7 @@ fn group_places(places: [Place], old_sizes: [Size], axes: [GroupedAxis]) -> List
     }
   }
 
-  all = List.filled_by(in_blocks.size, index => Size(index))
+  all = indexes_below(in_blocks.size)
   prove all_placed(in_blocks, all, whole_table(axes.size)) == in_blocks
   broaden(spread(in_blocks, all, whole_table(axes.size), axes, overlaps), grouped_sizes(axes))
 }

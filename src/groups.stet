@@ -1,6 +1,7 @@
 // Checks a request's groups against a table's headings, and turns their labels into indexes.
 
 import ./headings { Dimension, Headings, are_sound }
+import ./indexes { indexes_below }
 import ./plan { Axis, is_inverse, is_plan }
 import ./request { BadRequest, Group, Grouping, Request, most_label_bytes }
 
@@ -199,8 +200,7 @@ pub fn overlap_order(axes: [GroupedAxis]) -> List<Size> {
   claim result.all_distinct(at => at) and every at in result { at < axes.size }
   claim every at, axis in axes { result.has(at) == axis.has_overlap }
 
-  List
-    .filled_by(axes.size, at => Size(at))
+  indexes_below(axes.size)
     .filter(at => axes[at].has_overlap)
     .sorted_by(at => F64(axes[at].members.size) / F64(axes[at].groups_of.size))
 }

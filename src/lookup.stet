@@ -1,5 +1,6 @@
 // Finds a place around a region, without trying each of a footnote's places.
 
+import ./indexes { indexes_below }
 import ./notes { Place, is_within }
 
 // The indexes of some places, divided up by the category that they name in one dimension after
@@ -28,7 +29,7 @@ pub fn Lookup.new(places: [Place], dimensions: [Size]) -> Lookup {
 
   claim every index, place in places { result.leads_to(index, place) }
 
-  divided(List.filled_by(places.size, index => Size(index)), places, dimensions)
+  divided(indexes_below(places.size), places, dimensions)
 }
 
 fn divided(indexes: [Size], places: [Place], dimensions: [Size]) -> Lookup {

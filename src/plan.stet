@@ -1,6 +1,7 @@
 // Checks a request against a table's headings, and turns its names into indexes.
 
 import ./headings { Dimension, Headings, Side }
+import ./indexes { indexes_below }
 import ./request { BadRequest, Choice, Layout, Request }
 
 // One dimension of the new table. `source` is its index in the old table, `kept` has the old index
@@ -96,12 +97,6 @@ pub fn make_plan(headings: Headings, request: Request) -> List<Axis> {
 
     Axis { source, side, kept: kept[source], new_index: invert(kept[source], sizes[source]) }
   })
-}
-
-fn indexes_below(limit: Size) -> List<Size> {
-  claim result.size == limit and every at in 0..limit { result[at] == at }
-
-  List.filled_by(limit, index => Size(index))
 }
 
 fn invert(kept: [Size], old_size: Size) -> List<Size?> {

@@ -1,28 +1,27 @@
 // Gathers the parts of a grouped cell, and says what is written for them.
 
-import ./cell { Cell }
+import ./cell { Cell, status_marks }
 import ./faults { has_no_digit }
 import ./sum { Sum }
-
-// The marks in alphabetical order.
-const alphabet = "bcefpru"
 
 pub type Tally {
   pub readonly parts: Int,
   last_word: Str,  // A part that is alone is written as it is.
-  marks: u8,       // A bit for each letter of `alphabet`.
+  marks: u8,       // A bit for each letter of `status_marks`.
   sum: Sum?,       // This is none if a part has no figure.
 }
 
-// Whether some part has the mark at `at` in the alphabet.
-spec fn Tally.has_mark(self, at: Int) -> Bool { 0 <= at < 7 and (@marks & (1 << at)) != 0 }
+// Whether some part has the mark at `at` in `status_marks`.
+spec fn Tally.has_mark(self, at: Int) -> Bool {
+  0 <= at < status_marks.size and (@marks & (1 << at)) != 0
+}
 
-// The marks that the parts have among the first `count` of the alphabet, in order.
+// The marks that the parts have among the first `count` of `status_marks`, in order.
 spec fn Tally.marks_below(self, count: Int) -> List<u8> {
   claim every letter in result { letter is 'a'..='z' }
 
-  if not 0 < count <= 7 { return [] }
-  @marks_below(count - 1) + if @has_mark(count - 1) { [alphabet[count - 1]] } else { [] }
+  if not 0 < count <= status_marks.size { return [] }
+  @marks_below(count - 1) + if @has_mark(count - 1) { [status_marks[count - 1]] } else { [] }
 }
 
 pub fn Tally.empty() -> Tally {
@@ -33,12 +32,15 @@ pub fn Tally.empty() -> Tally {
 
 pub fn Tally.of(cell: Cell) -> Tally {
   claim result.parts == 1 and result.last_word == cell.text
-  claim every at, letter in alphabet.bytes { result.has_mark(at) == cell.text.bytes.has(letter) }
+  claim every at, letter in status_marks.bytes {
+    result.has_mark(at) == cell.text.bytes.has(letter)
+  }
+
   claim (result.sum is none) == has_no_digit(cell.text)
 
   figure = cell.figure()
   var marks: u8 = 0
-  for at, letter in alphabet.bytes {
+  for at, letter in status_marks.bytes {
     if cell.text[figure.size..].has(letter) { marks |= 1 << at }
   }
 
@@ -55,7 +57,7 @@ pub fn Tally.add(edit self, other: Tally, times: Int = 1) {
   from other
   require times >= 0, other.parts > 0
   claim @parts == old @parts + other.parts * times
-  claim every at in 0..7 {
+  claim every at in 0..status_marks.size {
     @has_mark(at) == ((old self).has_mark(at) or (times > 0 and other.has_mark(at)))
   }
 
@@ -73,21 +75,21 @@ pub fn Tally.add(edit self, other: Tally, times: Int = 1) {
 }
 
 pub fn Tally.word(self) -> Text {
-  spec is_confidential = @has_mark(1)
+  spec all_marks = @marks_below(status_marks.size)
   claim if @parts == 1 {
     result == @last_word
-  } else if is_confidential {
-    result == @marks_below(7)
+  } else if all_marks.has('c') {
+    result == all_marks
   } else if @sum is none {
-    result == ".." + @marks_below(7)
+    result == ".." + all_marks
   } else {
-    result.bytes.ends_with(@marks_below(7))
+    result.bytes.ends_with(all_marks)
   }
 
   if @parts == 1 { return @last_word }
   var marks = ""
-  for at, letter in alphabet.bytes {
-    invariant marks == @marks_below(at) and marks.bytes.has('c') == (at > 1 and @has_mark(1))
+  for at, letter in status_marks.bytes {
+    invariant marks == @marks_below(at)
 
     if (@marks & (1 << at)) != 0 { marks.push(letter) }
   }

@@ -5,6 +5,7 @@
 import ./cell { Cell }
 import ./grid
 import ./groups { GroupedAxis }
+import ./indexes { indexes_below }
 import ./tally { Tally }
 
 // Some groups for each axis, which stand for every cell that has one of each.
@@ -56,9 +57,7 @@ fn outside(axes: [GroupedAxis], usual_sizes: [Size]) -> List<Region> {
 }
 
 fn groups_where(axis: GroupedAxis, has_size: fn(Size) -> Bool) -> List<Size> {
-  List
-    .filled_by(axis.members.size, group => Size(group))
-    .filter(group => has_size(axis.members[group].size))
+  indexes_below(axis.members.size).filter(group => has_size(axis.members[group].size))
 }
 
 pub fn Unlisted.exception_count(self) -> Int { @exceptions.sum(cells_in) }
