@@ -12,8 +12,8 @@ import ./notes {
 
 part proofs/group_notes
 
-// Whether the heading lines of a text give each new cell just the footnotes that touch it.
-pub spec fn are_written(
+// Whether the heading lines of a text give each new cell just the footnotes of its parts.
+pub spec fn are_written_for_parts(
   notes: [Note],
   axes: [GroupedAxis],
   headings: Headings,
@@ -21,21 +21,29 @@ pub spec fn are_written(
 ) -> Bool {
   every cell: [Size], text: Text {
     if is_cell(cell, grouped_sizes(axes)) {
-      has_footnote(headings.labels(cell), text, lines) == is_touched(cell, text, notes, axes)
+      has_footnote(headings.labels(cell), text, lines)
+        == has_part_with_note(cell, text, notes, axes)
     }
   }
 }
 
-pub spec fn is_touched(cell: [Size], text: Text, notes: [Note], axes: [GroupedAxis]) -> Bool {
-  any note in notes { note.text == text and touch(note.places, cell, axes) }
+pub spec fn has_part_with_note(
+  cell: [Size],
+  text: Text,
+  notes: [Note],
+  axes: [GroupedAxis],
+) -> Bool {
+  any note in notes {
+    note.text == text and has_part_in_any(cell, note.places, axes)
+  }
 }
 
-pub spec fn touch(places: [Place], cell: [Size], axes: [GroupedAxis]) -> Bool {
-  any place in places { touches(place, cell, axes) }
+pub spec fn has_part_in_any(cell: [Size], places: [Place], axes: [GroupedAxis]) -> Bool {
+  any place in places { has_part_in(cell, place, axes) }
 }
 
 // Whether each category that a stored place names is in the group that a new cell has for it.
-pub spec fn touches(place: [Size?], cell: [Size], axes: [GroupedAxis]) -> Bool {
+pub spec fn has_part_in(cell: [Size], place: [Size?], axes: [GroupedAxis]) -> Bool {
   every at, axis in axes {
     if place.get(axis.source) is some(some(category)) {
       cell.get(at) is some(group)
@@ -49,7 +57,7 @@ pub fn group_notes(notes: [Note], old_sizes: [Size], axes: [GroupedAxis]) -> Lis
   proved require axes_fit(axes, old_sizes), notes_fit(notes, old_sizes)
   claim every cell: [Size], text: Text {
     if is_cell(cell, grouped_sizes(axes)) {
-      has_note(cell, text, result) == is_touched(cell, text, notes, axes)
+      has_note(cell, text, result) == has_part_with_note(cell, text, notes, axes)
     }
   }
 
@@ -74,7 +82,9 @@ fn group_places(places: [Place], old_sizes: [Size], axes: [GroupedAxis]) -> List
   claim every place in result { fits(place, grouped_sizes(axes)) }
   claim is_broadest(result, grouped_sizes(axes))
   claim every cell: [Size] {
-    if is_cell(cell, grouped_sizes(axes)) { is_in_any(cell, result) == touch(places, cell, axes) }
+    if is_cell(cell, grouped_sizes(axes)) {
+      is_in_any(cell, result) == has_part_in_any(cell, places, axes)
+    }
   }
 
   overlaps = overlap_order(axes)
@@ -82,7 +92,7 @@ fn group_places(places: [Place], old_sizes: [Size], axes: [GroupedAxis]) -> List
   prove every place in in_blocks { fits_blocks(place, axes, overlaps) }
   prove every cell: [Size] {
     if is_cell(cell, grouped_sizes(axes)) {
-      reach(in_blocks, cell, axes, overlaps) == touch(places, cell, axes)
+      any_spreads_to(in_blocks, cell, axes, overlaps) == has_part_in_any(cell, places, axes)
     }
   }
 
@@ -100,7 +110,8 @@ pub fn to_blocks(place: Place, old_sizes: [Size], axes: [GroupedAxis]) -> Place?
   claim if result is some(moved) { fits_blocks(moved, axes, overlaps) }
   claim every cell: [Size] {
     if is_cell(cell, grouped_sizes(axes)) {
-      touches(place, cell, axes) == (result is some(moved) and reaches(moved, cell, axes, overlaps))
+      has_part_in(cell, place, axes)
+        == (result is some(moved) and spreads_to(moved, cell, axes, overlaps))
     }
   }
 
@@ -148,7 +159,7 @@ fn spread(
   claim every place in result { fits(place, grouped_sizes(axes)) }
   claim every cell: [Size] {
     if is_cell(cell, grouped_sizes(axes)) {
-      is_in_any(cell, result) == reach(current, cell, axes, overlaps)
+      is_in_any(cell, result) == any_spreads_to(current, cell, axes, overlaps)
     }
   }
 
@@ -166,7 +177,7 @@ fn spread(
     invariant every cell: [Size] {
       if is_cell(cell, grouped_sizes(axes)) {
         is_in_any(cell, found) == any done, _ in by_group {
-          not _rest.has(done) and reach_through(current, done, cell, axes, overlaps)
+          not _rest.has(done) and any_spreads_through(current, done, cell, axes, overlaps)
         }
       }
     }
@@ -183,9 +194,9 @@ fn spread(
 
   prove every cell: [Size] {
     if is_cell(cell, grouped_sizes(axes)) {
-      reach(current, cell, axes, overlaps)
-        == (reach_through(current, none, cell, axes, overlaps)
-          or reach_through(current, cell[at], cell, axes, overlaps))
+      any_spreads_to(current, cell, axes, overlaps)
+        == (any_spreads_through(current, none, cell, axes, overlaps)
+          or any_spreads_through(current, cell[at], cell, axes, overlaps))
     }
   }
 

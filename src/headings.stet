@@ -35,12 +35,6 @@ pub fn Dimension.category_indexes(self) -> Map<Text, Size> {
   indexes
 }
 
-// The name of the dimension `at`, and the label in it of the cell at `coordinates`.
-pub spec fn Headings.label(self, coordinates: [Size], at: Int) -> (Text, Text)? {
-  dimension = try @dimensions.get(at)
-  (dimension.name, try dimension.categories.get(try coordinates.get(at)))
-}
-
 // Whether a label tells which dimension or category it is, and fits on a line.
 pub spec fn Headings.is_sound(self) -> Bool {
   not @title.bytes.has('\n')

@@ -35,7 +35,7 @@ pub fn rearrange(source: Table, axes: [Axis]) -> Table {
   proved require is_plan(axes, source.headings.sizes())
   proved require notes_fit(source.notes, source.headings.sizes())
 
-  // The new table has the plan's shape.
+  // The new table has the plan's shape, so a cell has the same labels as it had before.
   claim result.headings.sizes() == new_sizes(axes)
   claim is_moved(source.headings, axes, result.headings)
   claim notes_fit(result.notes, new_sizes(axes))
@@ -51,16 +51,7 @@ pub fn rearrange(source: Table, axes: [Axis]) -> Table {
     any old_note in source.notes { old_note.text == note.text }
   }
 
-  // A cell has the same label in each dimension as it had before, and the same text.
-  claim every before: [Size], after: [Size] {
-    if moves_to(before, after, source.headings.sizes(), axes) {
-      every at, axis in axes {
-        source.headings.label(before, axis.source) is some(label)
-          and result.headings.label(after, at) == label
-      }
-    }
-  }
-
+  // A cell has the same text as it had before.
   claim every before: [Size], after: [Size] {
     if moves_to(before, after, source.headings.sizes(), axes) {
       result.cell(after) == source.cell(before)

@@ -5,7 +5,7 @@ import ./cell { Cell, is_value, published }
 import ./document { Document, Heading, Label, has_all }
 import ./faults { has_no_digit }
 import ./grid { is_cell, product, run_index }
-import ./group_notes { are_written, is_touched, touches }
+import ./group_notes { are_written_for_parts, has_part_in, has_part_in_any, has_part_with_note }
 import ./groups { GroupedAxis, axes_fit, grouped_headings, grouped_sizes, is_grouped_by }
 import ./headings { Dimension, Headings, are_sound }
 import ./narrow { LeftOut, has_rest_of, is_left_out, is_narrowed, is_rest_of, spares_figures }
@@ -148,12 +148,13 @@ pub spec fn is_part(
 ) -> Bool {
   stored.has_cell(before) and every now in written.labels(after) {
     any was in stored.labels(before) {
-      was.name == now.name and is_under(was.category, now, request.groupings)
+      was.name == now.name and counts_toward(was.category, now, request.groupings)
     }
   }
 }
 
-pub spec fn is_under(category: [u8], label: Label, groupings: [Grouping]) -> Bool {
+// Whether a stored category is in the group that `label` names, or else is that label's own.
+pub spec fn counts_toward(category: [u8], label: Label, groupings: [Grouping]) -> Bool {
   match groupings.first_where(grouping => grouping.dimension == label.name) {
     some(grouping) => any group in grouping.groups {
       group.label == label.category and any member in group.categories { member == category }

@@ -6,7 +6,7 @@ import ./emptiness { Emptiness }
 import ./faults { has_no_digit }
 import ./gather { gather }
 import ./grid
-import ./group_notes { are_written, group_notes }
+import ./group_notes { are_written_for_parts, group_notes }
 import ./groups { GroupedAxis, axes_fit, grouped_headings, grouped_sizes }
 import ./limit { is_too_large }
 import ./notes { notes_fit }
@@ -33,7 +33,10 @@ pub fn write_totals(source: Table, axes: [GroupedAxis]) -> Text {
     every word in values_in(written.values) { has_no_digit(word) or not word.has('c') }
   }
 
-  claim if succeeds { are_written(source.notes, axes, headings, written.headings) }
+  claim if succeeds {
+    are_written_for_parts(source.notes, axes, headings, written.headings)
+  }
+
   claim if fails bad { bad is :too_large }
 
   if is_too_large(source, axes) { fail BadRequest.too_large }

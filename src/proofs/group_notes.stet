@@ -2,7 +2,7 @@
 
 part of group_notes
 
-spec fn is_under(block: Size?, group: Size?, axis: GroupedAxis) -> Bool {
+spec fn is_block_of(block: Size?, group: Size?, axis: GroupedAxis) -> Bool {
   match block {
     some(index) =>
       group is some(one) and axis.groups_of.get(index) is some(groups) and groups.has(one)
@@ -12,7 +12,7 @@ spec fn is_under(block: Size?, group: Size?, axis: GroupedAxis) -> Bool {
 
 // Whether what a place has for one axis takes in `group`.
 spec fn takes_in(named: Size?, group: Size, axis: GroupedAxis, is_block: Bool) -> Bool {
-  named is none or if is_block { is_under(named, group, axis) } else { named == group }
+  named is none or if is_block { is_block_of(named, group, axis) } else { named == group }
 }
 
 spec fn is_on_axis(named: Size?, axis: GroupedAxis, is_block: Bool) -> Bool {
@@ -34,18 +34,23 @@ spec fn fits_blocks(place: [Size?], axes: [GroupedAxis], overlaps: [Size]) -> Bo
     and every at, axis in axes { is_on_axis(place[at], axis, overlaps.has(at)) }
 }
 
-spec fn reaches(place: [Size?], cell: [Size], axes: [GroupedAxis], overlaps: [Size]) -> Bool {
+spec fn spreads_to(place: [Size?], cell: [Size], axes: [GroupedAxis], overlaps: [Size]) -> Bool {
   place.size == axes.size
     and cell.size == axes.size
     and every at, axis in axes { takes_in(place[at], cell[at], axis, overlaps.has(at)) }
 }
 
-spec fn reach(places: [Place], cell: [Size], axes: [GroupedAxis], overlaps: [Size]) -> Bool {
-  any place in places { reaches(place, cell, axes, overlaps) }
+spec fn any_spreads_to(
+  places: [Place],
+  cell: [Size],
+  axes: [GroupedAxis],
+  overlaps: [Size],
+) -> Bool {
+  any place in places { spreads_to(place, cell, axes, overlaps) }
 }
 
-// Whether a place reaches `cell` by way of `group` in the first overlap.
-spec fn reach_through(
+// Whether a place spreads to `cell` by way of `group` in the first overlap.
+spec fn any_spreads_through(
   places: [Place],
   group: Size?,
   cell: [Size],
@@ -54,9 +59,9 @@ spec fn reach_through(
 ) -> Bool {
   at = overlaps.first() else return false
   any place in places {
-    reaches(place, cell, axes, overlaps)
+    spreads_to(place, cell, axes, overlaps)
       and at < axes.size
-      and is_under(place[at], group, axes[at])
+      and is_block_of(place[at], group, axes[at])
       and (group is none or group == cell[at])
   }
 }
@@ -71,12 +76,12 @@ spec fn are_merged(
 ) -> Bool {
   (every place in places {
     at < place.size
-      and if is_under(place[at], group, axis) { merged.has(place.with_item_at(at, group)) }
+      and if is_block_of(place[at], group, axis) { merged.has(place.with_item_at(at, group)) }
   })
     and every one in merged {
       any place in places {
         at < place.size
-          and is_under(place[at], group, axis)
+          and is_block_of(place[at], group, axis)
           and one == place.with_item_at(at, group)
       }
     }
@@ -94,7 +99,8 @@ proof fn merging_keeps_cells(
   require are_merged(merged, places, overlaps[0], group, axes[overlaps[0]])
   claim every place in merged { fits_blocks(place, axes, overlaps[1..]) }
   claim every cell: [Size] {
-    reach(merged, cell, axes, overlaps[1..]) == reach_through(places, group, cell, axes, overlaps)
+    any_spreads_to(merged, cell, axes, overlaps[1..])
+      == any_spreads_through(places, group, cell, axes, overlaps)
   }
 }
 
@@ -144,11 +150,11 @@ proof fn indexes_are_merged(
 
   require every index in indexes { index < places.size and at < places[index].size }
   require every index in merged {
-    indexes.has(index) and is_under(places[index][at], group, axis)
+    indexes.has(index) and is_block_of(places[index][at], group, axis)
   }
 
   require every index in indexes {
-    if is_under(places[index][at], group, axis) { has_alike(merged, index, places, next) }
+    if is_block_of(places[index][at], group, axis) { has_alike(merged, index, places, next) }
   }
 
   claim are_merged(
@@ -170,6 +176,6 @@ spec fn lists(by_group: Map<Size?, List<Size?>>, group: Size?, block: Size?) -> 
 
 spec fn are_listed(by_group: Map<Size?, List<Size?>>, blocks: [Size?], axis: GroupedAxis) -> Bool {
   every group: Size?, block: Size? {
-    lists(by_group, group, block) == (blocks.has(block) and is_under(block, group, axis))
+    lists(by_group, group, block) == (blocks.has(block) and is_block_of(block, group, axis))
   }
 }

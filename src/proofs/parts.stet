@@ -69,7 +69,7 @@ spec fn is_member(before: [Size], after: [Size], grouped: [GroupedAxis]) -> Bool
   }
 }
 
-proof fn label_is_under(
+proof fn only_members_count(
   stored: Dimension,
   axis: Axis,
   grouped: GroupedAxis,
@@ -81,7 +81,7 @@ proof fn label_is_under(
     grouped.is_made_from(stored, axis),
     grouped.follows(stored, axis, groupings)
   require category < stored.categories.size, group < grouped.members.size
-  claim is_under(stored.categories[category], grouped.dimension.label(group), groupings)
+  claim counts_toward(stored.categories[category], grouped.dimension.label(group), groupings)
     == grouped.members[group].has(category)
 }
 
@@ -106,13 +106,13 @@ proof fn parts_are_members(
   text_has_same_cells(source, stored)
   text_has_same_cells(target, written)
   prove every at, axis in grouped {
-    is_under(
+    counts_toward(
       source.labels(before)[axis.source].category,
       target.labels(after)[at],
       request.groupings,
     ) == axis.members[after[at]].has(before[axis.source])
   } by {
-    label_is_under(
+    only_members_count(
       source.dimensions[axis.source],
       axes[at],
       axis,
@@ -123,7 +123,7 @@ proof fn parts_are_members(
   }
 }
 
-// A part of `after` that is in `place`, if the place touches it.
+// A part of `after` that is in `place`, if it has one.
 spec fn part_in(place: [Size?], after: [Size], grouped: [GroupedAxis]) -> List<Size> {
   range_list(0, place.size).map(source => place[source] else first_member(after, grouped, source))
 }
@@ -137,13 +137,13 @@ proof fn place_has_part(place: [Size?], after: [Size], grouped: [GroupedAxis], o
   require axes_fit(grouped, old_sizes),
     has_each_once(grouped, old_sizes.size),
     fits(place, old_sizes)
-  require is_cell(after, grouped_sizes(grouped)), touches(place, after, grouped)
+  require is_cell(after, grouped_sizes(grouped)), has_part_in(after, place, grouped)
 
   spec before = part_in(place, after, grouped)
   claim is_cell(before, old_sizes) and is_in(before, place) and is_member(before, after, grouped)
 }
 
-proof fn touched_means_part(
+proof fn noted_part_is_found(
   notes: [Note],
   text: Text,
   after: [Size],
@@ -154,15 +154,15 @@ proof fn touched_means_part(
     has_each_once(grouped, old_sizes.size),
     notes_fit(notes, old_sizes)
   require is_cell(after, grouped_sizes(grouped))
-  claim is_touched(after, text, notes, grouped) == any before: [Size] {
+  claim has_part_with_note(after, text, notes, grouped) == any before: [Size] {
     is_cell(before, old_sizes)
       and is_member(before, after, grouped)
       and has_note(before, text, notes)
   }
 
-  if notes.first_where(note => note.text == text and group_notes.touch(note.places, after, grouped))
+  if notes.first_where(note => note.text == text and has_part_in_any(after, note.places, grouped))
         is some(note)
-      and note.places.first_where(place => touches(place, after, grouped)) is some(place) {
+      and note.places.first_where(place => has_part_in(after, place, grouped)) is some(place) {
     place_has_part(place, after, grouped, old_sizes)
   }
 }
@@ -182,7 +182,7 @@ pub proof fn footnotes_are_found(
   require is_grouped_by(grouped, source, axes, request), target.sizes() == grouped_sizes(grouped)
   require axes_fit(grouped, source.sizes()), has_each_once(grouped, source.dimensions.size)
   require notes_fit(notes, source.sizes()), notes_are_in(notes, source, stored.headings)
-  require are_written(notes, grouped, target, written.headings)
+  require are_written_for_parts(notes, grouped, target, written.headings)
 
   claim has_footnotes_of_parts(stored, written, request)
 
@@ -203,6 +203,6 @@ pub proof fn footnotes_are_found(
       }
     }
   } by {
-    touched_means_part(notes, text, after, grouped, source.sizes())
+    noted_part_is_found(notes, text, after, grouped, source.sizes())
   }
 }
