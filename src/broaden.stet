@@ -6,24 +6,6 @@ import ./notes { Place, fits, is_in, is_in_any, is_within, whole_table, with_cat
 
 part proofs/broaden
 
-// Whether no place could do without one of its categories, and none is inside another.
-pub spec fn is_broadest(places: [Place], sizes: [Size]) -> Bool {
-  (every place in places {
-    every at, named in place {
-      if named is not none { not is_covered(place.with_item_at(at, none), places, sizes) }
-    }
-  })
-    and every at, place in places {
-      every other_at, other in places { at == other_at or not is_within(place, other) }
-    }
-}
-
-spec fn is_covered(region: [Size?], places: [Place], sizes: [Size]) -> Bool {
-  every cell: [Size] {
-    if is_cell(cell, sizes) and is_in(cell, region) { is_in_any(cell, places) }
-  }
-}
-
 // Returns places that cover the same cells as `places`, and none of which could do without one of
 // its categories. It follows that none of them is inside another.
 pub fn broaden(take places: List<Place>, sizes: [Size]) -> List<Place> {
@@ -293,4 +275,24 @@ fn Coverage.find_at_spot(self, region: Place, gap: [Size]) -> Size? {
 // Returns the place around `region` that has those of its categories which `a` or `b` needs.
 fn narrowed(a: Place, b: Place, region: Place) -> Place {
   List.filled_by(region.size, at => if a[at] is none and b[at] is none { none } else { region[at] })
+}
+
+// ## Terms for the claims
+
+// Whether no place could do without one of its categories, and none is inside another.
+pub spec fn is_broadest(places: [Place], sizes: [Size]) -> Bool {
+  (every place in places {
+    every at, named in place {
+      if named is not none { not is_covered(place.with_item_at(at, none), places, sizes) }
+    }
+  })
+    and every at, place in places {
+      every other_at, other in places { at == other_at or not is_within(place, other) }
+    }
+}
+
+spec fn is_covered(region: [Size?], places: [Place], sizes: [Size]) -> Bool {
+  every cell: [Size] {
+    if is_cell(cell, sizes) and is_in(cell, region) { is_in_any(cell, places) }
+  }
 }

@@ -19,32 +19,6 @@ pub type Cell { pub readonly text: Str }
     every byte in @text.bytes { byte is 'a'..='z' }
   }
 
-// Whether `word` is a figure and then any marks. Only a confidential cell may lack its figure.
-pub spec fn is_value(word: [u8]) -> Bool {
-  any size in 0..=word.size {
-    (every mark in word[size..] { is_mark(mark) })
-      and if size == 0 { word.has('c') } else { word[..size] == ".." or is_decimal(word[..size]) }
-  }
-}
-
-// What may be written for a stored word: all of it, or only its marks if it's confidential.
-pub spec fn published(word: [u8]) -> [u8] {
-  if word.has('c') { word.filter(is_mark) } else { word }
-}
-
-spec fn is_mark(byte: u8) -> Bool { byte is 'b' | 'c' | 'e' | 'f' | 'p' | 'r' | 'u' }
-
-spec fn is_decimal(figure: [u8]) -> Bool {
-  unsigned = if figure.first() is some('-' | '+') { figure[1..] } else { figure }
-  is_whole(unsigned) or any point in 0..unsigned.size {
-    is_whole(unsigned[..point]) and unsigned[point] == '.' and is_whole(unsigned[point + 1..])
-  }
-}
-
-spec fn is_whole(figure: [u8]) -> Bool {
-  figure.size > 0 and every byte in figure { byte is '0'..='9' }
-}
-
 pub fn Cell.missing() -> Cell { Cell { text: ".." } }
 
 // Reads a word such as `12.50`, `0`, `7p`, `..` (missing), or `1234c` or `c` (confidential).
@@ -85,3 +59,31 @@ fn is_number(text: Str) -> Bool {
 }
 
 fn is_digits(text: Str) -> Bool { not text.is_empty() and text.skip(0, digits) == text.size }
+
+// ## Terms for the claims
+
+// Whether `word` is a figure and then any marks. Only a confidential cell may lack its figure.
+pub spec fn is_value(word: [u8]) -> Bool {
+  any size in 0..=word.size {
+    (every mark in word[size..] { is_mark(mark) })
+      and if size == 0 { word.has('c') } else { word[..size] == ".." or is_decimal(word[..size]) }
+  }
+}
+
+// What may be written for a stored word: all of it, or only its marks if it's confidential.
+pub spec fn published(word: [u8]) -> [u8] {
+  if word.has('c') { word.filter(is_mark) } else { word }
+}
+
+spec fn is_mark(byte: u8) -> Bool { byte is 'b' | 'c' | 'e' | 'f' | 'p' | 'r' | 'u' }
+
+spec fn is_decimal(figure: [u8]) -> Bool {
+  unsigned = if figure.first() is some('-' | '+') { figure[1..] } else { figure }
+  is_whole(unsigned) or any point in 0..unsigned.size {
+    is_whole(unsigned[..point]) and unsigned[point] == '.' and is_whole(unsigned[point + 1..])
+  }
+}
+
+spec fn is_whole(figure: [u8]) -> Bool {
+  figure.size > 0 and every byte in figure { byte is '0'..='9' }
+}

@@ -10,10 +10,6 @@ part proofs/emptiness
 pub data Emptiness { count: Int, is_fill_empty: Bool, exceptions: List<Int> }
   where every position in exceptions { 0 <= position < count }
 
-pub spec fn Emptiness.is_empty(self, position: Int) -> Bool {
-  @is_fill_empty != any exception in @exceptions { exception == position }
-}
-
 pub fn Emptiness.of(values: Values) -> Emptiness {
   claim result.exceptions.all_distinct(position => position)
   claim every position: Int { result.is_empty(position) == values.at(position).is_empty() }
@@ -82,4 +78,10 @@ fn count_by_category(positions: [Int], sizes: [Size]) -> List<List<Int>> {
   }
 
   counts
+}
+
+// ## Terms for the claims
+
+pub spec fn Emptiness.is_empty(self, position: Int) -> Bool {
+  @is_fill_empty != any exception in @exceptions { exception == position }
 }

@@ -19,21 +19,6 @@ pub type Fault =
 // A table that can't be read. Lines are counted from 1.
 pub data BadTable { line: Int, fault: Fault }
 
-// Whether all the text in a fault is one of `labels`, or a message that has no digit.
-pub spec fn Fault.quotes_only(self, labels: [[u8]]) -> Bool {
-  match self {
-    :expected(what) => has_no_digit(what)
-    :repeated_dimension(label) | :repeated_category(label) => labels.has(label)
-    :unknown_dimension(label) | :unknown_category(label) => labels.has(label)
-    :row_after_column | :too_many_cells | :bad_cell | :bad_position => true
-    :too_few_values | :too_many_values | :cut_short => true
-  }
-}
-
-pub spec fn has_no_digit(text: [u8]) -> Bool {
-  every byte in text { byte is not '0'..='9' }
-}
-
 pub Fault is Shown {
   fn text(self) -> Text {
     match self {
@@ -55,4 +40,21 @@ pub Fault is Shown {
 
 pub BadTable is Shown {
   fn text(self) -> Text { "line {@line}: {@fault}" }
+}
+
+// ## Terms for the claims
+
+// Whether all the text in a fault is one of `labels`, or a message that has no digit.
+pub spec fn Fault.quotes_only(self, labels: [[u8]]) -> Bool {
+  match self {
+    :expected(what) => has_no_digit(what)
+    :repeated_dimension(label) | :repeated_category(label) => labels.has(label)
+    :unknown_dimension(label) | :unknown_category(label) => labels.has(label)
+    :row_after_column | :too_many_cells | :bad_cell | :bad_position => true
+    :too_few_values | :too_many_values | :cut_short => true
+  }
+}
+
+pub spec fn has_no_digit(text: [u8]) -> Bool {
+  every byte in text { byte is not '0'..='9' }
 }

@@ -1,26 +1,6 @@
 // Converts between a cell's position in the run of values and its coordinates, which are the index
 // of its category in each dimension. `sizes` has each dimension's number of categories.
 
-pub spec fn is_cell(coordinates: [Size], sizes: [Size]) -> Bool {
-  coordinates.size == sizes.size and every at in 0..sizes.size { coordinates[at] < sizes[at] }
-}
-
-pub spec fn product(sizes: [Size]) -> Int {
-  claim result >= 0
-
-  last = sizes.last() else return 1
-  product(sizes[..sizes.size - 1]) * last
-}
-
-// Where the format puts a cell: the last dimension changes fastest.
-pub spec fn run_index(coordinates: [Size], sizes: [Size]) -> Int {
-  claim result >= 0
-
-  if sizes.is_empty() or coordinates.size != sizes.size { return 0 }
-  last = sizes.size - 1
-  run_index(coordinates[..last], sizes[..last]) * sizes[last] + coordinates[last]
-}
-
 // No two cells share a position.
 pub proof fn positions_differ(a: [Size], b: [Size], sizes: [Size]) {
   require is_cell(a, sizes), is_cell(b, sizes)
@@ -89,4 +69,26 @@ proof fn continues_index(coordinates: [Size], sizes: [Size], at: Int) {
   decreases sizes.size - at
 
   if at < sizes.size { continues_index(coordinates, sizes, at + 1) }
+}
+
+// ## Terms for the claims
+
+pub spec fn is_cell(coordinates: [Size], sizes: [Size]) -> Bool {
+  coordinates.size == sizes.size and every at in 0..sizes.size { coordinates[at] < sizes[at] }
+}
+
+pub spec fn product(sizes: [Size]) -> Int {
+  claim result >= 0
+
+  last = sizes.last() else return 1
+  product(sizes[..sizes.size - 1]) * last
+}
+
+// Where the format puts a cell: the last dimension changes fastest.
+pub spec fn run_index(coordinates: [Size], sizes: [Size]) -> Int {
+  claim result >= 0
+
+  if sizes.is_empty() or coordinates.size != sizes.size { return 0 }
+  last = sizes.size - 1
+  run_index(coordinates[..last], sizes[..last]) * sizes[last] + coordinates[last]
 }

@@ -12,47 +12,6 @@ import ./notes {
 
 part proofs/group_notes
 
-// Whether the heading lines of a text give each new cell just the footnotes of its parts.
-pub spec fn are_written_for_parts(
-  notes: [Note],
-  axes: [GroupedAxis],
-  headings: Headings,
-  lines: [Heading],
-) -> Bool {
-  every cell: [Size], text: Text {
-    if is_cell(cell, grouped_sizes(axes)) {
-      has_footnote(headings.labels(cell), text, lines)
-        == has_part_with_note(cell, text, notes, axes)
-    }
-  }
-}
-
-pub spec fn has_part_with_note(
-  cell: [Size],
-  text: Text,
-  notes: [Note],
-  axes: [GroupedAxis],
-) -> Bool {
-  any note in notes {
-    note.text == text and has_part_in_any(cell, note.places, axes)
-  }
-}
-
-pub spec fn has_part_in_any(cell: [Size], places: [Place], axes: [GroupedAxis]) -> Bool {
-  any place in places { has_part_in(cell, place, axes) }
-}
-
-// Whether each category that a stored place names is in the group that a new cell has for it.
-pub spec fn has_part_in(cell: [Size], place: [Size?], axes: [GroupedAxis]) -> Bool {
-  every at, axis in axes {
-    if place.get(axis.source) is some(some(category)) {
-      cell.get(at) is some(group)
-        and axis.members.get(group) is some(members)
-        and members.has(category)
-    }
-  }
-}
-
 pub fn group_notes(notes: [Note], old_sizes: [Size], axes: [GroupedAxis]) -> List<Note> {
   proved require axes_fit(axes, old_sizes), notes_fit(notes, old_sizes)
   claim every cell: [Size], text: Text {
@@ -267,4 +226,47 @@ pub fn blocks_by_group(blocks: [Size?], axis: GroupedAxis) -> Map<Size?, List<Si
   }
 
   by_group
+}
+
+// ## Terms for the claims
+
+// Whether the heading lines of a text give each new cell just the footnotes of its parts.
+pub spec fn are_written_for_parts(
+  notes: [Note],
+  axes: [GroupedAxis],
+  headings: Headings,
+  lines: [Heading],
+) -> Bool {
+  every cell: [Size], text: Text {
+    if is_cell(cell, grouped_sizes(axes)) {
+      has_footnote(headings.labels(cell), text, lines)
+        == has_part_with_note(cell, text, notes, axes)
+    }
+  }
+}
+
+pub spec fn has_part_with_note(
+  cell: [Size],
+  text: Text,
+  notes: [Note],
+  axes: [GroupedAxis],
+) -> Bool {
+  any note in notes {
+    note.text == text and has_part_in_any(cell, note.places, axes)
+  }
+}
+
+pub spec fn has_part_in_any(cell: [Size], places: [Place], axes: [GroupedAxis]) -> Bool {
+  any place in places { has_part_in(cell, place, axes) }
+}
+
+// Whether each category that a stored place names is in the group that a new cell has for it.
+pub spec fn has_part_in(cell: [Size], place: [Size?], axes: [GroupedAxis]) -> Bool {
+  every at, axis in axes {
+    if place.get(axis.source) is some(some(category)) {
+      cell.get(at) is some(group)
+        and axis.members.get(group) is some(members)
+        and members.has(category)
+    }
+  }
 }

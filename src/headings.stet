@@ -35,6 +35,8 @@ pub fn Dimension.category_indexes(self) -> Map<Text, Size> {
   indexes
 }
 
+// ## Terms for the claims
+
 // Whether a label tells which dimension or category it is, and fits on a line.
 pub spec fn Headings.is_sound(self) -> Bool {
   not @title.bytes.has('\n')

@@ -11,15 +11,6 @@ pub type Lookup = few(List<Size>) | split(at: Size, branches: Map<Size?, Lookup>
 // agree in, so a lower number brings a line near the memory that limit.stet allows for.
 const most_undivided = 6
 
-// Whether following the categories of `place` leads to `index`.
-pub spec fn Lookup.leads_to(self, index: Int, place: [Size?]) -> Bool {
-  match self {
-    :few(indexes) => any listed in indexes { listed == index }
-    :split(at, branches) =>
-      at < place.size and branches.get(place[at]) is some(branch) and branch.leads_to(index, place)
-  }
-}
-
 // Any `dimensions` give the right answers, but a search is quickest with all that some place names.
 // Each adds a level of recursion.
 pub fn Lookup.new(places: [Place], dimensions: [Size]) -> Lookup {
@@ -103,4 +94,15 @@ fn is_around(place: [Size?], region: [Size?]) -> Bool {
   }
 
   true
+}
+
+// ## Terms for the claims
+
+// Whether following the categories of `place` leads to `index`.
+pub spec fn Lookup.leads_to(self, index: Int, place: [Size?]) -> Bool {
+  match self {
+    :few(indexes) => any listed in indexes { listed == index }
+    :split(at, branches) =>
+      at < place.size and branches.get(place[at]) is some(branch) and branch.leads_to(index, place)
+  }
 }

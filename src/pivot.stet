@@ -9,28 +9,6 @@ import ./plan { Axis, is_plan }
 import ./tables { Table }
 import ./values { Entry, Values, entries_are_cells }
 
-// Whether the plan takes the cell at `before` in the old table to `after` in the new one.
-pub spec fn moves_to(before: [Size], after: [Size], old_sizes: [Size], axes: [Axis]) -> Bool {
-  is_cell(before, old_sizes) and after.size == axes.size and every at, axis in axes {
-    axis.source < before.size
-      and after[at] < axis.kept.size
-      and axis.kept[after[at]] == before[axis.source]
-  }
-}
-
-// Whether `target` has the dimensions and categories that the plan takes from `source`.
-pub spec fn is_moved(source: Headings, axes: [Axis], target: Headings) -> Bool {
-  target.dimensions.size == axes.size and every at, axis in axes {
-    source.dimensions.get(axis.source) is some(was)
-      and target.dimensions[at].name == was.name
-      and target.dimensions[at].side == axis.side
-      and target.dimensions[at].categories.size == axis.kept.size
-      and every to, from in axis.kept {
-        was.categories.get(from) == target.dimensions[at].categories[to]
-      }
-  }
-}
-
 pub fn rearrange(source: Table, axes: [Axis]) -> Table {
   proved require is_plan(axes, source.headings.sizes())
   proved require notes_fit(source.notes, source.headings.sizes())
@@ -253,4 +231,28 @@ fn move_place(place: Place, old_sizes: [Size], axes: [Axis]) -> Place? {
   }
 
   moved
+}
+
+// ## Terms for the claims
+
+// Whether the plan takes the cell at `before` in the old table to `after` in the new one.
+pub spec fn moves_to(before: [Size], after: [Size], old_sizes: [Size], axes: [Axis]) -> Bool {
+  is_cell(before, old_sizes) and after.size == axes.size and every at, axis in axes {
+    axis.source < before.size
+      and after[at] < axis.kept.size
+      and axis.kept[after[at]] == before[axis.source]
+  }
+}
+
+// Whether `target` has the dimensions and categories that the plan takes from `source`.
+pub spec fn is_moved(source: Headings, axes: [Axis], target: Headings) -> Bool {
+  target.dimensions.size == axes.size and every at, axis in axes {
+    source.dimensions.get(axis.source) is some(was)
+      and target.dimensions[at].name == was.name
+      and target.dimensions[at].side == axis.side
+      and target.dimensions[at].categories.size == axis.kept.size
+      and every to, from in axis.kept {
+        was.categories.get(from) == target.dimensions[at].categories[to]
+      }
+  }
 }

@@ -8,71 +8,6 @@ import ./request { BadRequest, Choice, Layout, Request }
 // of each of its categories, and `new_index` leads back from each old category that is kept.
 pub data Axis { source: Size, side: Side, kept: List<Size>, new_index: List<Size?> }
 
-// Whether `axes` has each of the old table's dimensions, and leads both ways between its old and
-// new categories.
-pub spec fn is_plan(axes: [Axis], old_sizes: [Size]) -> Bool {
-  (every axis in axes {
-    axis.source < old_sizes.size
-      and axis.new_index.size == old_sizes[axis.source]
-      and is_inverse(axis.kept, axis.new_index)
-  })
-    and every source in 0..old_sizes.size {
-      any axis in axes { axis.source == source }
-    }
-}
-
-pub spec fn is_inverse(kept: [Size], new_index: [Size?]) -> Bool {
-  (every at, category in kept { category < new_index.size and new_index[category] == at })
-    and every category, index in new_index {
-      if index is some(at) { at < kept.size and kept[at] == category }
-    }
-}
-
-pub spec fn is_as_chosen(dimension: Dimension, kept: [Size], choice: Choice) -> Bool {
-  dimension.name == choice.dimension
-    and kept.size == choice.categories.size
-    and every at, index in kept { dimension.categories.get(index) == choice.categories[at] }
-}
-
-pub spec fn is_whole_unless_chosen(
-  dimension: Dimension,
-  kept: [Size],
-  selection: [Choice],
-) -> Bool {
-  (any choice in selection { choice.dimension == dimension.name })
-    or (kept.size == dimension.categories.size and every at, index in kept { index == at })
-}
-
-// Whether `indexes` are all different, and below `limit`.
-spec fn are_distinct(indexes: [Size], limit: Int) -> Bool {
-  every at, index in indexes {
-    index < limit and every before in 0..at { indexes[before] != index }
-  }
-}
-
-// Whether the plan does what the request asks.
-pub spec fn is_plan_for(axes: [Axis], headings: Headings, request: Request) -> Bool {
-  // Each dimension comes once, where the layout puts it, or else where it was.
-  are_distinct(axes.map(axis => axis.source), headings.dimensions.size)
-    and match request.layout {
-      none => every at, axis in axes {
-        axis.source == at and axis.side == headings.dimensions[at].side
-      }
-      some(layout) => axes.map(axis => headings.dimensions[axis.source].name)
-          == layout.rows + layout.columns
-        and every at, axis in axes { (axis.side is :row) == (at < layout.rows.size) }
-    }
-    // The categories are those that were chosen, in that order, or else all of them.
-    and (every choice in request.selection {
-      any axis in axes {
-        is_as_chosen(headings.dimensions[axis.source], axis.kept, choice)
-      }
-    })
-    and every axis in axes {
-      is_whole_unless_chosen(headings.dimensions[axis.source], axis.kept, request.selection)
-    }
-}
-
 // Returns the new table's dimensions in order.
 pub fn make_plan(headings: Headings, request: Request) -> List<Axis> {
   claim if succeeds { is_plan(result, headings.sizes()) }
@@ -184,4 +119,71 @@ fn find_dimensions(headings: Headings, names: [Text]) -> List<Size> {
   }
 
   found
+}
+
+// ## Terms for the claims
+
+// Whether `axes` has each of the old table's dimensions, and leads both ways between its old and
+// new categories.
+pub spec fn is_plan(axes: [Axis], old_sizes: [Size]) -> Bool {
+  (every axis in axes {
+    axis.source < old_sizes.size
+      and axis.new_index.size == old_sizes[axis.source]
+      and is_inverse(axis.kept, axis.new_index)
+  })
+    and every source in 0..old_sizes.size {
+      any axis in axes { axis.source == source }
+    }
+}
+
+pub spec fn is_inverse(kept: [Size], new_index: [Size?]) -> Bool {
+  (every at, category in kept { category < new_index.size and new_index[category] == at })
+    and every category, index in new_index {
+      if index is some(at) { at < kept.size and kept[at] == category }
+    }
+}
+
+pub spec fn is_as_chosen(dimension: Dimension, kept: [Size], choice: Choice) -> Bool {
+  dimension.name == choice.dimension
+    and kept.size == choice.categories.size
+    and every at, index in kept { dimension.categories.get(index) == choice.categories[at] }
+}
+
+pub spec fn is_whole_unless_chosen(
+  dimension: Dimension,
+  kept: [Size],
+  selection: [Choice],
+) -> Bool {
+  (any choice in selection { choice.dimension == dimension.name })
+    or (kept.size == dimension.categories.size and every at, index in kept { index == at })
+}
+
+// Whether `indexes` are all different, and below `limit`.
+spec fn are_distinct(indexes: [Size], limit: Int) -> Bool {
+  every at, index in indexes {
+    index < limit and every before in 0..at { indexes[before] != index }
+  }
+}
+
+// Whether the plan does what the request asks.
+pub spec fn is_plan_for(axes: [Axis], headings: Headings, request: Request) -> Bool {
+  // Each dimension comes once, where the layout puts it, or else where it was.
+  are_distinct(axes.map(axis => axis.source), headings.dimensions.size)
+    and match request.layout {
+      none => every at, axis in axes {
+        axis.source == at and axis.side == headings.dimensions[at].side
+      }
+      some(layout) => axes.map(axis => headings.dimensions[axis.source].name)
+          == layout.rows + layout.columns
+        and every at, axis in axes { (axis.side is :row) == (at < layout.rows.size) }
+    }
+    // The categories are those that were chosen, in that order, or else all of them.
+    and (every choice in request.selection {
+      any axis in axes {
+        is_as_chosen(headings.dimensions[axis.source], axis.kept, choice)
+      }
+    })
+    and every axis in axes {
+      is_whole_unless_chosen(headings.dimensions[axis.source], axis.kept, request.selection)
+    }
 }

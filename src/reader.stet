@@ -256,19 +256,6 @@ fn read_place(
   }
 }
 
-// Whether each position holds what may be published of the word that the run has for it.
-pub spec fn is_read_from(values: Values, run: [[u8]]) -> Bool {
-  is_complete(run, values.count) and every position in 0..values.count {
-    word_at(run, position) is some(word) and values.at(position).text == published(word)
-  }
-}
-
-// Whether every cell that is kept, even one that no position has, may be published.
-pub spec fn keeps_no_secret(values: Values, run: [[u8]]) -> Bool {
-  is_publishable(values.fill.text, run)
-    and every entry in values.entries { is_publishable(entry.cell.text, run) }
-}
-
 fn read_dense(edit input: Scanner, count: Int) -> Values {
   spec words = (old input).words_left()
   claim if fails bad { bad.fault.quotes_only([]) }
@@ -334,4 +321,19 @@ fn value_word(edit input: Scanner) -> Str? {
 
   word = input.word() else fail input.error(:cut_short)
   if word == "end" { none } else { word }
+}
+
+// ## Terms for the claims
+
+// Whether each position holds what may be published of the word that the run has for it.
+pub spec fn is_read_from(values: Values, run: [[u8]]) -> Bool {
+  is_complete(run, values.count) and every position in 0..values.count {
+    word_at(run, position) is some(word) and values.at(position).text == published(word)
+  }
+}
+
+// Whether every cell that is kept, even one that no position has, may be published.
+pub spec fn keeps_no_secret(values: Values, run: [[u8]]) -> Bool {
+  is_publishable(values.fill.text, run)
+    and every entry in values.entries { is_publishable(entry.cell.text, run) }
 }

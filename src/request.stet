@@ -28,17 +28,6 @@ pub data Request {
   leave_out_empty: List<Text> = [],
 }
 
-// Whether the selection takes in the stored cell that has these labels.
-pub spec fn Request.chooses(self, cell: [Label]) -> Bool {
-  every choice in @selection {
-    every label in cell {
-      if label.name == choice.dimension {
-        any category in choice.categories { category == label.category }
-      }
-    }
-  }
-}
-
 // A request that doesn't fit the table, or asks for too much.
 pub type BadRequest =
   | unknown_dimension(Text)
@@ -58,6 +47,46 @@ pub type BadRequest =
   | category_twice_in_group(dimension: Text, group: Text, category: Text)
   | leave_out_empty_twice(Text)
   | too_large
+
+pub BadRequest is Shown {
+  fn text(self) -> Text {
+    match self {
+      :unknown_dimension(name) => "the table has no dimension \"{name}\""
+      :unknown_category(name, label) => "\"{name}\" has no category \"{label}\""
+      :dimension_chosen_twice(name) => "the selection names \"{name}\" twice"
+      :category_chosen_twice(name, label) => "the selection of \"{name}\" has \"{label}\" twice"
+      :nothing_chosen(name) => "the selection of \"{name}\" is empty"
+      :placed_twice(name) => "the layout names \"{name}\" twice"
+      :not_placed(name) => "the layout leaves out \"{name}\""
+      :no_groups(name) => "the list of groups for \"{name}\" is empty"
+      :grouped_twice(name) => "\"{name}\" is grouped twice"
+      :grouped_and_chosen(name) => "\"{name}\" is both grouped and chosen from"
+      :empty_group(name, group) => "the group \"{group}\" of \"{name}\" is empty"
+      :repeated_group(name, group) => "\"{name}\" has two groups named \"{group}\""
+      :line_break_in_label(name, group) =>
+        "the group \"{group}\" of \"{name}\" has a line break in its label"
+      :label_too_long(name) =>
+        "a group of \"{name}\" has a label of more than {most_label_bytes.with_commas()} bytes"
+      :category_twice_in_group(name, group, label) =>
+        "the group \"{group}\" of \"{name}\" has \"{label}\" twice"
+      :leave_out_empty_twice(name) => "the empty categories of \"{name}\" are left out twice"
+      :too_large => "the answer would be too large to write"
+    }
+  }
+}
+
+// ## Terms for the claims
+
+// Whether the selection takes in the stored cell that has these labels.
+pub spec fn Request.chooses(self, cell: [Label]) -> Bool {
+  every choice in @selection {
+    every label in cell {
+      if label.name == choice.dimension {
+        any category in choice.categories { category == label.category }
+      }
+    }
+  }
+}
 
 // Whether all the text in a refusal comes from the request, or is one of `names`.
 pub spec fn BadRequest.quotes_only(self, request: Request, names: [[u8]]) -> Bool {
@@ -92,31 +121,4 @@ spec fn Request.has(self, text: Text) -> Bool {
 
 spec fn Grouping.has(self, text: Text) -> Bool {
   @dimension == text or any group in @groups { group.label == text or group.categories.has(text) }
-}
-
-pub BadRequest is Shown {
-  fn text(self) -> Text {
-    match self {
-      :unknown_dimension(name) => "the table has no dimension \"{name}\""
-      :unknown_category(name, label) => "\"{name}\" has no category \"{label}\""
-      :dimension_chosen_twice(name) => "the selection names \"{name}\" twice"
-      :category_chosen_twice(name, label) => "the selection of \"{name}\" has \"{label}\" twice"
-      :nothing_chosen(name) => "the selection of \"{name}\" is empty"
-      :placed_twice(name) => "the layout names \"{name}\" twice"
-      :not_placed(name) => "the layout leaves out \"{name}\""
-      :no_groups(name) => "the list of groups for \"{name}\" is empty"
-      :grouped_twice(name) => "\"{name}\" is grouped twice"
-      :grouped_and_chosen(name) => "\"{name}\" is both grouped and chosen from"
-      :empty_group(name, group) => "the group \"{group}\" of \"{name}\" is empty"
-      :repeated_group(name, group) => "\"{name}\" has two groups named \"{group}\""
-      :line_break_in_label(name, group) =>
-        "the group \"{group}\" of \"{name}\" has a line break in its label"
-      :label_too_long(name) =>
-        "a group of \"{name}\" has a label of more than {most_label_bytes.with_commas()} bytes"
-      :category_twice_in_group(name, group, label) =>
-        "the group \"{group}\" of \"{name}\" has \"{label}\" twice"
-      :leave_out_empty_twice(name) => "the empty categories of \"{name}\" are left out twice"
-      :too_large => "the answer would be too large to write"
-    }
-  }
 }

@@ -11,19 +11,6 @@ const spaces = ascii_set(" \t\r")
 pub type Scanner { pub readonly line: Str, line_number: Int, rest: Str? }
   claim not @line.bytes.has('\n') and (@line.is_empty() or not is_blank(@line[0]))
 
-// What the text says from here on, if this is the start of a line.
-pub spec fn Scanner.ahead(self) -> Document { document.with_line(@line, @later_text(), @later()) }
-
-// What the lines after this one say.
-pub spec fn Scanner.later(self) -> Document { document_of_lines(@later_text()) }
-
-pub spec fn Scanner.words_left(self) -> List<List<u8>> { words(@line) + words(@later_text()) }
-
-// Whether anything is left of this line, unless the text has ended.
-pub spec fn Scanner.is_past_blank_lines(self) -> Bool { not @line.is_empty() or @rest is none }
-
-spec fn Scanner.later_text(self) -> [u8] { @rest else "" }
-
 // Starts at the first line that isn't blank, after any byte order mark.
 pub fn Scanner.new(text: Str) -> Scanner {
   claim result.ahead() == document.document(text)
@@ -149,3 +136,18 @@ fn Scanner.skip_blank_lines(edit self) {
     @line_number += 1
   }
 }
+
+// ## Terms for the claims
+
+// What the text says from here on, if this is the start of a line.
+pub spec fn Scanner.ahead(self) -> Document { document.with_line(@line, @later_text(), @later()) }
+
+// What the lines after this one say.
+pub spec fn Scanner.later(self) -> Document { document_of_lines(@later_text()) }
+
+pub spec fn Scanner.words_left(self) -> List<List<u8>> { words(@line) + words(@later_text()) }
+
+// Whether anything is left of this line, unless the text has ended.
+pub spec fn Scanner.is_past_blank_lines(self) -> Bool { not @line.is_empty() or @rest is none }
+
+spec fn Scanner.later_text(self) -> [u8] { @rest else "" }

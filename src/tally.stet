@@ -11,19 +11,6 @@ pub type Tally {
   sum: Sum?,       // This is none if a part has no figure.
 }
 
-// Whether some part has the mark at `at` in `status_marks`.
-spec fn Tally.has_mark(self, at: Int) -> Bool {
-  0 <= at < status_marks.size and (@marks & (1 << at)) != 0
-}
-
-// The marks that the parts have among the first `count` of `status_marks`, in order.
-spec fn Tally.marks_below(self, count: Int) -> List<u8> {
-  claim every letter in result { letter is 'a'..='z' }
-
-  if not 0 < count <= status_marks.size { return [] }
-  @marks_below(count - 1) + if @has_mark(count - 1) { [status_marks[count - 1]] } else { [] }
-}
-
 pub fn Tally.empty() -> Tally {
   claim result.parts == 0 and result.marks == 0 and result.sum is not none
 
@@ -95,4 +82,19 @@ pub fn Tally.word(self) -> Text {
   }
 
   if marks.has('c') { marks } else { (@sum?.figure() else "..") + marks }
+}
+
+// ## Terms for the claims
+
+// Whether some part has the mark at `at` in `status_marks`.
+spec fn Tally.has_mark(self, at: Int) -> Bool {
+  0 <= at < status_marks.size and (@marks & (1 << at)) != 0
+}
+
+// The marks that the parts have among the first `count` of `status_marks`, in order.
+spec fn Tally.marks_below(self, count: Int) -> List<u8> {
+  claim every letter in result { letter is 'a'..='z' }
+
+  if not 0 < count <= status_marks.size { return [] }
+  @marks_below(count - 1) + if @has_mark(count - 1) { [status_marks[count - 1]] } else { [] }
 }

@@ -11,13 +11,6 @@ pub data Values { count: Int, fill: Cell, entries: List<Entry> }
     every entry in entries { 0 <= entry.position < count },
     every i in 1..entries.size { entries[i - 1].position < entries[i].position }
 
-pub spec fn Values.at(self, position: Int) -> Cell {
-  match @entries.first_where(entry => entry.position == position) {
-    some(entry) => entry.cell
-    none => @fill
-  }
-}
-
 // A position has at most one entry.
 pub proof fn entries_are_cells(values: Values) {
   claim every entry in values.entries { values.at(entry.position) == entry.cell }
@@ -31,15 +24,6 @@ pub proof fn gap_has_fill(values: Values, at: Int) {
   spec end = if at == values.entries.size { values.count } else { values.entries[at].position }
   claim every position in start..end { values.at(position) == values.fill }
   claim at == values.entries.size or values.at(end) == values.entries[at].cell
-}
-
-pub spec fn Values.has_text(self, text: [u8]) -> Bool {
-  @fill.text == text or any entry in @entries { entry.cell.text == text }
-}
-
-// Whether each cell that `self` keeps is one that `other` keeps.
-pub spec fn Values.comes_from(self, other: Values) -> Bool {
-  @fill == other.fill and every entry in @entries { other.has_text(entry.cell.text) }
 }
 
 // Calls `visit` with every position and its cell, in order.
@@ -61,3 +45,21 @@ pub fn Values.visit_all(self, visit: fn(Int, Cell)) {
 // Leaves out each entry that is the same as the fill. Whether a file lists one could depend on a
 // secret, as with `5c` in a table of `0c`.
 pub fn Values.listed(self) -> List<Entry> { @entries.filter(entry => entry.cell != @fill) }
+
+// ## Terms for the claims
+
+pub spec fn Values.at(self, position: Int) -> Cell {
+  match @entries.first_where(entry => entry.position == position) {
+    some(entry) => entry.cell
+    none => @fill
+  }
+}
+
+pub spec fn Values.has_text(self, text: [u8]) -> Bool {
+  @fill.text == text or any entry in @entries { entry.cell.text == text }
+}
+
+// Whether each cell that `self` keeps is one that `other` keeps.
+pub spec fn Values.comes_from(self, other: Values) -> Bool {
+  @fill == other.fill and every entry in @entries { other.has_text(entry.cell.text) }
+}
