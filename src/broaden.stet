@@ -100,27 +100,6 @@ type Joined { places: List<Place> = [], lookup: Lookup = :few([]) }
 // far more of them than the footnote has places.
 fn most_remembered(dimension_count: Size) -> Int { 8_000_000 / (dimension_count + 8) }
 
-// Whether the footnote covers every cell in `region`.
-spec fn Coverage.has_all(self, region: [Size?]) -> Bool {
-  every cell: [Size] {
-    if is_cell(cell, @sizes) and is_in(cell, region) {
-      any place in @places { is_in(cell, place) }
-    }
-  }
-}
-
-spec fn Coverage.agrees_with(self, known: Known) -> Bool {
-  (every region, answer in known.answers { answer == @has_all(region) })
-    and every place in known.joined.places { @has_all(place) }
-}
-
-// Whether `place` would leave the footnote without any one of its categories before `end`.
-spec fn Coverage.needs_categories(self, place: [Size?], end: Int) -> Bool {
-  every at, named in place {
-    if at < end and named is not none { not @has_all(place.with_item_at(at, none)) }
-  }
-}
-
 fn Coverage.new(places: [Place], sizes: [Size]) -> Coverage {
   proved require every place in places { fits(place, sizes) }
   claim result.sizes == sizes and result.places == places

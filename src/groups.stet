@@ -5,6 +5,8 @@ import ./indexes { indexes_below }
 import ./plan { Axis, is_inverse, is_plan }
 import ./request { BadRequest, Group, Grouping, Request, most_label_bytes }
 
+part proofs/groups
+
 // One dimension of a grouped table, whose index in the stored table is `source`. If it isn't
 // grouped, each category that is kept counts as a group of one.
 //
@@ -309,15 +311,5 @@ pub spec fn GroupedAxis.keeps(self, stored: Dimension, kept: [Size]) -> Bool {
     and @dimension.categories.size == kept.size
     and every at, category in kept {
       @members[at] == [category] and stored.categories.get(category) == @dimension.categories[at]
-    }
-}
-
-// Whether `found` leads from a dimension to each grouping, and only from the one that it names.
-spec fn are_found(found: Map<Size, Size>, headings: Headings, groupings: [Grouping]) -> Bool {
-  (every source, at in found {
-    at < groupings.size and headings.dimensions.get(source)?.name == groupings[at].dimension
-  })
-    and every at in 0..groupings.size {
-      any _, index in found { index == at }
     }
 }

@@ -9,6 +9,8 @@ import ./plan { Axis, is_plan }
 import ./tables { Table }
 import ./values { Entry, Values, entries_are_cells }
 
+part proofs/pivot
+
 pub fn rearrange(source: Table, axes: [Axis]) -> Table {
   proved require is_plan(axes, source.headings.sizes())
   proved require notes_fit(source.notes, source.headings.sizes())
@@ -120,25 +122,6 @@ pub fn move_values(values: Values, old_sizes: [Size], axes: [Axis]) -> Values {
   moved
 }
 
-// Whether each selected cell has an entry in both lists, with the same text, or in neither.
-spec fn are_moved(
-  old_entries: [Entry],
-  new_entries: [Entry],
-  old_sizes: [Size],
-  axes: [Axis],
-) -> Bool {
-  every before: [Size], after: [Size], cell: Cell {
-    if moves_to(before, after, old_sizes, axes) {
-      lists(old_entries, run_index(before, old_sizes), cell)
-        == lists(new_entries, run_index(after, new_sizes(axes)), cell)
-    }
-  }
-}
-
-spec fn lists(entries: [Entry], position: Int, cell: Cell) -> Bool {
-  any entry in entries { entry.position == position and entry.cell == cell }
-}
-
 // Works out a cell's new coordinates, or returns false if it isn't selected.
 fn move_cell(before: [Size], axes: [Axis], edit after: [Size]) -> Bool {
   require after.size == axes.size
@@ -174,14 +157,6 @@ fn move_notes(notes: [Note], old_sizes: [Size], axes: [Axis]) -> List<Note> {
   }
 
   moved
-}
-
-spec fn cover_alike(old_notes: [Note], new_notes: [Note], old_sizes: [Size], axes: [Axis]) -> Bool {
-  every before: [Size], after: [Size], text: Text {
-    if moves_to(before, after, old_sizes, axes) {
-      has_note(after, text, new_notes) == has_note(before, text, old_notes)
-    }
-  }
 }
 
 // Returns none if the footnote covers no selected cell.

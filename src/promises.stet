@@ -17,7 +17,7 @@ import ./request { Group, Grouping, Request }
 import ./run { values_in }
 import ./tables { Table }
 
-part proofs/promises, proofs/parts, proofs/narrowing
+part proofs/promises/pivoted, proofs/promises/grouped, proofs/promises/left_out
 
 // Each dimension comes once, where the layout puts it, or else where it was.
 pub spec fn has_layout(stored: Document, written: Document, request: Request) -> Bool {

@@ -13,6 +13,8 @@ import ./scanner { Scanner }
 import ./tables { Table }
 import ./values { Entry, Values }
 
+part proofs/reader
+
 pub fn read_table(text: Str) -> Table {
   spec stored = document.document(text)
   claim if succeeds {
@@ -101,13 +103,6 @@ fn read_categories(edit input: Scanner) -> List<Text> {
   }
 }
 
-// Whether the text that is left has all the dimensions and values that it had, and no new label.
-spec fn has_passed_only_notes(before: Document, now: Document) -> Bool {
-  now.dimensions() == before.dimensions()
-    and now.values == before.values
-    and every label in now.all_labels() { before.all_labels().has(label) }
-}
-
 // Footnotes that have the same text are one footnote, since nobody could tell them apart.
 fn read_notes(edit input: Scanner, headings: Headings) -> List<Note> {
   proved require headings.is_sound()
@@ -149,21 +144,6 @@ fn read_notes(edit input: Scanner, headings: Headings) -> List<Note> {
   }
 
   places_by_text.map((text, places) => Note { text, places })
-}
-
-// Whether these are the maps from the headings' labels to their indexes.
-spec fn are_indexes(
-  dimensions: Map<Text, Size>,
-  categories: [Map<Text, Size>],
-  headings: Headings,
-) -> Bool {
-  categories.size == headings.dimensions.size
-    and (every name, at in dimensions {
-      at < categories.size and headings.dimensions[at].name == name
-    })
-    and every at, indexes in categories {
-      every label, index in indexes { headings.dimensions[at].categories.get(index) == label }
-    }
 }
 
 // Reads the `on` lines of one footnote. With none, it is on the whole table.

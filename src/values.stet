@@ -2,6 +2,8 @@
 
 import ./cell { Cell }
 
+part proofs/values
+
 pub data Entry { position: Int, cell: Cell }
 
 // Each position that has no entry holds `fill`, so a sparse table takes memory for what its text
@@ -10,21 +12,6 @@ pub data Values { count: Int, fill: Cell, entries: List<Entry> }
   where count >= 1,
     every entry in entries { 0 <= entry.position < count },
     every i in 1..entries.size { entries[i - 1].position < entries[i].position }
-
-// A position has at most one entry.
-pub proof fn entries_are_cells(values: Values) {
-  claim every entry in values.entries { values.at(entry.position) == entry.cell }
-}
-
-// The positions between the entry `at` and the one before it hold the fill.
-pub proof fn gap_has_fill(values: Values, at: Int) {
-  require 0 <= at <= values.entries.size
-
-  spec start = if at == 0 { 0 } else { values.entries[at - 1].position + 1 }
-  spec end = if at == values.entries.size { values.count } else { values.entries[at].position }
-  claim every position in start..end { values.at(position) == values.fill }
-  claim at == values.entries.size or values.at(end) == values.entries[at].cell
-}
 
 // Calls `visit` with every position and its cell, in order.
 pub fn Values.visit_all(self, visit: fn(Int, Cell)) {

@@ -15,7 +15,7 @@ import ./run { are_entries, is_complete, position_in, values_in, word_at, word_i
 import ./tables { Table }
 import ./values { Values, gap_has_fill }
 
-part proofs/writer, proofs/sizes
+part proofs/writer/text, proofs/writer/sizes
 
 // The sparse form names one cell, its fill, and lists only those that differ from it.
 type Form = dense | sparse(Str)

@@ -2,6 +2,27 @@
 
 part of broaden
 
+// Whether the footnote covers every cell in `region`.
+spec fn Coverage.has_all(self, region: [Size?]) -> Bool {
+  every cell: [Size] {
+    if is_cell(cell, @sizes) and is_in(cell, region) {
+      any place in @places { is_in(cell, place) }
+    }
+  }
+}
+
+spec fn Coverage.agrees_with(self, known: Known) -> Bool {
+  (every region, answer in known.answers { answer == @has_all(region) })
+    and every place in known.joined.places { @has_all(place) }
+}
+
+// Whether `place` would leave the footnote without any one of its categories before `end`.
+spec fn Coverage.needs_categories(self, place: [Size?], end: Int) -> Bool {
+  every at, named in place {
+    if at < end and named is not none { not @has_all(place.with_item_at(at, none)) }
+  }
+}
+
 // Whether `lookup` and `complete` leave nothing out, and `is_whole` marks only covered categories.
 spec fn Coverage.is_indexed(self) -> Bool {
   (every index, place in @places { place.size == @sizes.size and @lookup.leads_to(index, place) })
