@@ -50,6 +50,13 @@ pub spec fn is_in_any(cell: [Size], places: [Place]) -> Bool {
   any place in places { is_in(cell, place) }
 }
 
+// Whether `places` have every cell of `region` between them.
+pub spec fn is_covered(region: [Size?], places: [Place], sizes: [Size]) -> Bool {
+  every cell: [Size] {
+    if is_cell(cell, sizes) and is_in(cell, region) { is_in_any(cell, places) }
+  }
+}
+
 pub spec fn has_note(cell: [Size], text: Text, notes: [Note]) -> Bool {
   any note in notes { note.text == text and is_in_any(cell, note.places) }
 }

@@ -1,100 +1,17 @@
-// Why the search misses no wider place.
+// Why places that need all of their categories are the broadest.
 
 part of broaden
 
-// Whether the footnote covers every cell in `region`.
-spec fn Coverage.has_all(self, region: [Size?]) -> Bool {
-  every cell: [Size] {
-    if is_cell(cell, @sizes) and is_in(cell, region) {
-      any place in @places { is_in(cell, place) }
-    }
-  }
-}
-
-spec fn Coverage.agrees_with(self, known: Known) -> Bool {
-  (every region, answer in known.answers { answer == @has_all(region) })
-    and every place in known.joined.places { @has_all(place) }
-}
-
 // Whether `place` would leave the footnote without any one of its categories before `end`.
-spec fn Coverage.needs_categories(self, place: [Size?], end: Int) -> Bool {
+spec fn needs_categories(place: [Size?], end: Int, index: PlaceIndex) -> Bool {
   every at, named in place {
-    if at < end and named is not none { not @has_all(place.with_item_at(at, none)) }
+    if at < end and named is not none { not index.has_all(place.with_item_at(at, none)) }
   }
 }
 
-// Whether `lookup` and `complete` leave nothing out, and `is_whole` marks only covered categories.
-spec fn Coverage.is_indexed(self) -> Bool {
-  (every index, place in @places { place.size == @sizes.size and @lookup.leads_to(index, place) })
-    and every at in 0..@sizes.size { @complete.has(at) or @has_unnamed(at) }
-    and every at, flags in @is_whole { are_covered(flags, at, @places, @sizes) }
-}
-
-// Whether `places` cover each category of the dimension `at` that is flagged.
-spec fn are_covered(flags: [Bool], at: Int, places: [Place], sizes: [Size]) -> Bool {
-  every cell: [Size] {
-    if is_cell(cell, sizes) and cell.get(at) is some(category) and flags.get(category) == true {
-      any place in places { is_in(cell, place) }
-    }
-  }
-}
-
-// Whether the dimension `at` has a category that no place names.
-spec fn Coverage.has_unnamed(self, at: Int) -> Bool {
-  unnamed(@places, at, @sizes.get(at) else 0) is not none
-}
-
-spec fn unnamed(places: [Place], at: Int, size: Size) -> Size? {
-  claim if result is some(category) {
-    category < size and every place in places { place.get(at) != some(some(category)) }
-  }
-
-  claim if result is none {
-    every category in 0..size {
-      any place in places { place.get(at) is some(some(named)) and named == category }
-    }
-  }
-
-  if size == 0 { return none }
-  if any place in places { place.get(at) is some(some(named)) and named == size - 1 } {
-    unnamed(places, at, size - 1)
-  } else {
-    Size(size - 1)
-  }
-}
-
-proof fn full_set_has_size(members: [Size], size: Size) {
-  require members.all_distinct(member => member), every member in members { member < size }
-  require every category in 0..size { members.has(category) }
-  claim members.size == size
-
-  pigeonhole_in_range(members, member => member, 0, size)
-  pigeonhole_in_range(
-    range_list(0, size),
-    category => members.find_where(member => member == category) else 0,
-    0,
-    members.size,
-  )
-}
-
-// Where the region names no category, this cell has one that no place names. So a place that has
-// this cell has the whole region.
-proof fn one_place_has_all(coverage: Coverage, region: [Size?]) {
-  require coverage.is_indexed(), fits(region, coverage.sizes), coverage.has_all(region)
-  require every at, named in region { named is not none or coverage.has_unnamed(at) }
-  claim any place in coverage.places { is_within(region, place) }
-
-  cell = range_list(0, region.size)
-    .map(at => region[at] else unnamed(coverage.places, at, coverage.sizes[at]) else Size(0))
-  prove is_cell(cell, coverage.sizes) and is_in(cell, region)
-  prove every place in coverage.places {
-    if is_in(cell, place) { is_within(region, place) }
-  }
-}
-
-proof fn none_is_inside_another(places: [Place], coverage: Coverage) {
+proof fn none_is_inside_another(places: [Place], index: PlaceIndex) {
   require every place in places {
-    coverage.has_all(place) and coverage.needs_categories(place, place.size)
+    index.has_all(place) and needs_categories(place, place.size, index)
   }
 
   claim every place in places {
