@@ -5,7 +5,8 @@
 
 import ./cell { Cell }
 import ./grid
-import ./groups { GroupedAxis, grouped_sizes, overlap_order }
+import ./groups { GroupedAxis, grouped_sizes }
+import ./overlaps { overlap_order }
 import ./tally { Tally }
 import ./values { Values }
 
@@ -46,7 +47,7 @@ pub fn gather(values: Values, old_sizes: [Size], axes: [GroupedAxis], visit: fn(
     }
 
     shares = tallies.map((blocks, tally) => Share { blocks, tally })
-    spread(shares, overlaps, run[0].position, visit)
+    spread_tallies(shares, overlaps, run[0].position, visit)
   }
 }
 
@@ -73,7 +74,7 @@ fn blocks_of(coordinates: [Size], axes: [GroupedAxis], overlaps: [Overlap]) -> I
 
 // Each group of the first overlap is finished before the next is begun, and a tally is only made
 // where several become one. So all the overlaps together hold fewer new tallies than `shares` has.
-fn spread(shares: [Share], overlaps: [Overlap], position: Int, visit: fn(Int, Tally)) {
+fn spread_tallies(shares: [Share], overlaps: [Overlap], position: Int, visit: fn(Int, Tally)) {
   overlap = overlaps.first() else return visit(position, shares[0].tally)  // There is just one.
   block_count = overlap.groups_of.size
   var by_block = Map<Int, List<Share>>()
@@ -92,12 +93,12 @@ fn spread(shares: [Share], overlaps: [Overlap], position: Int, visit: fn(Int, Ta
     start = position + group * overlap.stride
     if in_group is [only] {
       // allow(may-not-terminate): each call has one overlap fewer, and there are at most 62.
-      spread(only, overlaps[1..], start, visit)
+      spread_tallies(only, overlaps[1..], start, visit)
     } else {
       sums.clear()
       var merged = add_alike(in_group, edit sums)
       for blocks, tally in sums { merged.push(Share { blocks, tally }) }
-      spread(merged, overlaps[1..], start, visit)
+      spread_tallies(merged, overlaps[1..], start, visit)
     }
   }
 }

@@ -3,14 +3,19 @@
 import ./broaden { broaden, is_broadest }
 import ./document { Heading, has_footnote }
 import ./grid { is_cell }
-import ./groups { GroupedAxis, are_groups_with, axes_fit, grouped_sizes, overlap_order }
+import ./groups { Block, GroupIndex, GroupedAxis, are_groups_with, axes_fit, grouped_sizes }
 import ./headings { Headings }
 import ./indexes { indexes_below }
 import ./notes {
   Note, Place, fits, has_note, is_in, is_in_any, notes_fit, whole_table, with_category,
 }
+import ./overlaps { blocks_by_group, is_block_of, overlap_order }
 
 part proofs/group_notes
+
+// A place on its way into the new table. For each axis it has a group, or none for all of them,
+// except that it has a block for each overlap that the walk hasn't come to yet.
+pub type Draft = List<Size?>
 
 pub fn group_notes(notes: [Note], old_sizes: [Size], axes: [GroupedAxis]) -> List<Note> {
   proved require axes_fit(axes, old_sizes), notes_fit(notes, old_sizes)
@@ -47,40 +52,39 @@ fn group_places(places: [Place], old_sizes: [Size], axes: [GroupedAxis]) -> List
   }
 
   overlaps = overlap_order(axes)
-  in_blocks = Set.of(places.filter_map(place => to_blocks(place, old_sizes, axes))).into_list()
-  prove every place in in_blocks { fits_blocks(place, axes, overlaps) }
+  drafts = Set.of(places.filter_map(place => draft_of(place, old_sizes, axes))).into_list()
+  prove every draft in drafts { draft_fits(draft, axes, overlaps) }
   prove every cell: [Size] {
     if is_cell(cell, grouped_sizes(axes)) {
-      any_spreads_to(in_blocks, cell, axes, overlaps) == has_part_in_any(cell, places, axes)
+      any_spreads_to(drafts, cell, axes, overlaps) == has_part_in_any(cell, places, axes)
     }
   }
 
-  all = indexes_below(in_blocks.size)
-  prove all_placed(in_blocks, all, whole_table(axes.size)) == in_blocks
-  broaden(spread(in_blocks, all, whole_table(axes.size), axes, overlaps), grouped_sizes(axes))
+  all = indexes_below(drafts.size)
+  prove all_placed(drafts, all, whole_table(axes.size)) == drafts
+  broaden(spread_drafts(drafts, all, whole_table(axes.size), axes, overlaps), grouped_sizes(axes))
 }
 
-// Returns the place in the new table, but with a block for each axis whose groups overlap. Returns
-// none if the place is left out.
-pub fn to_blocks(place: Place, old_sizes: [Size], axes: [GroupedAxis]) -> Place? {
+// Returns none if the stored place names a category that is in no group.
+pub fn draft_of(place: Place, old_sizes: [Size], axes: [GroupedAxis]) -> Place? {
   require place.size == old_sizes.size
   proved require axes_fit(axes, old_sizes), fits(place, old_sizes)
   spec overlaps = overlap_order(axes)
-  claim if result is some(moved) { fits_blocks(moved, axes, overlaps) }
+  claim if result is some(draft) { draft_fits(draft, axes, overlaps) }
   claim every cell: [Size] {
     if is_cell(cell, grouped_sizes(axes)) {
       has_part_in(cell, place, axes)
-        == (result is some(moved) and spreads_to(moved, cell, axes, overlaps))
+        == (result is some(draft) and spreads_to(draft, cell, axes, overlaps))
     }
   }
 
-  var moved = Place()
+  var draft = Place()
   for done, axis in axes {
-    invariant moved.size == done
-      and every at in 0..done { stands_for(moved[at], place[axes[at].source], axes[at]) }
+    invariant draft.size == done
+      and every at in 0..done { stands_for(draft[at], place[axes[at].source], axes[at]) }
 
     category = place[axis.source] else {
-      moved.push(none)
+      draft.push(none)
       continue
     }
 
@@ -88,33 +92,32 @@ pub fn to_blocks(place: Place, old_sizes: [Size], axes: [GroupedAxis]) -> Place?
     proof category_has_groups(axis, category)
     first = try groups.first()
     if groups.size == axis.members.size {
-      moved.push(none)
+      draft.push(none)
     } else {
-      moved.push(if axis.has_overlap { axis.block_of[category] } else { first })
+      draft.push(if axis.has_overlap { axis.block_of[category] } else { first })
     }
   }
 
-  moved
+  draft
 }
 
-// Turns the blocks of `overlaps` into groups. As in gather.stet, that's done for one group of one
-// axis at a time, and places that become the same are merged before the next axis multiplies them.
+// Turns drafts into places, by the walk in overlaps.stet.
 //
-// `chosen` has the groups of the axes that are done, and `indexes` the places that are under them.
-// Each axis would otherwise hold its own copy of those places.
-fn spread(
-  places: [Place],
+// `chosen` has the groups of the axes that are done, and `indexes` the drafts that are under them.
+// Each axis would otherwise hold its own copy of those drafts.
+fn spread_drafts(
+  drafts: [Draft],
   indexes: [Size],
-  chosen: Place,
+  chosen: Draft,
   axes: [GroupedAxis],
   overlaps: [Size],
 ) -> List<Place> {
-  spec current = all_placed(places, indexes, chosen)
+  spec current = all_placed(drafts, indexes, chosen)
   proved require overlaps.all_distinct(at => at), every at in overlaps { at < axes.size }
   proved require every axis in axes { axis.is_indexed() }
   proved require chosen.size == axes.size, every at in overlaps { chosen[at] is none }
-  proved require every index in indexes { index < places.size }
-  proved require every place in current { fits_blocks(place, axes, overlaps) }
+  proved require every index in indexes { index < drafts.size }
+  proved require every draft in current { draft_fits(draft, axes, overlaps) }
   claim every place in result { fits(place, grouped_sizes(axes)) }
   claim every cell: [Size] {
     if is_cell(cell, grouped_sizes(axes)) {
@@ -123,12 +126,12 @@ fn spread(
   }
 
   at = overlaps.first() else {
-    made = indexes.map(index => with_groups(places, index, chosen))
+    made = indexes.map(index => with_groups(drafts, index, chosen))
     prove made == current
     return made
   }
 
-  by_block = indexes.group_by(index => places[index][at])
+  by_block = indexes.group_by(index => drafts[index][at])
   by_group = blocks_by_group(by_block.keys(), axes[at])
   var found = List<Place>()
   for group, blocks in by_group {
@@ -142,13 +145,13 @@ fn spread(
     }
 
     next = with_category(chosen, at, group)
-    merged = merge(blocks, by_block, places, next)
+    merged = merge_drafts(blocks, by_block, drafts, next)
     proof {
-      indexes_are_merged(merged, indexes, places, chosen, at, group, axes[at])
-      merging_keeps_cells(all_placed(places, merged, next), current, group, axes, overlaps)
+      indexes_are_merged(merged, indexes, drafts, chosen, at, group, axes[at])
+      merging_keeps_cells(all_placed(drafts, merged, next), current, group, axes, overlaps)
     }
 
-    found.append(spread(places, merged, next, axes, overlaps[1..]))
+    found.append(spread_drafts(drafts, merged, next, axes, overlaps[1..]))
   }
 
   prove every cell: [Size] {
@@ -162,70 +165,43 @@ fn spread(
   found
 }
 
-// Returns the indexes in some blocks, but only the first of those whose places become the same.
-fn merge(
-  blocks: [Size?],
-  by_block: Map<Size?, List<Size>>,
-  places: [Place],
-  chosen: Place,
+// Returns the indexes in some blocks, but only the first of those whose drafts become the same.
+fn merge_drafts(
+  blocks: [Block?],
+  by_block: Map<Block?, List<Size>>,
+  drafts: [Draft],
+  chosen: Draft,
 ) -> List<Size> {
   claim every kept in result {
     any block in blocks { (by_block.get(block) else []).has(kept) }
   }
 
   claim every block in blocks {
-    every index in by_block.get(block) else [] { has_alike(result, index, places, chosen) }
+    every index in by_block.get(block) else [] { has_alike(result, index, drafts, chosen) }
   }
 
   if blocks is [only] { return by_block[only] }
   indexes = blocks.flat_map(block => by_block[block])
-  var seen = Set<Place>(), merged = List<Size>()
+  var seen = Set<Draft>(), merged = List<Size>()
   for done, index in indexes {
     invariant every kept in merged { indexes.has(kept) }
-    invariant every place in seen {
-      any kept in merged { place == placed(places, kept, chosen) }
+    invariant every draft in seen {
+      any kept in merged { draft == placed(drafts, kept, chosen) }
     }
 
-    invariant every earlier in indexes[..done] { has_alike(merged, earlier, places, chosen) }
+    invariant every earlier in indexes[..done] { has_alike(merged, earlier, drafts, chosen) }
 
-    if seen.put(with_groups(places, index, chosen)) { merged.push(index) }
+    if seen.put(with_groups(drafts, index, chosen)) { merged.push(index) }
   }
 
   merged
 }
 
-fn with_groups(places: [Place], index: Size, chosen: Place) -> Place {
-  claim result == placed(places, index, chosen)
+fn with_groups(drafts: [Draft], index: Size, chosen: Draft) -> Draft {
+  claim result == placed(drafts, index, chosen)
 
-  place = places[index]
-  List.filled_by(place.size, at => chosen[at] else place[at])
-}
-
-// Here none, which is the whole dimension, counts as both a block and its group.
-pub fn blocks_by_group(blocks: [Size?], axis: GroupedAxis) -> Map<Size?, List<Size?>> {
-  claim are_listed(result, blocks, axis)
-
-  var by_group = Map<Size?, List<Size?>>()
-  for done, block in blocks {
-    invariant are_listed(by_group, blocks[..done], axis)
-
-    groups: List<Size?> = match block {
-      some(index) => axis.groups_of[index].map(group => some(group))
-      none => [none]
-    }
-
-    spec before = by_group
-    for count, group in groups {
-      invariant every key: Size?, other: Size? {
-        lists(by_group, key, other)
-          == (lists(before, key, other) or (other == block and groups[..count].has(key)))
-      }
-
-      by_group.get_or_insert(group, []).push(block)
-    }
-  }
-
-  by_group
+  draft = drafts[index]
+  List.filled_by(draft.size, at => chosen[at] else draft[at])
 }
 
 // ## Terms for the claims

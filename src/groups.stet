@@ -1,23 +1,26 @@
 // Checks a request's groups against a table's headings, and turns their labels into indexes.
 
 import ./headings { Dimension, Headings, are_sound }
-import ./indexes { indexes_below }
 import ./plan { Axis, is_inverse, is_plan }
 import ./request { BadRequest, Group, Grouping, Request, most_label_bytes }
 
 part proofs/groups
 
+// A group's index among those of its axis.
+pub type GroupIndex = Size
+
+// A block is the stored categories that are in just the same groups, which may be none. They can be
+// added up once for all of those groups. This is its index among the blocks of its axis.
+pub type Block = Size
+
 // One dimension of a grouped table, whose index in the stored table is `source`. If it isn't
 // grouped, each category that is kept counts as a group of one.
-//
-// A block is the stored categories that are in just the same groups, which may be none. They can be
-// added up once for all of those groups.
 pub data GroupedAxis {
   source: Size,
   dimension: Dimension,
-  members: List<List<Size>>,    // Each group's stored categories.
-  block_of: List<Size>,         // Each stored category's block.
-  groups_of: List<List<Size>>,  // Each block's groups.
+  members: List<List<Size>>,          // Each group's stored categories.
+  block_of: List<Block>,              // Each stored category's block.
+  groups_of: List<List<GroupIndex>>,  // Each block's groups.
   has_overlap: Bool,
 }
 
@@ -130,7 +133,8 @@ fn GroupedAxis.new(
   claim result.dimension == Dimension { name: stored.name, side: axis.side, categories: labels }
 
   memberships = groups_by_category(members, stored.categories.size)
-  var blocks = Map<List<Size>, Size>(), block_of = List<Size>(), groups_of = List<List<Size>>()
+  var blocks = Map<List<GroupIndex>, Block>()
+  var block_of = List<Block>(), groups_of = List<List<GroupIndex>>()
   for done, groups in memberships {
     invariant block_of.size == done
     invariant every known, block in blocks { groups_of.get(block) == known }
@@ -153,12 +157,12 @@ fn GroupedAxis.new(
   }
 }
 
-fn groups_by_category(members: [List<Size>], size: Size) -> List<List<Size>> {
+fn groups_by_category(members: [List<Size>], size: Size) -> List<List<GroupIndex>> {
   proved require every categories in members { categories.all_distinct(category => category) }
   claim result.size == size
   claim every category, groups in result { are_groups_with(groups, category, members) }
 
-  var found = List.filled(size, List<Size>())
+  var found = List.filled(size, List<GroupIndex>())
   for group, categories in members {
     // Each category lists those of the earlier groups that it's in.
     invariant every category, groups in found {
@@ -184,7 +188,9 @@ fn groups_by_category(members: [List<Size>], size: Size) -> List<List<Size>> {
 }
 
 // The groups that a stored category is in.
-pub fn GroupedAxis.groups_with(self, category: Size) -> [Size] { @groups_of[@block_of[category]] }
+pub fn GroupedAxis.groups_with(self, category: Size) -> [GroupIndex] {
+  @groups_of[@block_of[category]]
+}
 
 pub fn grouped_headings(title: Str, axes: [GroupedAxis]) -> Headings {
   Headings { title, dimensions: axes.map(axis => axis.dimension) }
@@ -192,17 +198,6 @@ pub fn grouped_headings(title: Str, axes: [GroupedAxis]) -> Headings {
 
 pub fn grouped_sizes(axes: [GroupedAxis]) -> List<Size> {
   axes.map(axis => Size(axis.members.size))
-}
-
-// Returns the indexes of the axes whose groups overlap, with those that shrink the table most
-// first. There are at most 62, since each has two groups or more.
-pub fn overlap_order(axes: [GroupedAxis]) -> List<Size> {
-  claim result.all_distinct(at => at) and every at in result { at < axes.size }
-  claim every at, axis in axes { result.has(at) == axis.has_overlap }
-
-  indexes_below(axes.size)
-    .filter(at => axes[at].has_overlap)
-    .sorted_by(at => F64(axes[at].members.size) / F64(axes[at].groups_of.size))
 }
 
 // ## Terms for the claims

@@ -1,9 +1,10 @@
 // Measures how much overlapping groups make the footnotes grow, without making the new lines.
 
-import ./group_notes { blocks_by_group, to_blocks }
-import ./groups { GroupedAxis, axes_fit, overlap_order }
+import ./group_notes { draft_of }
+import ./groups { GroupedAxis, axes_fit }
 import ./headings { Dimension, Headings }
 import ./notes { Note, Place, fits, notes_fit }
+import ./overlaps { blocks_by_group, overlap_order }
 
 // Some `on` lines, or the same part of each, and the bytes that they take between them.
 type Lines { count: i128 = 0, bytes: i128 = 0 }
@@ -92,8 +93,9 @@ fn Growth.size(self) -> i128 {
   max(@made.bytes - @stored.bytes, 0) + max(@made.count - @stored.count, 0) * @overhead
 }
 
-// Counts the different lines that `spread` in group_notes.stet would make. A refusal has to be far
-// quicker than that, so the overlap with the most groups is done in batches, with a bit for each.
+// Counts the different lines that `spread_drafts` in group_notes.stet would make. A refusal has to
+// be far quicker than that, so the overlap with the most groups is done in batches, with a bit for
+// each.
 type Counter {
   axes: [GroupedAxis],
   widest: Size,
@@ -132,7 +134,7 @@ fn Counter.count_note(self, note: Note, headings: Headings, edit growth: Growth)
   old_sizes = headings.sizes()
   var by_rest = Map<Place, Set<(Size?, i128)>>()
   for stored in note.places {
-    var rest = to_blocks(stored, old_sizes, @axes) else continue
+    var rest = draft_of(stored, old_sizes, @axes) else continue
     if not @is_repeated(rest) { continue }
     blocks = @take_blocks(edit rest)
     if by_rest.get_or_insert(rest, Set()).add(blocks) {
@@ -157,7 +159,7 @@ fn Counter.count_note(self, note: Note, headings: Headings, edit growth: Growth)
         for (_, key) in by_block[block] { pending.get_or_insert(key, 0) |= bits }
       }
 
-      @count_batch(batch, pending, start, @others, edit growth)
+      @spread_counts(batch, pending, start, @others, edit growth)
     }
   }
 }
@@ -193,7 +195,7 @@ fn line_of(place: Place, label_at: fn(Size, Size) -> Lines) -> Lines {
 }
 
 // `start` has the labels that the lines have so far, and `overlaps` the axes that remain.
-fn Counter.count_batch(
+fn Counter.spread_counts(
   self,
   batch: Size?,
   pending: Pending,
@@ -225,7 +227,7 @@ fn Counter.count_batch(
     }
 
     // allow(may-not-terminate): each call has one overlap fewer, and there are at most 62.
-    @count_batch(batch, merged, start.times(labels), overlaps[1..], edit growth)
+    @spread_counts(batch, merged, start.times(labels), overlaps[1..], edit growth)
   }
 }
 

@@ -1,17 +1,9 @@
-// Which new cells a place stands for while some of its axes still have blocks.
+// Which new cells a draft stands for, and why merging drafts keeps those cells.
 
 part of group_notes
 
-spec fn is_block_of(block: Size?, group: Size?, axis: GroupedAxis) -> Bool {
-  match block {
-    some(index) =>
-      group is some(one) and axis.groups_of.get(index) is some(groups) and groups.has(one)
-    none => group is none
-  }
-}
-
-// Whether what a place has for one axis takes in `group`.
-spec fn takes_in(named: Size?, group: Size, axis: GroupedAxis, is_block: Bool) -> Bool {
+// Whether what a draft has for one axis takes in `group`.
+spec fn takes_in(named: Size?, group: GroupIndex, axis: GroupedAxis, is_block: Bool) -> Bool {
   named is none or if is_block { is_block_of(named, group, axis) } else { named == group }
 }
 
@@ -29,78 +21,78 @@ spec fn stands_for(named: Size?, stored: Size?, axis: GroupedAxis) -> Bool {
   }
 }
 
-spec fn fits_blocks(place: [Size?], axes: [GroupedAxis], overlaps: [Size]) -> Bool {
-  place.size == axes.size
-    and every at, axis in axes { is_on_axis(place[at], axis, overlaps.has(at)) }
+spec fn draft_fits(draft: [Size?], axes: [GroupedAxis], overlaps: [Size]) -> Bool {
+  draft.size == axes.size
+    and every at, axis in axes { is_on_axis(draft[at], axis, overlaps.has(at)) }
 }
 
-spec fn spreads_to(place: [Size?], cell: [Size], axes: [GroupedAxis], overlaps: [Size]) -> Bool {
-  place.size == axes.size
+spec fn spreads_to(draft: [Size?], cell: [Size], axes: [GroupedAxis], overlaps: [Size]) -> Bool {
+  draft.size == axes.size
     and cell.size == axes.size
-    and every at, axis in axes { takes_in(place[at], cell[at], axis, overlaps.has(at)) }
+    and every at, axis in axes { takes_in(draft[at], cell[at], axis, overlaps.has(at)) }
 }
 
 spec fn any_spreads_to(
-  places: [Place],
+  drafts: [Draft],
   cell: [Size],
   axes: [GroupedAxis],
   overlaps: [Size],
 ) -> Bool {
-  any place in places { spreads_to(place, cell, axes, overlaps) }
+  any draft in drafts { spreads_to(draft, cell, axes, overlaps) }
 }
 
-// Whether a place spreads to `cell` by way of `group` in the first overlap.
+// Whether a draft spreads to `cell` by way of `group` in the first overlap.
 spec fn any_spreads_through(
-  places: [Place],
-  group: Size?,
+  drafts: [Draft],
+  group: GroupIndex?,
   cell: [Size],
   axes: [GroupedAxis],
   overlaps: [Size],
 ) -> Bool {
   at = overlaps.first() else return false
-  any place in places {
-    spreads_to(place, cell, axes, overlaps)
+  any draft in drafts {
+    spreads_to(draft, cell, axes, overlaps)
       and at < axes.size
-      and is_block_of(place[at], group, axes[at])
+      and is_block_of(draft[at], group, axes[at])
       and (group is none or group == cell[at])
   }
 }
 
-// Whether `merged` has just the places that are under `group`, with that in place of their block.
+// Whether `merged` has just the drafts that are under `group`, with that in draft of their block.
 spec fn are_merged(
-  merged: [Place],
-  places: [Place],
+  merged: [Draft],
+  drafts: [Draft],
   at: Size,
-  group: Size?,
+  group: GroupIndex?,
   axis: GroupedAxis,
 ) -> Bool {
-  (every place in places {
-    at < place.size
-      and if is_block_of(place[at], group, axis) { merged.has(place.with_item_at(at, group)) }
+  (every draft in drafts {
+    at < draft.size
+      and if is_block_of(draft[at], group, axis) { merged.has(draft.with_item_at(at, group)) }
   })
     and every one in merged {
-      any place in places {
-        at < place.size
-          and is_block_of(place[at], group, axis)
-          and one == place.with_item_at(at, group)
+      any draft in drafts {
+        at < draft.size
+          and is_block_of(draft[at], group, axis)
+          and one == draft.with_item_at(at, group)
       }
     }
 }
 
 proof fn merging_keeps_cells(
-  merged: [Place],
-  places: [Place],
-  group: Size?,
+  merged: [Draft],
+  drafts: [Draft],
+  group: GroupIndex?,
   axes: [GroupedAxis],
   overlaps: [Size],
 ) {
   require overlaps.size > 0, overlaps.all_distinct(at => at), overlaps[0] < axes.size
-  require every place in places { fits_blocks(place, axes, overlaps) }
-  require are_merged(merged, places, overlaps[0], group, axes[overlaps[0]])
-  claim every place in merged { fits_blocks(place, axes, overlaps[1..]) }
+  require every draft in drafts { draft_fits(draft, axes, overlaps) }
+  require are_merged(merged, drafts, overlaps[0], group, axes[overlaps[0]])
+  claim every draft in merged { draft_fits(draft, axes, overlaps[1..]) }
   claim every cell: [Size] {
     any_spreads_to(merged, cell, axes, overlaps[1..])
-      == any_spreads_through(places, group, cell, axes, overlaps)
+      == any_spreads_through(drafts, group, cell, axes, overlaps)
   }
 }
 
@@ -118,64 +110,54 @@ proof fn category_has_groups(axis: GroupedAxis, category: Size) {
   pigeonhole_in_range(axis.groups_of[block], group => group, 0, axis.members.size)
 }
 
-// One of `places`, with the groups that have been chosen for some of its blocks.
-spec fn placed(places: [Place], index: Size, chosen: [Size?]) -> List<Size?> {
-  place = places.get(index) else []
-  range_list(0, place.size)
-    .map(at => if chosen.get(at) is some(some(group)) { some(group) } else { place[at] })
+// One of `drafts`, with the groups that have been chosen for some of its blocks.
+spec fn placed(drafts: [Draft], index: Size, chosen: [Size?]) -> List<Size?> {
+  draft = drafts.get(index) else []
+  range_list(0, draft.size)
+    .map(at => if chosen.get(at) is some(some(group)) { some(group) } else { draft[at] })
 }
 
-spec fn all_placed(places: [Place], indexes: [Size], chosen: [Size?]) -> List<List<Size?>> {
-  indexes.map(index => placed(places, index, chosen))
+spec fn all_placed(drafts: [Draft], indexes: [Size], chosen: [Size?]) -> List<List<Size?>> {
+  indexes.map(index => placed(drafts, index, chosen))
 }
 
-spec fn has_alike(kept: [Size], index: Size, places: [Place], chosen: [Size?]) -> Bool {
+spec fn has_alike(kept: [Size], index: Size, drafts: [Draft], chosen: [Size?]) -> Bool {
   any other in kept {
-    placed(places, other, chosen) == placed(places, index, chosen)
+    placed(drafts, other, chosen) == placed(drafts, index, chosen)
   }
 }
 
 proof fn indexes_are_merged(
   merged: [Size],
   indexes: [Size],
-  places: [Place],
+  drafts: [Draft],
   chosen: [Size?],
   at: Size,
-  group: Size?,
+  group: GroupIndex?,
   axis: GroupedAxis,
 ) {
   require at < chosen.size, chosen[at] is none
 
   spec next = chosen.with_item_at(at, group)
 
-  require every index in indexes { index < places.size and at < places[index].size }
+  require every index in indexes { index < drafts.size and at < drafts[index].size }
   require every index in merged {
-    indexes.has(index) and is_block_of(places[index][at], group, axis)
+    indexes.has(index) and is_block_of(drafts[index][at], group, axis)
   }
 
   require every index in indexes {
-    if is_block_of(places[index][at], group, axis) { has_alike(merged, index, places, next) }
+    if is_block_of(drafts[index][at], group, axis) { has_alike(merged, index, drafts, next) }
   }
 
   claim are_merged(
-    all_placed(places, merged, next),
-    all_placed(places, indexes, chosen),
+    all_placed(drafts, merged, next),
+    all_placed(drafts, indexes, chosen),
     at,
     group,
     axis,
   )
 
   prove every index in indexes {
-    placed(places, index, chosen).get(at) == some(places[index][at])
-  }
-}
-
-spec fn lists(by_group: Map<Size?, List<Size?>>, group: Size?, block: Size?) -> Bool {
-  by_group.get(group) is some(blocks) and blocks.has(block)
-}
-
-spec fn are_listed(by_group: Map<Size?, List<Size?>>, blocks: [Size?], axis: GroupedAxis) -> Bool {
-  every group: Size?, block: Size? {
-    lists(by_group, group, block) == (blocks.has(block) and is_block_of(block, group, axis))
+    placed(drafts, index, chosen).get(at) == some(drafts[index][at])
   }
 }
