@@ -26,7 +26,61 @@ pub fn overlap_order(axes: [GroupedAxis]) -> List<Size> {
     .sorted_by(at => F64(axes[at].members.size) / F64(axes[at].groups_of.size))
 }
 
-// A footnote's place may be on a whole dimension. That's none, both as a block and as its group.
+// ## Things that have a block in every overlap
+
+// A thing's blocks in the overlaps that remain, as the digits of a number, so that it's small and
+// quick to hash. The next overlap's digit is the lowest. An axis has no more blocks than stored
+// categories, so a key fits in an Int as a stored cell's position does.
+pub type BlockKey = Int
+
+pub data Keyed<Thing> { key: BlockKey, thing: Thing }
+
+// The things in one block.
+pub data Pile<Thing> { block: Block, things: [Keyed<Thing>] }
+
+pub inline fn block_key(
+  axes: [GroupedAxis],
+  overlaps: [Size],
+  block_at: fn(Size) -> Block,
+) -> BlockKey {
+  var key = 0
+  for at in reverse overlaps { key = key * axes[at].groups_of.size + block_at(at) }
+  key
+}
+
+// Takes the lowest digit, which is the block in `axis`, off each key.
+pub fn split_by_block<Thing: Copy>(
+  things: [Keyed<Thing>],
+  axis: GroupedAxis,
+) -> Map<Block, List<Keyed<Thing>>> {
+  block_count = axis.groups_of.size
+  var by_block = Map<Block, List<Keyed<Thing>>>()
+  for keyed in things {
+    by_block.get_or_insert(Size(keyed.key % block_count), [])
+      .push(Keyed { key: keyed.key / block_count, thing: keyed.thing })
+  }
+
+  by_block
+}
+
+pub fn piles_by_group<Thing>(
+  by_block: Map<Block, List<Keyed<Thing>>>,
+  axis: GroupedAxis,
+) -> Map<GroupIndex, List<Pile<Thing>>> {
+  var by_group = Map<GroupIndex, List<Pile<Thing>>>()
+  for block, things in by_block {
+    for group in axis.groups_of[block] {
+      by_group.get_or_insert(group, []).push(Pile { block, things })
+    }
+  }
+
+  by_group
+}
+
+// ## Things that may be on a whole dimension
+
+// The whole dimension is none, both as a block and as that block's one group. A footnote's places
+// can't be walked apart by where they have none, since the walk decides the order of its lines.
 pub type BlocksByGroup = Map<GroupIndex?, List<Block?>>
 
 // Returns which of `blocks` each group has, with the groups in the order that they're first met.
