@@ -2,34 +2,10 @@
 
 import ./group_notes { draft_of }
 import ./groups { GroupedAxis, axes_fit }
-import ./headings { Dimension, Headings }
+import ./headings { Headings }
+import ./line_sizes { Lines, bare_line, label, line_of, no_label }
 import ./notes { Note, Place, fits, notes_fit }
 import ./overlaps { blocks_by_group, overlap_order }
-
-// Some `on` lines, or the same part of each, and the bytes that they take between them.
-type Lines { count: i128 = 0, bytes: i128 = 0 }
-
-const bare_line = Lines { count: 1, bytes: "  on\n".size }
-const no_label = Lines { count: 1, bytes: 0 }
-
-fn Lines.add(edit self, other: Lines) {
-  @count += other.count
-  @bytes += other.bytes
-}
-
-// Each of these lines, continued by each of the others.
-fn Lines.times(self, other: Lines) -> Lines {
-  Lines { count: @count * other.count, bytes: @bytes * other.count + @count * other.bytes }
-}
-
-fn label(dimension: Dimension, category: Size) -> Lines {
-  bytes = " =".size + quoted_length(dimension.name) + quoted_length(dimension.categories[category])
-  Lines { count: 1, bytes }
-}
-
-fn quoted_length(text: Str) -> Int {
-  `""`.size + text.size + text.bytes.count(byte => byte == '"')
-}
 
 // Whether the footnotes gain more than `limit` bytes, with `overhead` more for each line gained.
 pub fn notes_outgrow(
@@ -183,15 +159,6 @@ fn Counter.take_blocks(self, edit place: Place) -> (Size?, i128) {
   }
 
   (place[@widest].take(), key)
-}
-
-fn line_of(place: Place, label_at: fn(Size, Size) -> Lines) -> Lines {
-  var line = bare_line
-  for at, named in place {
-    if named is some(index) { line = line.times(label_at(at, index)) }
-  }
-
-  line
 }
 
 // `start` has the labels that the lines have so far, and `overlaps` the axes that remain.

@@ -93,6 +93,7 @@ fn write_note(edit out: Text, note: Note, headings: Headings) {
   }
 }
 
+// line_sizes.stet measures these lines, so a change to their spelling has to be made there too.
 fn write_place(edit out: Text, place: Place, headings: Headings) {
   proved require is_before_values(out), headings.is_sound(), fits(place, headings.sizes())
   claim adds_lines(old out, out, place_lines([place], headings))
