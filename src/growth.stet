@@ -1,11 +1,11 @@
 // Measures how much overlapping groups make the footnotes grow, without making the new lines.
 
-import ./group_notes { draft_of }
-import ./groups { GroupedAxis, axes_fit }
+import ./group_notes { Draft, draft_of }
+import ./groups { Block, GroupIndex, GroupedAxis, axes_fit }
 import ./headings { Headings }
 import ./line_sizes { Lines, bare_line, label, line_of, no_label }
 import ./notes { Note, Place, fits, notes_fit }
-import ./overlaps { blocks_by_group, overlap_order }
+import ./overlaps { BlockKey, Keyed, block_key, overlap_order, piles_by_group, split_by_block }
 
 // Whether the footnotes gain more than `limit` bytes, with `overhead` more for each line gained.
 pub fn notes_outgrow(
@@ -27,7 +27,8 @@ pub fn notes_outgrow(
   var room = limit
   for note in notes {
     var growth = Growth { overhead, room }
-    counter.count_note(note, headings, edit growth)
+    families = counter.repeated_lines(note.places, headings, edit growth.stored)
+    for family, members in families { counter.count_family(family, members.keys(), edit growth) }
     room -= growth.size()
     if room < 0 { return true }
   }
@@ -69,140 +70,157 @@ fn Growth.size(self) -> i128 {
   max(@made.bytes - @stored.bytes, 0) + max(@made.count - @stored.count, 0) * @overhead
 }
 
-// Counts the different lines that `spread_drafts` in group_notes.stet would make. A refusal has to
-// be far quicker than that, so the overlap with the most groups is done in batches, with a bit for
-// each.
+fn Growth.is_past_room(self) -> Bool { @size() > @room }
+
+// Counts the different lines that group_notes.stet would make. A refusal has to be far quicker than
+// making them, so the overlap with the most groups isn't walked. Its groups are taken in batches,
+// and a line carries a bit for each one that it's in.
 type Counter {
   axes: [GroupedAxis],
-  widest: Size,
-  others: List<Size>,                       // The other overlaps.
-  batches_of: Map<Size?, Map<Size?, u64>>,  // The bits of each block's groups, by their batch.
+  overlaps: List<Size>,
+  batches: List<List<BlockBatches>>,  // For each axis, those of each block, if it's an overlap.
 }
 
 const batch_size = 64
 
-// Some lines within one batch. A key's digits are their blocks in the other overlaps, with the
-// first one's lowest and 0 for none. That fits, with under 2^63 cells and at most 62 overlaps.
-type Pending = Map<i128, u64>
+// A bit for each group of a batch, with the first group's lowest.
+type GroupBits = u64
+
+// Some of the groups in the batch that starts at `first`.
+type Batch { first: GroupIndex, bits: GroupBits }
+
+// All the groups of one block.
+type BlockBatches = List<Batch>
+
+// Lines can only come out the same if they name the same overlaps, which are `batched` and
+// `walked`, and have the same groups in the other axes.
+type Family { batched: Size, walked: List<Size>, other_groups: Place }
+
+// A stored line's blocks in its family's overlaps.
+type Member { batched: Block, walked: BlockKey }
+
+// For each line on the walk, the groups that it's in of the current batch.
+type Pending = Map<BlockKey, GroupBits>
 
 fn Counter.new(axes: [GroupedAxis]) -> Counter {
-  overlaps = overlap_order(axes)
-  widest = overlaps.max_by(at => axes[at].members.size) else panic("no groups overlap")
-
-  // Here none, which is the whole dimension, is a block with a batch of its own.
-  var batches_of = Map<Size?, Map<Size?, u64>>()
-  batches_of.get_or_insert(none, Map())[none] = 1
-  for block, groups in axes[widest].groups_of {
-    edit batches = batches_of.get_or_insert(block, Map())
-    for group in groups {
-      batches.get_or_insert(group / batch_size, 0) |= 1 << (group % batch_size)
-    }
-  }
-
-  Counter { axes, widest, others: overlaps.filter(at => at != widest), batches_of }
+  batches = axes.map(axis => if axis.has_overlap { axis.groups_of.map(batches_of) } else { [] })
+  Counter { axes, overlaps: overlap_order(axes), batches }
 }
 
-fn Counter.count_note(self, note: Note, headings: Headings, edit growth: Growth) {
+fn batches_of(groups: List<GroupIndex>) -> BlockBatches {
+  groups.chunks_by(group => group / batch_size).map(chunk => {
+    var batch = Batch { first: chunk[0].round_down(batch_size), bits: 0 }
+    for group in chunk { batch.bits |= 1 << (group - batch.first) }
+    batch
+  })
+}
+
+// Returns the stored lines that go into several new ones, and adds them up in `stored`. Those that
+// go into just the same lines count once.
+fn Counter.repeated_lines(
+  self,
+  places: [Place],
+  headings: Headings,
+  edit stored: Lines,
+) -> Map<Family, Set<Member>> {
   proved require axes_fit(@axes, headings.sizes()),
-    every place in note.places { fits(place, headings.sizes()) }
+    every place in places { fits(place, headings.sizes()) }
 
-  // Lines can only come out the same if they agree outside the overlaps.
   old_sizes = headings.sizes()
-  var by_rest = Map<Place, Set<(Size?, i128)>>()
-  for stored in note.places {
-    var rest = draft_of(stored, old_sizes, @axes) else continue
-    if not @is_repeated(rest) { continue }
-    blocks = @take_blocks(edit rest)
-    if by_rest.get_or_insert(rest, Set()).add(blocks) {
-      growth.stored.add(line_of(stored, (at, category) => label(headings.dimensions[at], category)))
+  var families = Map<Family, Set<Member>>()
+  for place in places {
+    draft = draft_of(place, old_sizes, @axes) else continue
+    if not @is_repeated(draft) { continue }
+    (family, member) = @classify(draft)
+    if families.get_or_insert(family, Set()).add(member) {
+      stored.add(line_of(place, (at, category) => label(headings.dimensions[at], category)))
     }
   }
 
-  for rest, lines in by_rest {
-    start = line_of(rest, (at, group) => label(@axes[at].dimension, group))
-    by_block = lines.keys().group_by(line => line.0)
-    var by_batch = Map<Size?, List<(Size?, u64)>>()
-    for block, _ in by_block {
-      for batch, bits in @batches_of[block] {
-        by_batch.get_or_insert(batch, []).push((block, bits))
-      }
+  families
+}
+
+fn Counter.is_repeated(self, draft: Draft) -> Bool {
+  @overlaps.any(at => draft[at] is some(block) and @axes[at].groups_of[block].size > 1)
+}
+
+fn Counter.classify(self, take draft: Draft) -> (Family, Member) {
+  var walked = @overlaps.filter(at => draft[at] is not none)
+  widest = walked.find_max_by(at => @axes[at].members.size) else panic("a line isn't repeated")
+  batched = walked.remove(widest)
+  member = Member {
+    batched: take_block(edit draft, batched),
+    walked: block_key(@axes, walked, at => take_block(edit draft, at)),
+  }
+
+  (Family { batched, walked, other_groups: draft }, member)
+}
+
+fn take_block(edit draft: Draft, at: Size) -> Block {
+  draft[at].take() else panic("a line has no block in an overlap that it names")
+}
+
+fn Counter.count_family(self, family: Family, members: [Member], edit growth: Growth) {
+  by_block = members.group_by(member => member.batched)
+  var by_batch = Map<GroupIndex, List<(Block, GroupBits)>>()
+  for block, _ in by_block {
+    for batch in @batches[family.batched][block] {
+      by_batch.get_or_insert(batch.first, []).push((block, batch.bits))
+    }
+  }
+
+  start = line_of(family.other_groups, (at, group) => label(@axes[at].dimension, group))
+  for first, blocks in by_batch {
+    if growth.is_past_room() { return }
+    var pending = Pending()
+    for (block, bits) in blocks {
+      for member in by_block[block] { pending.get_or_insert(member.walked, 0) |= bits }
     }
 
-    for batch, blocks in by_batch {
-      if growth.size() > growth.room { return }
-      var pending = Pending()
-      for (block, bits) in blocks {
-        for (_, key) in by_block[block] { pending.get_or_insert(key, 0) |= bits }
-      }
-
-      @spread_counts(batch, pending, start, @others, edit growth)
-    }
+    @spread_counts(pending, family.walked, start, edit growth, bits => {
+      labels_in(Batch { first, bits }, @axes[family.batched])
+    })
   }
 }
 
-fn Counter.is_repeated(self, place: Place) -> Bool {
-  for at, axis in @axes {
-    if axis.has_overlap and place[at] is some(block) and axis.groups_of[block].size > 1 {
-      return true
-    }
-  }
-
-  false
-}
-
-// Takes a place's blocks out of it. Returns that of the widest overlap, and a key for the others.
-fn Counter.take_blocks(self, edit place: Place) -> (Size?, i128) {
-  var key: i128 = 0
-  for at in reverse @others {
-    key *= @axes[at].groups_of.size + 1
-    if place[at].take() is some(block) { key += block + 1 }
-  }
-
-  (place[@widest].take(), key)
-}
-
-// `start` has the labels that the lines have so far, and `overlaps` the axes that remain.
+// Adds to `growth` the lines that `pending` makes, by the walk in overlaps.stet. `start` has the
+// labels that they have so far, and `batch_labels` gives those that end them.
 fn Counter.spread_counts(
   self,
-  batch: Size?,
   pending: Pending,
-  start: Lines,
   overlaps: [Size],
+  start: Lines,
   edit growth: Growth,
+  batch_labels: fn(GroupBits) -> Lines,
 ) {
-  at = overlaps.first() else return growth.made.add(start.times(@labels_in(batch, pending[0])))
+  // With no overlap left, the only key is 0.
+  at = overlaps.first() else return growth.made.add(start.times(batch_labels(pending[0])))
   axis = @axes[at]
-  base = axis.groups_of.size + 1
-  var by_block = Map<Size?, List<(i128, u64)>>()
-  for key, bits in pending {
-    by_block.get_or_insert(Size.of(key % base - 1), []).push((key / base, bits))
-  }
+  by_block = split_by_block(pending.map((key, bits) => Keyed { key, thing: bits }), axis)
 
   // Groups that take in the same lines are counted together.
-  var alike = Map<List<Size?>, Lines>()
-  for group, blocks in blocks_by_group(by_block.keys(), axis) {
-    named = group.map(one => label(axis.dimension, one)) else no_label
-    alike.get_or_insert(blocks, Lines {}).add(named)
+  var alike = Map<List<Block>, Lines>()
+  for group, piles in piles_by_group(by_block, axis) {
+    alike.get_or_insert(piles.map(pile => pile.block), Lines {}).add(label(axis.dimension, group))
   }
 
   var merged = Pending()
   for blocks, labels in alike {
-    if growth.size() > growth.room { return }
+    if growth.is_past_room() { return }
     merged.clear()
     for block in blocks {
-      for (key, bits) in by_block[block] { merged.get_or_insert(key, 0) |= bits }
+      for line in by_block[block] { merged.get_or_insert(line.key, 0) |= line.thing }
     }
 
     // allow(may-not-terminate): each call has one overlap fewer, and there are at most 62.
-    @spread_counts(batch, merged, start.times(labels), overlaps[1..], edit growth)
+    @spread_counts(merged, overlaps[1..], start.times(labels), edit growth, batch_labels)
   }
 }
 
-fn Counter.labels_in(self, batch: Size?, bits: u64) -> Lines {
-  first = (batch else return no_label) * batch_size
+fn labels_in(batch: Batch, axis: GroupedAxis) -> Lines {
   var labels = Lines {}
   for bit in 0..batch_size {
-    if ((bits >> bit) & 1) == 1 { labels.add(label(@axes[@widest].dimension, first + bit)) }
+    if ((batch.bits >> bit) & 1) == 1 { labels.add(label(axis.dimension, batch.first + bit)) }
   }
 
   labels
