@@ -2,14 +2,15 @@
 
 import ./document { Document, document }
 import ./groups { plan_groups }
+import ./limit { is_too_large }
 import ./notes { notes_are_in, notes_fit }
 import ./pivot { rearrange }
 import ./plan { make_plan }
 import ./promises
 import ./reader { is_read_from, keeps_no_secret }
-import ./request { Request }
+import ./request { BadRequest, Request }
 import ./tables { Table }
-import ./totals { write_totals }
+import ./totals { Words, add_up, regroup }
 import ./writer { write_table }
 
 // `stored` is what the text that `source` was read from says. `extract` explains the claims.
@@ -42,7 +43,10 @@ pub fn write_answer(source: Table, request: Request, stored: ProofOnly<Document>
   if not request.groupings.is_empty() {
     grouped = plan_groups(source.headings, axes, request)
     proof promises.groups_can_be_written(source.headings, request, axes, grouped)
-    totals = write_totals(source, grouped)
+    if is_too_large(source, grouped) { fail BadRequest.too_large }
+    var words = Words()
+    spans = add_up(source, grouped, edit words)
+    totals = write_table(regroup(source, grouped, words, spans))
     proof {
       promises.grouping_is_met(stored, source.headings, request, axes, grouped, document(totals))
       promises.footnotes_are_found(

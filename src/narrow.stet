@@ -7,6 +7,7 @@ import ./emptiness { Emptiness }
 import ./grid { is_cell, run_index }
 import ./groups { grouped_headings, plan_groups }
 import ./headings { Dimension, Headings }
+import ./limit { is_too_large }
 import ./notes { notes_fit }
 import ./pivot { is_moved, move_headings, move_values, moves_to }
 import ./plan { Axis, is_plan, is_plan_for, make_plan }
@@ -35,6 +36,7 @@ pub fn find_left_out(source: Table, request: Request) -> LeftOut {
   names = checked_names(source.headings, request)
   if not request.groupings.is_empty() {
     grouped = plan_groups(source.headings, axes, request)
+    if is_too_large(source, grouped) { fail BadRequest.too_large }
     emptiness = find_empty_totals(source, grouped)
     return empty_labels(grouped_headings(source.headings.title, grouped), emptiness, names)
   }
