@@ -1,11 +1,11 @@
 // Writes every category and group that a request asks for, whether or not it's empty.
 
+import ./axes { plan_axes }
 import ./document { Document, document }
 import ./groups { plan_groups }
 import ./limit { is_too_large }
 import ./notes { notes_are_in, notes_fit }
 import ./pivot { rearrange }
-import ./plan { make_plan }
 import ./promises
 import ./reader { is_read_from, keeps_no_secret }
 import ./request { BadRequest, Request }
@@ -39,7 +39,7 @@ pub fn write_answer(source: Table, request: Request, stored: ProofOnly<Document>
   claim if succeeds { promises.hides_confidential(written) }
   claim if fails bad { bad.quotes_only(request, stored.all_labels()) }
 
-  axes = make_plan(source.headings, request)
+  axes = plan_axes(source.headings, request)
   if not request.groupings.is_empty() {
     grouped = plan_groups(source.headings, axes, request)
     proof promises.groups_can_be_written(source.headings, request, axes, grouped)

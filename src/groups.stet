@@ -1,7 +1,7 @@
 // Checks a request's groups against a table's headings, and turns their labels into indexes.
 
+import ./axes { Axis, are_axes, is_inverse }
 import ./headings { Dimension, Headings, are_sound }
-import ./plan { Axis, is_inverse, is_plan }
 import ./request { BadRequest, Group, Grouping, Request, most_label_bytes }
 
 part proofs/groups
@@ -26,7 +26,7 @@ pub data GroupedAxis {
 
 // Returns the grouped table's dimensions. `axes` is the plan for the rest of the request.
 pub fn plan_groups(headings: Headings, axes: [Axis], request: Request) -> List<GroupedAxis> {
-  proved require headings.is_sound(), is_plan(axes, headings.sizes())
+  proved require headings.is_sound(), are_axes(axes, headings.sizes())
   claim if succeeds { is_grouped_by(result, headings, axes, request) }
   claim if succeeds { axes_fit(result, headings.sizes()) }
   claim if fails bad { bad.quotes_only(request, []) }

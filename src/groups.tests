@@ -1,4 +1,4 @@
-import ./plan { make_plan }
+import ./axes { plan_axes }
 import ./request { Choice }
 import ./samples { choice, group, grouping }
 
@@ -11,7 +11,7 @@ fn planned(request: Request) -> List<GroupedAxis> {
     ],
   }
 
-  plan_groups(headings, make_plan(headings, request), request)
+  plan_groups(headings, plan_axes(headings, request), request)
 }
 
 fn refusal(request: Request) -> Text {

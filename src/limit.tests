@@ -1,6 +1,6 @@
 import random { Rng }
+import ./axes { plan_axes }
 import ./groups { plan_groups }
-import ./plan { make_plan }
 import ./reader { read_table }
 import ./request { Group, Grouping, Request }
 import ./samples { axes_for, numbered }
@@ -148,6 +148,6 @@ test "a footnote counts for just what it gains, whatever the other labels and li
   text.add("sparse 0 end")
   source = read_table(text)
   request = Request { groupings }
-  axes = plan_groups(source.headings, make_plan(source.headings, request), request)
+  axes = plan_groups(source.headings, plan_axes(source.headings, request), request)
   expect repeated_bytes(source, axes) == expected
 }

@@ -3,6 +3,7 @@
 // The answer is then made from the stored table like any other. Cutting down a finished answer
 // would cost more than what's written, and could attach its footnotes in other ways.
 
+import ./axes { Axis, are_axes, are_axes_for, plan_axes }
 import ./emptiness { Emptiness }
 import ./grid { is_cell, run_index }
 import ./groups { grouped_headings, plan_groups }
@@ -10,7 +11,6 @@ import ./headings { Dimension, Headings }
 import ./limit { is_too_large }
 import ./notes { notes_fit }
 import ./pivot { is_moved, move_headings, move_values, moves_to }
-import ./plan { Axis, is_plan, is_plan_for, make_plan }
 import ./request { BadRequest, Choice, Grouping, Request }
 import ./tables { Table }
 import ./totals { find_empty_totals }
@@ -32,7 +32,7 @@ pub fn find_left_out(source: Table, request: Request) -> LeftOut {
     bad.quotes_only(request, source.headings.dimensions.map(one => one.name))
   }
 
-  axes = make_plan(source.headings, request)
+  axes = plan_axes(source.headings, request)
   names = checked_names(source.headings, request)
   if not request.groupings.is_empty() {
     grouped = plan_groups(source.headings, axes, request)

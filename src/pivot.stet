@@ -1,18 +1,18 @@
 // Slices and pivots a table by a plan.
 
+import ./axes { Axis, are_axes }
 import ./broaden { broaden, is_broadest }
 import ./cell { Cell }
 import ./grid { is_cell, product, run_index }
 import ./headings { Dimension, Headings }
 import ./notes { Note, Place, fits, has_note, is_in, is_in_any, notes_fit }
-import ./plan { Axis, is_plan }
 import ./tables { Table }
 import ./values { Entry, Values, entries_are_cells }
 
 part proofs/pivot
 
 pub fn rearrange(source: Table, axes: [Axis]) -> Table {
-  proved require is_plan(axes, source.headings.sizes())
+  proved require are_axes(axes, source.headings.sizes())
   proved require notes_fit(source.notes, source.headings.sizes())
 
   // The new table has the plan's shape, so a cell has the same labels as it had before.
@@ -66,7 +66,7 @@ pub fn move_headings(headings: Headings, axes: [Axis]) -> Headings {
   claim is_moved(headings, axes, result) and result.sizes() == new_sizes(axes)
   claim result.title == headings.title
   claim if headings.is_sound()
-      and is_plan(axes, headings.sizes())
+      and are_axes(axes, headings.sizes())
       and axes.all_distinct(axis => axis.source) {
     result.is_sound()
   }
@@ -82,7 +82,7 @@ pub fn move_headings(headings: Headings, axes: [Axis]) -> Headings {
 
 // Only the entries are moved, so the time doesn't depend on how many cells hold the fill.
 pub fn move_values(values: Values, old_sizes: [Size], axes: [Axis]) -> Values {
-  proved require is_plan(axes, old_sizes), values.count == product(old_sizes)
+  proved require are_axes(axes, old_sizes), values.count == product(old_sizes)
   claim result.comes_from(values)
   claim every before: [Size], after: [Size] {
     if moves_to(before, after, old_sizes, axes) {
@@ -142,7 +142,7 @@ fn move_cell(before: [Size], axes: [Axis], edit after: [Size]) -> Bool {
 }
 
 fn move_notes(notes: [Note], old_sizes: [Size], axes: [Axis]) -> List<Note> {
-  proved require is_plan(axes, old_sizes), notes_fit(notes, old_sizes)
+  proved require are_axes(axes, old_sizes), notes_fit(notes, old_sizes)
   claim cover_alike(notes, result, old_sizes, axes)
   claim notes_fit(result, new_sizes(axes))
   claim if notes.all_distinct(note => note.text) { result.all_distinct(note => note.text) }
@@ -161,7 +161,7 @@ fn move_notes(notes: [Note], old_sizes: [Size], axes: [Axis]) -> List<Note> {
 
 // Returns none if the footnote covers no selected cell.
 fn move_note(note: Note, old_sizes: [Size], axes: [Axis]) -> Note? {
-  proved require is_plan(axes, old_sizes), every place in note.places { fits(place, old_sizes) }
+  proved require are_axes(axes, old_sizes), every place in note.places { fits(place, old_sizes) }
   claim if result is some(moved) { is_broadest(moved.places, new_sizes(axes)) }
   claim if result is some(moved) {
     moved.text == note.text and every place in moved.places { fits(place, new_sizes(axes)) }
@@ -181,7 +181,7 @@ fn move_note(note: Note, old_sizes: [Size], axes: [Axis]) -> Note? {
 // Returns none if the place has no selected cell.
 fn move_place(place: Place, old_sizes: [Size], axes: [Axis]) -> Place? {
   require place.size == old_sizes.size
-  proved require is_plan(axes, old_sizes), fits(place, old_sizes)
+  proved require are_axes(axes, old_sizes), fits(place, old_sizes)
   claim if result is some(moved) { fits(moved, new_sizes(axes)) }
   claim every before: [Size], after: [Size] {
     if moves_to(before, after, old_sizes, axes) {

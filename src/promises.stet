@@ -1,6 +1,7 @@
 // What `extract` promises of the text that it returns. `stored` is what the text that it's given
 // says, and `written` is what the result says.
 
+import ./axes { Axis, are_axes, are_axes_for }
 import ./cell { Cell, is_value, published }
 import ./document { Document, Heading, Label, has_all }
 import ./faults { has_no_digit }
@@ -11,7 +12,6 @@ import ./headings { Dimension, Headings, are_sound }
 import ./narrow { LeftOut, has_rest_of, is_left_out, is_narrowed, is_rest_of, spares_figures }
 import ./notes { Note, fits, has_note, is_in, notes_are_in, notes_fit }
 import ./pivot { is_moved, moves_to }
-import ./plan { Axis, is_plan, is_plan_for }
 import ./reader { is_read_from }
 import ./request { Group, Grouping, Request }
 import ./run { values_in }

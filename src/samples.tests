@@ -1,8 +1,8 @@
 // Builds the tables and requests that tests share.
 
+import ./axes { plan_axes }
 import ./groups { GroupedAxis, plan_groups }
 import ./headings { Side }
-import ./plan { make_plan }
 import ./reader { read_table }
 import ./request { Choice, Group, Grouping, Request }
 
@@ -64,5 +64,5 @@ fn categories_in(range: Str) -> List<Text> {
 pub fn axes_for(text: Str, dimensions: [Str]) -> List<GroupedAxis> {
   headings = read_table(text).headings
   request = numbered_grouping(dimensions)
-  plan_groups(headings, make_plan(headings, request), request)
+  plan_groups(headings, plan_axes(headings, request), request)
 }

@@ -8,7 +8,7 @@ spec fn destination(before: [Size], axes: [Axis]) -> List<Size> {
 }
 
 proof fn chosen_cell_moves(source: Headings, request: Request, axes: [Axis], before: [Size]) {
-  require source.is_sound(), is_plan(axes, source.sizes()), is_plan_for(axes, source, request)
+  require source.is_sound(), are_axes(axes, source.sizes()), are_axes_for(axes, source, request)
   require is_cell(before, source.sizes()), request.chooses(source.labels(before))
   claim moves_to(before, destination(before, axes), source.sizes(), axes)
 
@@ -24,7 +24,7 @@ proof fn chosen_category_is_kept(
   before: [Size],
   axis: Axis,
 ) {
-  require source.is_sound(), is_plan(axes, source.sizes()), is_plan_for(axes, source, request)
+  require source.is_sound(), are_axes(axes, source.sizes()), are_axes_for(axes, source, request)
   require is_cell(before, source.sizes()), request.chooses(source.labels(before)), axes.has(axis)
   claim axis.kept.has(before[axis.source])
 
@@ -49,8 +49,8 @@ proof fn figures_are_spared(
   spec sizes = source.headings.sizes()
 
   require source.headings.is_sound(),
-    is_plan(axes, sizes),
-    is_plan_for(axes, source.headings, request)
+    are_axes(axes, sizes),
+    are_axes_for(axes, source.headings, request)
   require is_moved(source.headings, axes, answer)
   require every before: [Size], after: [Size] {
     if moves_to(before, after, sizes, axes) {

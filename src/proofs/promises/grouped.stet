@@ -9,7 +9,7 @@ pub proof fn groups_can_be_written(
   axes: [Axis],
   grouped: [GroupedAxis],
 ) {
-  require source.is_sound(), is_plan(axes, source.sizes()), is_plan_for(axes, source, request)
+  require source.is_sound(), are_axes(axes, source.sizes()), are_axes_for(axes, source, request)
   require is_grouped_by(grouped, source, axes, request)
   claim grouped_headings(source.title, grouped).is_sound()
   claim grouped_headings(source.title, grouped).sizes() == grouped_sizes(grouped)
@@ -33,7 +33,7 @@ pub proof fn grouping_is_met(
   spec target = grouped_headings(source.title, grouped)
 
   require source.are_in(stored), target.are_in(written), source.is_sound(), target.is_sound()
-  require is_plan(axes, source.sizes()), is_plan_for(axes, source, request)
+  require are_axes(axes, source.sizes()), are_axes_for(axes, source, request)
   require is_grouped_by(grouped, source, axes, request)
 
   claim stored.sizes() == source.sizes() and written.sizes() == target.sizes()

@@ -22,7 +22,7 @@ proof fn same_labels_mean_moved(
   before: [Size],
   after: [Size],
 ) {
-  require source.is_sound(), is_plan(axes, source.sizes()), is_moved(source, axes, target)
+  require source.is_sound(), are_axes(axes, source.sizes()), is_moved(source, axes, target)
   require is_cell(before, source.sizes()), is_cell(after, target.sizes())
   require has_all(source.labels(before), target.labels(after))
   claim moves_to(before, after, source.sizes(), axes)
@@ -35,7 +35,7 @@ proof fn moved_means_same_labels(
   before: [Size],
   after: [Size],
 ) {
-  require is_plan(axes, source.sizes()), is_moved(source, axes, target)
+  require are_axes(axes, source.sizes()), is_moved(source, axes, target)
   require moves_to(before, after, source.sizes(), axes)
   claim has_all(source.labels(before), target.labels(after))
   claim has_all(target.labels(after), source.labels(before))
@@ -56,7 +56,7 @@ spec fn old_index(after: [Size], axes: [Axis], source: Int) -> Size {
 }
 
 proof fn cell_has_origin(source: Headings, axes: [Axis], target: Headings, after: [Size]) {
-  require is_plan(axes, source.sizes()), axes.all_distinct(axis => axis.source)
+  require are_axes(axes, source.sizes()), axes.all_distinct(axis => axis.source)
   require is_moved(source, axes, target), is_cell(after, target.sizes())
   claim moves_to(origin(after, axes, source.sizes()), after, source.sizes(), axes)
 }
@@ -69,7 +69,7 @@ pub proof fn cells_are_found(
   written: Document,
 ) {
   require source.are_in(stored), target.are_in(written), source.is_sound()
-  require is_plan(axes, source.sizes()),
+  require are_axes(axes, source.sizes()),
     axes.all_distinct(axis => axis.source),
     is_moved(source, axes, target)
   claim stored.sizes() == source.sizes() and written.sizes() == target.sizes()
@@ -111,8 +111,8 @@ pub proof fn request_is_met(
     target.are_in(written),
     target.is_sound(),
     request.groupings.is_empty()
-  require is_plan(axes, source.sizes()),
-    is_plan_for(axes, source, request),
+  require are_axes(axes, source.sizes()),
+    are_axes_for(axes, source, request),
     is_moved(source, axes, target)
   claim has_layout(stored, written, request)
   claim has_selection(stored, written, request)

@@ -15,12 +15,12 @@ fn laying_out(rows: [Text], columns: [Text]) -> Request {
 }
 
 fn refusal(request: Request) -> Text {
-  _ = make_plan(population(), request) catch e { return "{e}" }
+  _ = plan_axes(population(), request) catch e { return "{e}" }
   "accepted"
 }
 
 test "an empty request keeps the table as it is" {
-  expect make_plan(population(), Request {}) == [
+  expect plan_axes(population(), Request {}) == [
     Axis { source: 0, side: :row, kept: [0, 1, 2], new_index: [0, 1, 2] },
     Axis { source: 1, side: :column, kept: [0, 1], new_index: [0, 1] },
   ]
@@ -32,7 +32,7 @@ test "dimensions and categories come in the order that was asked for" {
     layout: Layout { rows: ["Year"], columns: ["Region"] },
   }
 
-  expect make_plan(population(), request) == [
+  expect plan_axes(population(), request) == [
     Axis { source: 1, side: :row, kept: [0, 1], new_index: [0, 1] },
     Axis { source: 0, side: :column, kept: [2, 0], new_index: [1, none, 0] },
   ]

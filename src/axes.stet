@@ -1,4 +1,4 @@
-// Checks a request against a table's headings, and turns its names into indexes.
+// Checks a request's selection and layout against a table, and turns their names into indexes.
 
 import ./headings { Dimension, Headings, Side }
 import ./indexes { indexes_below }
@@ -9,9 +9,9 @@ import ./request { BadRequest, Choice, Layout, Request }
 pub data Axis { source: Size, side: Side, kept: List<Size>, new_index: List<Size?> }
 
 // Returns the new table's dimensions in order.
-pub fn make_plan(headings: Headings, request: Request) -> List<Axis> {
-  claim if succeeds { is_plan(result, headings.sizes()) }
-  claim if succeeds { is_plan_for(result, headings, request) }
+pub fn plan_axes(headings: Headings, request: Request) -> List<Axis> {
+  claim if succeeds { are_axes(result, headings.sizes()) }
+  claim if succeeds { are_axes_for(result, headings, request) }
   claim if fails bad {
     bad.quotes_only(request, headings.dimensions.map(one => one.name))
   }
@@ -125,7 +125,7 @@ fn find_dimensions(headings: Headings, names: [Text]) -> List<Size> {
 
 // Whether `axes` has each of the old table's dimensions, and leads both ways between its old and
 // new categories.
-pub spec fn is_plan(axes: [Axis], old_sizes: [Size]) -> Bool {
+pub spec fn are_axes(axes: [Axis], old_sizes: [Size]) -> Bool {
   (every axis in axes {
     axis.source < old_sizes.size
       and axis.new_index.size == old_sizes[axis.source]
@@ -165,8 +165,8 @@ spec fn are_distinct(indexes: [Size], limit: Int) -> Bool {
   }
 }
 
-// Whether the plan does what the request asks.
-pub spec fn is_plan_for(axes: [Axis], headings: Headings, request: Request) -> Bool {
+// Whether `axes` have the selection and the layout that the request asks for.
+pub spec fn are_axes_for(axes: [Axis], headings: Headings, request: Request) -> Bool {
   // Each dimension comes once, where the layout puts it, or else where it was.
   are_distinct(axes.map(axis => axis.source), headings.dimensions.size)
     and match request.layout {
