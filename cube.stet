@@ -1,13 +1,16 @@
 // Reads and writes statistical tables as text, and slices, pivots and groups them.
 
-import ./src/answer { write_answer }
 import ./src/document { document }
 import ./src/faults { BadTable }
 import ./src/headings { Headings }
-import ./src/narrow { find_left_out, narrowed }
+import ./src/narrow { leave_out_empty }
+import ./src/pivot { rearrange }
+import ./src/plan { make_plan }
 import ./src/promises
 import ./src/reader { read_table }
 import ./src/request { BadRequest, Request }
+import ./src/totals { Words, add_up, regroup }
+import ./src/writer { write_table }
 
 // Checks a whole table, and returns its title and dimensions, from which to make a request.
 export fn describe(text: Str) -> Headings fails BadTable {
@@ -57,23 +60,36 @@ export fn extract(text: Str, request: Request) -> Text fails BadTable | BadReque
   claim if fails BadRequest(bad) { bad.quotes_only(request, stored.all_labels()) }
 
   source = read_table(text)
-  if request.leave_out_empty.is_empty() {
-    out = write_answer(source, request, proof_only(stored))
-    proof promises.chosen_are_written(stored, request, document(out))
-    return out
+  whole = make_plan(source, request)
+  (plan, narrowing) = leave_out_empty(source, request, whole)
+
+  var words = Words()  // A grouped answer borrows its cells from here.
+  answer = match plan.grouped {
+    none => rearrange(source, plan.axes)
+    some(grouped) => {
+      proof promises.groups_can_be_written(source.headings, narrowing.narrower, plan.axes, grouped)
+      spans = add_up(source, grouped, edit words)
+      regroup(source, grouped, words, spans)
+    }
   }
 
-  left_out = find_left_out(source, request)
-  narrower = narrowed(request, source.headings, left_out)
-  out = write_answer(source, narrower, proof_only(stored)) catch bad {
-    // Near the limit, fewer groups can make more footnote lines.
-    if bad is :too_large { fail bad }
-    panic("a part of a sound request was refused")
-  }
+  out = write_table(answer)
 
+  // The answer keeps the promises for what remains of the request, and so for the request itself.
   proof {
-    promises.narrowing_is_met(stored, source.headings, request, left_out, narrower, document(out))
-    promises.only_empty_are_lost(stored, source, request, left_out, narrower, document(out))
+    was = source.headings
+    now = document(out)
+    narrower = narrowing.narrower
+    if plan.grouped is some(grouped) {
+      promises.grouping_is_met(stored, was, narrower, plan.axes, grouped, now)
+      promises.footnotes_are_found(stored, was, source.notes, narrower, plan.axes, grouped, now)
+    } else {
+      promises.request_is_met(stored, was, narrower, plan.axes, answer.headings, now)
+      promises.cells_are_found(stored, was, plan.axes, answer.headings, now)
+    }
+
+    promises.narrowing_is_met(stored, was, request, narrowing.left_out, narrower, now)
+    promises.only_empty_are_lost(stored, source, request, narrowing.left_out, narrower, now)
   }
 
   out

@@ -3,15 +3,15 @@
 // The answer is then made from the stored table like any other. Cutting down a finished answer
 // would cost more than what's written, and could attach its footnotes in other ways.
 
-import ./axes { Axis, are_axes, are_axes_for, plan_axes }
+import ./axes { Axis, are_axes, are_axes_for }
 import ./emptiness { Emptiness }
 import ./grid { is_cell, run_index }
-import ./groups { grouped_headings, plan_groups }
+import ./groups { grouped_headings }
 import ./headings { Dimension, Headings }
-import ./limit { is_too_large }
 import ./notes { notes_fit }
 import ./pivot { is_moved, move_headings, move_values, moves_to }
-import ./request { BadRequest, Choice, Grouping, Request }
+import ./plan { Plan, make_plan }
+import ./request { Choice, Grouping, Request }
 import ./tables { Table }
 import ./totals { find_empty_totals }
 import ./values { Values }
@@ -21,46 +21,53 @@ part proofs/narrow
 // For a dimension's name, the labels of the categories or groups that it loses.
 pub type LeftOut = Map<Text, Set<Text>>
 
-pub fn find_left_out(source: Table, request: Request) -> LeftOut {
+// What a request lost, and the request for what remains. Only the proofs need these.
+pub data Narrowing { left_out: LeftOut, narrower: Request }
+
+// Given the plan for all of `request`, returns the plan for what remains of it.
+pub fn leave_out_empty(
+  source: Table,
+  request: Request,
+  take whole: Plan,
+) -> (Plan, ProofOnly<Narrowing>) {
   proved require source.headings.is_sound(), notes_fit(source.notes, source.headings.sizes())
-  claim if succeeds {
-    every name, _ in result { request.leave_out_empty.has(name) }
+  proved require whole.is_for(source.headings, request)
+  claim if succeeds { result.0.is_for(source.headings, result.1.narrower) }
+  claim if succeeds { result.1.is_of(request, source) }
+  claim if fails bad { bad is :too_large }
+
+  if request.leave_out_empty.is_empty() {
+    return (whole, proof_only(Narrowing { left_out: LeftOut(), narrower: request }))
   }
 
-  claim if succeeds and request.groupings.is_empty() { spares_figures(result, source, request) }
-  claim if fails bad {
-    bad.quotes_only(request, source.headings.dimensions.map(one => one.name))
+  left_out = find_left_out(source, request, whole)
+  narrower = narrowed(request, source.headings, left_out)
+  rest = make_plan(source, narrower) catch bad {
+    // Near the limit, fewer groups can make more footnote lines.
+    if bad is :too_large { fail bad }
+    panic("a part of a sound request was refused")
   }
 
-  axes = plan_axes(source.headings, request)
-  names = checked_names(source.headings, request)
-  if not request.groupings.is_empty() {
-    grouped = plan_groups(source.headings, axes, request)
-    if is_too_large(source, grouped) { fail BadRequest.too_large }
+  (rest, proof_only(Narrowing { left_out, narrower }))
+}
+
+// This takes the plan so that it's freed before the next one is made.
+fn find_left_out(source: Table, request: Request, take whole: Plan) -> LeftOut {
+  proved require source.headings.is_sound(), whole.is_for(source.headings, request)
+  claim every name, _ in result { request.leave_out_empty.has(name) }
+  claim if request.groupings.is_empty() { spares_figures(result, source, request) }
+
+  names = Set.of(request.leave_out_empty)
+  if whole.grouped is some(grouped) {
     emptiness = find_empty_totals(source, grouped)
     return empty_labels(grouped_headings(source.headings.title, grouped), emptiness, names)
   }
 
-  values = move_values(source.values, source.headings.sizes(), axes)
-  answer = move_headings(source.headings, axes)
+  values = move_values(source.values, source.headings.sizes(), whole.axes)
+  answer = move_headings(source.headings, whole.axes)
   left_out = empty_labels(answer, Emptiness.of(values), names)
-  proof figures_are_spared(source, request, axes, answer, values, left_out)
+  proof figures_are_spared(source, request, whole.axes, answer, values, left_out)
   left_out
-}
-
-fn checked_names(headings: Headings, request: Request) -> Set<Text> {
-  claim if succeeds {
-    every name in result { request.leave_out_empty.has(name) }
-  }
-
-  indexes = headings.dimension_indexes()
-  var names = Set<Text>()
-  for name in request.leave_out_empty {
-    if not indexes.has(name) { fail BadRequest.unknown_dimension(name) }
-    if not names.add(name) { fail BadRequest.leave_out_empty_twice(name) }
-  }
-
-  names
 }
 
 // `answer` and `emptiness` are of the table that would be written if nothing were left out.
@@ -100,7 +107,7 @@ fn labels_where(dimension: Dimension, flags: [Bool]) -> Set<Text> {
   labels
 }
 
-pub fn narrowed(request: Request, stored: Headings, left_out: LeftOut) -> Request {
+fn narrowed(request: Request, stored: Headings, left_out: LeftOut) -> Request {
   claim is_narrowed(result, request, stored, left_out)
 
   // A dimension that is neither chosen from nor grouped starts with all of its categories.
@@ -135,6 +142,13 @@ fn narrowed_grouping(grouping: Grouping, left_out: LeftOut) -> Grouping {
 }
 
 // ## Terms for the claims
+
+// Whether only the dimensions that `request` names lose anything, and without groups, no figure.
+pub spec fn Narrowing.is_of(self, request: Request, source: Table) -> Bool {
+  is_narrowed(@narrower, request, source.headings, @left_out)
+    and (every name, _ in @left_out { request.leave_out_empty.has(name) })
+    and if request.groupings.is_empty() { spares_figures(@left_out, source, request) }
+}
 
 pub spec fn is_left_out(name: Text, label: Text, left_out: LeftOut) -> Bool {
   left_out.get(name) is some(labels) and labels.has(label)

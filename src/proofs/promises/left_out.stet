@@ -144,7 +144,7 @@ pub proof fn narrowing_is_met(
   selection_is_met(stored, source, request, left_out, narrower, written)
 }
 
-pub proof fn chosen_are_written(stored: Document, request: Request, written: Document) {
+proof fn chosen_are_written(stored: Document, request: Request, written: Document) {
   require has_layout(stored, written, request), has_selection(stored, written, request)
   require request.leave_out_empty.is_empty(), stored.dimensions().all_distinct(line => line.name())
   claim every before: [Size] {
