@@ -76,12 +76,8 @@ fn covered_around(
 
     category = (first + step) % index.sizes[at]
     if index.is_in_one_place[at][category] { continue }
-    part = covered_around(
-      with_category(region, at, category),
-      neighborhood,
-      index,
-      edit memo,
-    ) else {
+    slice = with_category(region, at, category)
+    part = covered_around(slice, neighborhood, index, edit memo) else {
       memo.gap_in(neighborhood)[at] = category
       return none
     }

@@ -1,10 +1,8 @@
 // Puts each footnote on the grouped cells of which it covered a part.
 
 import ./broaden { broaden, is_broadest }
-import ./document { Heading, has_footnote }
 import ./grid { is_cell }
 import ./groups { Block, GroupIndex, GroupedAxis, are_groups_with, axes_fit, grouped_sizes }
-import ./headings { Headings }
 import ./indexes { indexes_below }
 import ./notes {
   Note, Place, fits, has_note, is_in, is_in_any, notes_fit, whole_table, with_category,
@@ -66,7 +64,7 @@ fn group_places(places: [Place], old_sizes: [Size], axes: [GroupedAxis]) -> List
 }
 
 // Returns none if the stored place names a category that is in no group.
-pub fn draft_of(place: Place, old_sizes: [Size], axes: [GroupedAxis]) -> Place? {
+pub fn draft_of(place: Place, old_sizes: [Size], axes: [GroupedAxis]) -> Draft? {
   require place.size == old_sizes.size
   proved require axes_fit(axes, old_sizes), fits(place, old_sizes)
   spec overlaps = overlap_order(axes)
@@ -78,7 +76,7 @@ pub fn draft_of(place: Place, old_sizes: [Size], axes: [GroupedAxis]) -> Place? 
     }
   }
 
-  var draft = Place()
+  var draft = Draft()
   for done, axis in axes {
     invariant draft.size == done
       and every at in 0..done { stands_for(draft[at], place[axes[at].source], axes[at]) }
@@ -205,21 +203,6 @@ fn with_groups(drafts: [Draft], index: Size, chosen: Draft) -> Draft {
 }
 
 // ## Terms for the claims
-
-// Whether the heading lines of a text give each new cell just the footnotes of its parts.
-pub spec fn are_written_for_parts(
-  notes: [Note],
-  axes: [GroupedAxis],
-  headings: Headings,
-  lines: [Heading],
-) -> Bool {
-  every cell: [Size], text: Text {
-    if is_cell(cell, grouped_sizes(axes)) {
-      has_footnote(headings.labels(cell), text, lines)
-        == has_part_with_note(cell, text, notes, axes)
-    }
-  }
-}
 
 pub spec fn has_part_with_note(
   cell: [Size],

@@ -5,8 +5,8 @@ import ./lookup { Lookup }
 import ./notes { Place, is_within }
 import ./place_index { PlaceIndex }
 
-// Regions are neighbors if they name the same category of the dimension on which most of the
-// footnote hangs, out of those that they name. A gap in one is likely to be a gap in the next.
+// A region's neighborhood is its category in the first splittable dimension that it names, if any.
+// Where the footnote has a gap in one region, it's likely to have one in that region's neighbors.
 pub type Neighborhood = within(dimension: Size, category: Size) | anywhere
 
 pub type Memo {

@@ -79,8 +79,9 @@ pub fn piles_by_group<Thing>(
 
 // ## Things that may be on a whole dimension
 
-// The whole dimension is none, both as a block and as that block's one group. A footnote's places
-// can't be walked apart by where they have none, since the walk decides the order of its lines.
+// The whole dimension is none, both as a block and as that block's one group. growth.stet avoids
+// it, by walking only the overlaps that a line names. group_notes.stet has to walk all of a
+// footnote's drafts together, since that decides the order of its lines.
 pub type BlocksByGroup = Map<GroupIndex?, List<Block?>>
 
 // Returns which of `blocks` each group has, with the groups in the order that they're first met.

@@ -3,10 +3,10 @@
 
 import ./axes { Axis, are_axes, are_axes_for }
 import ./cell { Cell, is_value, published }
-import ./document { Document, Heading, Label, has_all }
+import ./document { Document, Heading, Label, has_all, has_footnote }
 import ./faults { has_no_digit }
 import ./grid { is_cell, product, run_index }
-import ./group_notes { are_written_for_parts, has_part_in, has_part_in_any, has_part_with_note }
+import ./group_notes { has_part_in, has_part_in_any, has_part_with_note }
 import ./groups { GroupedAxis, axes_fit, grouped_headings, grouped_sizes, is_grouped_by }
 import ./headings { Dimension, Headings, are_sound }
 import ./narrow { LeftOut, has_rest_of, is_left_out, is_narrowed, is_rest_of, spares_figures }

@@ -2,47 +2,6 @@
 
 part of place_index
 
-// Whether `lookup` and `splittable` leave nothing out, and `is_in_one_place` marks only covered
-// categories.
-spec fn PlaceIndex.is_indexed(self) -> Bool {
-  (every index, place in @places { place.size == @sizes.size and @lookup.leads_to(index, place) })
-    and every at in 0..@sizes.size { @splittable.has(at) or @has_unnamed(at) }
-    and every at, flags in @is_in_one_place { are_covered(flags, at, @places, @sizes) }
-}
-
-// Whether `places` cover each category of the dimension `at` that is flagged.
-spec fn are_covered(flags: [Bool], at: Int, places: [Place], sizes: [Size]) -> Bool {
-  every cell: [Size] {
-    if is_cell(cell, sizes) and cell.get(at) is some(category) and flags.get(category) == true {
-      any place in places { is_in(cell, place) }
-    }
-  }
-}
-
-// Whether the dimension `at` has a category that no place names.
-spec fn PlaceIndex.has_unnamed(self, at: Int) -> Bool {
-  unnamed(@places, at, @sizes.get(at) else 0) is not none
-}
-
-spec fn unnamed(places: [Place], at: Int, size: Size) -> Size? {
-  claim if result is some(category) {
-    category < size and every place in places { place.get(at) != some(some(category)) }
-  }
-
-  claim if result is none {
-    every category in 0..size {
-      any place in places { place.get(at) is some(some(named)) and named == category }
-    }
-  }
-
-  if size == 0 { return none }
-  if any place in places { place.get(at) is some(some(named)) and named == size - 1 } {
-    unnamed(places, at, size - 1)
-  } else {
-    Size(size - 1)
-  }
-}
-
 proof fn full_set_has_size(members: [Size], size: Size) {
   require members.all_distinct(member => member), every member in members { member < size }
   require every category in 0..size { members.has(category) }

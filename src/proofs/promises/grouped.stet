@@ -167,6 +167,21 @@ proof fn noted_part_is_found(
   }
 }
 
+// Whether the heading lines of a text give each new cell just the footnotes of its parts.
+pub spec fn are_written_for_parts(
+  notes: [Note],
+  axes: [GroupedAxis],
+  headings: Headings,
+  lines: [Heading],
+) -> Bool {
+  every cell: [Size], text: Text {
+    if is_cell(cell, grouped_sizes(axes)) {
+      has_footnote(headings.labels(cell), text, lines)
+        == has_part_with_note(cell, text, notes, axes)
+    }
+  }
+}
+
 pub proof fn footnotes_are_found(
   stored: Document,
   source: Headings,

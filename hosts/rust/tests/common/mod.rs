@@ -72,7 +72,7 @@ pub fn footnoted(sizes: &[usize], lines: &[Line]) -> String {
     table.headings() + &table.footnote("N", lines)
 }
 
-/// Groups a numbered table's first dimensions by ranges of their categories, and numbers the groups.
+/// Groups a numbered table's first dimensions by ranges of categories, and numbers the groups.
 pub fn grouping(dimensions: &[Vec<Range<usize>>]) -> Request {
     let groupings = dimensions.iter().enumerate().map(|(at, ranges)| {
         let size = ranges.iter().map(|range| range.end).max().unwrap_or(0);
