@@ -100,42 +100,22 @@ An answer is written in the dense or the sparse form, whichever is shorter. Each
 attached at the broadest level where it applies, or left out if it covers no cell of the answer.
 
 ## Groups
-A request's `groupings` give a dimension a list of groups, each with a label and the stored
-categories that it adds up. In the small caller, each `--group DIMENSION LABEL CATEGORY` puts one
-category in a group.
+Each `Grouping` in a request gives one dimension a list of groups. A `Group` has a label, and the
+stored categories that it adds up. In the small caller, each `--group DIMENSION LABEL CATEGORY` puts
+one category in a group. This writes a total of both regions, and the South beside it.
 
     cargo run -q --manifest-path hosts/rust/Cargo.toml -- examples/population.txt \
-      --group Region All North --group Region All South --group Region South South \
-      --keep Year 2020 --keep Year 2022
-
-```
-table "Population by region, age and year, in thousands"
-row "Region": "All" "South"
-row "Age": "0-64" "65+"
-column "Year": "2020" "2022"
-note "Boundary changed."
-  on "Region"="All" "Year"="2022"
-note "Census count."
-  on "Year"="2020"
-dense
-302.0 306p
-211 cp
-201 203p
-211 213p
-end
-```
+      --group Region All North --group Region All South --group Region South South
 
 The groups become the dimension's categories, in that order, and a category in no group is left out.
 Groups may overlap, and may reuse a stored label. A request may group any number of dimensions, but
 can't also choose from those. The service decides which tables make sense to add up.
 
-A new cell's parts are all the stored cells under it, including those that a sparse table doesn't
-list. It has each footnote that any part had. A cell with one part is written just as that part is.
-One with several has each of their marks once, in alphabetical order, after:
-- nothing, if any part is confidential,
-- or else `..`, if any part is missing,
-- or else the exact sum, with as many decimals as the part that has most. It has no plus sign or
-  needless leading zero, and zero has no minus sign.
+A new cell's parts are all the stored cells under it, listed or not, and it has each of their
+footnotes. A cell with one part is written just as that part is. One with several has each of their
+marks once, in alphabetical order. It has no figure if a part is confidential, or else is `..` if a
+part is missing. Otherwise it's the exact sum, with as many decimals as the part that has most. A
+sum has no plus sign or needless leading zero, and zero has no minus sign.
 
 A request is refused if it names an unknown dimension or category, groups a dimension twice, or
 gives one no groups. Each group needs at least one category, with none twice. It also needs a label
@@ -143,33 +123,17 @@ of its own, which has no line feed.
 
 ## Leaving out empty categories
 The dimensions that a request names in `leave_out_empty` lose their empty categories, or their empty
-groups. Here [examples/exports.txt](examples/exports.txt) loses the partner B, and the product Wine
-with its footnote.
+groups. This leaves out the product Wine and the partner B.
 
     cargo run -q --manifest-path hosts/rust/Cargo.toml -- examples/exports.txt \
       --leave-out-empty Product --leave-out-empty Partner
 
-```
-table "Exports"
-row "Product": "Fish" "Ore" "Silk"
-column "Partner": "A" "C"
-note "By sea."
-  on "Product"="Fish"
-dense
-12 7.5p
-0 -0.001
-+000 0.001
-end
-```
+A category is empty if each of its cells in the answer is zero or missing, whatever its spelling,
+marks or footnotes. But **a confidential cell is never empty,** even `0c` or `..c`, or the answer
+would show whether a secret is zero.
 
-A category is empty if each of its cells is zero or missing, however it's spelled or marked, except
-that **a confidential cell is never empty,** even `0c` or `..c`. Otherwise the answer would show
-whether a secret is zero. Only the answer's cells count, after choosing and adding up, and they
-include those that a sparse table doesn't list. A footnote doesn't keep a category.
-
-**A group can be left out even though one of its parts has a figure.** A group of `900` and `..`
-adds up to `..`, and one of `5` and `-5` to `0`. If all its cells are like that, it goes, and
-nothing in the answer shows that its parts held anything.
+**A group can be left out even though one of its parts has a figure,** and nothing in the answer
+shows it. A group of `900` and `..` adds up to `..`, and one of `5` and `-5` to `0`.
 
 The answer is the one that the request would get if it asked only for the categories and groups that
 remain, in the same order. If every cell is empty, nothing is left out. A dimension that is unknown
@@ -202,18 +166,18 @@ up. A request has to pass both with its empty categories and without them.
 on a few million cells of the answer, may be refused even if it would broaden to a few lines.
 
 These answers are sure to be let through.
-- An answer of 10 million cells, whose stored values fit in 50 bytes when they're lined up on the
+- An answer may have 10 million cells, if its stored values fit in 50 bytes when lined up on the
   point. Before broadening, its footnotes may have 2 million lines of 100 bytes in a table of five
   dimensions, or a million of 350 bytes. With 15 dimensions, they may have a million of 150 bytes.
-- Where no groups overlap, any answer from a dense table, or from a sparse one filled with `0` or
-  `..`, with any footnotes.
+- If no groups overlap, any answer may come from a dense table, or from a sparse one filled with `0`
+  or `..`, with any footnotes.
 
 ### Memory
 In each call, what the groups repeat takes under 4 GB, on top of what the stored table takes.
 
 **A line that isn't repeated isn't counted,** however long its group labels are. Three labels of
-1,000 bytes on a million stored `on` lines make 3 GB of text, even with no overlap. To stop such a
-call, and no other, the service can put its own cap on a call's memory.
+1,000 bytes on a million stored `on` lines make 3 GB of text, even with no overlap. The service can
+put its own cap on a call's memory, which stops just that call.
 
 ```rust
 use stet_cube::stet::{Error, ErrorKind, Limits};
@@ -237,26 +201,22 @@ group that its categories are in.
 |-|-|
 | Pivoting 5 million different values | 2 seconds, and 100 bytes a value |
 | Adding them up into bands | 1 second |
-| The same, with a total beside its parts in each of three dimensions | 5 seconds and 1.4 GB |
-| The same, with 100 nested age groups | 10 seconds |
-| A million values, with 1,000 nested groups in both dimensions | 30 seconds |
-| Dozens of unrelated, overlapping groups in every dimension of a large sparse table | Far longer |
-| 20 million repeated cells, which is the limit | 5 to 20 seconds, and 1 to 3.7 GB |
-| Six million repeated `on` lines of four labels | 10 seconds and 2.5 GB |
-| A footnote with 20,000 lines scattered over ten dimensions | 1 second |
+| Putting a total beside their parts, in each of three dimensions | 5 seconds and 1.4 GB |
+| Adding a million values into 1,000 nested groups in both dimensions | 30 seconds |
+| Writing the largest answer that is let through | 5 to 20 seconds, and up to 3.7 GB |
+| Broadening 20,000 lines scattered over ten dimensions | 1 second |
 
-Leaving out empty categories can make a call take about twice as long. With overlapping groups, each
-cell that has a listed part is added up even if it's then left out. Near the limit, that takes about
-4 seconds with 24 dimensions.
+Dozens of unrelated, overlapping groups in every dimension of a large sparse table can take far
+longer. Leaving out empty categories can double a call's time, and cells are added up even if they
+are then left out.
 
 **Finding a footnote's broadest level has no limit,** and choosing, grouping or leaving out
 categories can turn a quick footnote into a slow one. Two kinds are known to be slow.
 - A footnote takes about 7 seconds if, in just one year, it's on all but one of 10,000 regions, and
   in that one on 10,000 of its products. The time grows with the product of the two numbers.
 - A footnote may take minutes, or never finish, if its lines interlock across ten or more
-  dimensions, so that they cover nearly everything but only between them. Examples are 2,600 random
-  lines of seven labels on 30 dimensions of two categories, or a line for each two of 11 dimensions
-  that have the same one of ten categories.
+  dimensions, so that they cover nearly everything but only between them. An example is 2,600 random
+  lines of seven labels on 30 dimensions of two categories.
 
 ## What's proved
 These are claims on `extract` in cube.stet, about the text that goes in and the text that comes out.
@@ -275,10 +235,8 @@ Without groups, these are proved too.
 - A category is never left out if one of its chosen cells has a figure other than zero, or is
   confidential. That the empty ones do go is only tested.
 
-With groups, each new cell is proved to have exactly the footnotes that its parts have between them.
-But once a request groups any dimension, these rules are only tested, in all of its dimensions:
-- A cell has the right figure and marks, even with just one part, and is confidential if a part is.
-- A category or group is left out only if it's empty.
+With groups, each new cell is proved to have exactly the footnotes of its parts. But once a request
+groups any dimension, the cells' values and what is left out are only tested.
 
 `describe` is proved to return the text's own title and dimensions, and only if the values fit them.
 If either call refuses, any text that its error holds is a label from the table's headings or
@@ -296,22 +254,17 @@ Five more rules are each proved of one step inside the library, which is named i
   as those marks alone if one is `c`, or else as `..` and those marks if one is missing (`Tally`).
 
 ### Where the proofs stop
-- What a text says is defined in src/document.stet and src/run.stet, and by `is_value` and
-  `published` in src/cell.stet. Those share no code with the reader or the writer. That they match
-  the format above is for a reader to judge, and is tested through the library.
-- Of a heading, that definition sees only the first word and the labels. It doesn't see the signs
-  between them, or where the values' lines break.
+- What a text says is defined in src/document.stet, src/run.stet and the terms in src/cell.stet,
+  apart from the reader and the writer. That this matches the format above is only tested, and it
+  ignores the signs between labels and where the values' lines break.
 - Nothing proved says that a call succeeds, ends or doesn't panic.
-- Nothing proved says that a call gives the same answer, or the same error on the same line,
-  whatever the confidential cells hold. The code drops their figures as it reads them, before it
-  adds up or leaves out anything, but that rule is only tested.
 - A secret could still be in a label or a footnote's text, or be worked out from totals, and the
   office answers for that. How long a call takes can depend on a secret's length.
 
 ## What's checked on every call
 A call panics if a table's cells are out of order or don't match its dimensions, if a footnote that
-it writes has no place, if a total isn't spelled as a cell, or if leaving out makes a sound request
-unsound. It also checks each index and sum that the compiler didn't prove safe.
+it writes has no place, if a total isn't spelled as a cell, or if leaving out gives a request any
+fault but `TooLarge`. It also checks each index and sum that the compiler didn't prove safe.
 
 ## What's only tested
 `stet prove` proves the claims above, and `stet test --scripts` runs the tests. A plain model with
@@ -319,8 +272,9 @@ its own reader (tests/) checks all the rules from end to end, on drawn tables of
 dimensions with awkward labels. These rules rest on the tests alone.
 - Sound tables and requests are accepted, and damaged text and bad requests are refused.
 - The headings are written with the right signs, and the library reads its own text back.
-- Other secrets give the same text, with groups or without, or the same error on the same line.
-- A grouped cell is made of exactly its parts, each counted once, and its figure is their exact sum.
+- A call gives the same answer or the same error, whatever the confidential cells hold.
+- A grouped cell has the right figure and marks, even with one part, and is confidential if a part
+  is.
 - Just the empty categories and groups are left out, and the text is byte for byte that of a request
   for the rest.
 - The dense form wins a tie, and then the fill that sorts first.
